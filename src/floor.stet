@@ -1,0 +1,235 @@
+// Who is in the hall, where each of them is, and whom a counter calls next. Times are counted from
+// midnight.
+
+pub type Ticket = Int
+
+// A counter's position in `Floor.counters`.
+pub type CounterId = Size
+
+pub type Kind = appointment | walk_in
+
+// The services that a visitor needs, in order.
+pub type Stops = List<Text> where it.size > 0, "needs at least one stop"
+
+// A visitor has one place, so they can't be at two counters.
+pub type Place = waiting | called(counter: CounterId, until: Duration)
+
+pub data Visitor {
+  ticket: Ticket,
+  name: Text,
+  kind: Kind,
+  arrived: Duration,
+  stops: Stops,  // Only those that aren't done.
+  place: Place = :waiting,
+}
+
+pub fn Visitor.next_stop(self) -> Str { @stops[0] }
+
+pub fn Visitor.counter(self) -> CounterId? {
+  match @place {
+    :waiting => none
+    :called(counter, _) => counter
+  }
+}
+
+// A paused counter's clerk is on a break, and a closed one has no clerk.
+pub type Duty = open | paused | closed
+
+pub data Counter {
+  name: Text,
+  skills: List<Text>,
+  duty: Duty = :closed,
+  appointments_running: Int = 0,  // How many it has called since its last walk-in.
+}
+
+pub type Floor {
+  pub readonly max_appointments_running: Int,
+  pub readonly call_wait: Duration,
+  pub readonly counters: List<Counter>,
+  pub readonly visitors: Map<Ticket, Visitor> = Map(),  // In order of arrival.
+  pub readonly last_ticket: Ticket = 0,
+}
+  claim every ticket, visitor in @visitors { visitor.ticket == ticket and ticket <= @last_ticket }
+
+  // A visitor is only ever at a counter that handles their next step.
+  claim every _, visitor in @visitors {
+    if visitor.counter() is some(id) {
+      id < @counters.size and @counters[id].skills.has(visitor.stops[0])
+    }
+  }
+
+  // Nobody holds two tickets, and no counter has two visitors.
+  claim every ticket, one in @visitors {
+    every other_ticket, other in @visitors {
+      if ticket != other_ticket {
+        one.name != other.name and (one.counter() is none or one.counter() != other.counter())
+      }
+    }
+  }
+
+pub fn Floor.new(
+  take counters: List<Counter>,
+  max_appointments_running: Int,
+  call_wait: Duration,
+) -> Floor {
+  Floor { max_appointments_running, call_wait, counters }
+}
+
+pub fn Floor.ticket_of(self, name: Str) -> Ticket? {
+  for ticket, visitor in @visitors {
+    if visitor.name == name { return ticket }
+  }
+
+  none
+}
+
+pub fn Floor.ticket_at(self, id: CounterId) -> Ticket? {
+  for ticket, visitor in @visitors {
+    if visitor.counter() == id { return ticket }
+  }
+
+  none
+}
+
+// Says that no visitor but this one has come, gone or changed.
+spec fn only_changes(ticket: Ticket, before: Floor, after: Floor) -> Bool {
+  every other: Ticket {
+    other == ticket or after.visitors.get(other) == before.visitors.get(other)
+  }
+}
+
+pub fn Floor.admit(edit self, name: Str, kind: Kind, take stops: Stops, now: Duration) -> Ticket {
+  require @ticket_of(name) is none
+  claim result > old @last_ticket and only_changes(result, old self, self)
+  claim @visitors.get(result)
+    == Visitor { ticket: result, name, kind, arrived: now, stops: old stops }
+
+  @last_ticket += 1
+  @visitors[@last_ticket] = Visitor { ticket: @last_ticket, name, kind, arrived: now, stops }
+  @last_ticket
+}
+
+pub fn Floor.set_duty(edit self, id: CounterId, duty: Duty) {
+  require id < @counters.size
+
+  @counters[id].duty = duty
+}
+
+spec fn is_eligible(visitor: Visitor, counter: Counter) -> Bool {
+  visitor.place is :waiting and counter.skills.has(visitor.stops[0])
+}
+
+spec fn Floor.has_eligible(self, id: CounterId, kind: Kind) -> Bool {
+  any _, visitor in @visitors { visitor.kind == kind and is_eligible(visitor, @counters[id]) }
+}
+
+spec fn Floor.is_free(self, id: CounterId) -> Bool {
+  @counters[id].duty is :open and every _, visitor in @visitors { visitor.counter() != id }
+}
+
+// Tickets break ties between visitors who came in at the same instant.
+fn Visitor.came_before(self, other: Visitor) -> Bool {
+  @arrived < other.arrived or (@arrived == other.arrived and @ticket < other.ticket)
+}
+
+// Of the visitors of one kind who wait for this counter's services, finds the one who came first.
+fn Floor.first_in_line(self, id: CounterId, kind: Kind) -> Ticket? {
+  require id < @counters.size
+  claim (result is not none) == @has_eligible(id, kind)
+  claim if result is some(ticket) {
+    @visitors.get(ticket) is some(found)
+      and found.kind == kind
+      and is_eligible(found, @counters[id])
+      and every _, other in @visitors {
+        if other.kind == kind and is_eligible(other, @counters[id]) {
+          found.arrived <= other.arrived
+        }
+      }
+  }
+
+  var first: Ticket? = none
+  for ticket, visitor in @visitors {
+    invariant if first is some(ahead) {
+      @visitors.get(ahead) is some(found)
+        and found.kind == kind
+        and is_eligible(found, @counters[id])
+    }
+
+    invariant every seen, other in @visitors {
+      if not _rest.has(seen) and other.kind == kind and is_eligible(other, @counters[id]) {
+        first is some(ahead) and @visitors[ahead].arrived <= other.arrived
+      }
+    }
+
+    if visitor.place is not :waiting or visitor.kind != kind { continue }
+    if not @counters[id].skills.has(visitor.next_stop()) { continue }
+    if first is some(ahead) and not visitor.came_before(@visitors[ahead]) { continue }
+    first = ticket
+  }
+
+  first
+}
+
+fn Floor.choose(self, id: CounterId) -> Ticket? {
+  require id < @counters.size
+
+  if @counters[id].appointments_running < @max_appointments_running {
+    @first_in_line(id, :appointment) else @first_in_line(id, :walk_in)
+  } else {
+    @first_in_line(id, :walk_in) else @first_in_line(id, :appointment)
+  }
+}
+
+// Has the counter call its next visitor, if it's free and has one.
+pub fn Floor.call_next(edit self, id: CounterId, now: Duration) -> Ticket? {
+  require id < @counters.size
+  spec before = old self
+  spec running = before.counters[id].appointments_running
+  spec is_walk_in_waiting = before.has_eligible(id, :walk_in)
+  spec is_appointment_waiting = before.has_eligible(id, :appointment)
+
+  // A free counter calls whenever someone waits for it, and no other counter does.
+  claim (result is not none)
+    == (before.is_free(id) and (is_walk_in_waiting or is_appointment_waiting))
+  claim if result is none { identical(self, before) }
+
+  claim if result is some(ticket) {
+    before.visitors.get(ticket) is some(chosen)
+      and is_eligible(chosen, before.counters[id])
+      and @visitors.get(ticket) == Visitor { ..chosen, place: :called(id, now + @call_wait) }
+      and only_changes(ticket, before, self)
+  }
+
+  // When both kinds wait, it calls an appointment only if it's under the limit.
+  claim if result is some(ticket) and is_walk_in_waiting and is_appointment_waiting {
+    (@visitors[ticket].kind is :appointment) == (running < @max_appointments_running)
+  }
+
+  claim if result is some(ticket) {
+    @counters[id].appointments_running
+      == if @visitors[ticket].kind is :appointment { running + 1 } else { 0 }
+  }
+
+  claim every other in 0..@counters.size {
+    other == id or @counters[other] == before.counters[other]
+  }
+
+  // Nobody is passed over for a later arrival of their own kind.
+  claim if result is some(ticket) {
+    every _, other in before.visitors {
+      if is_eligible(other, before.counters[id]) and other.kind == @visitors[ticket].kind {
+        @visitors[ticket].arrived <= other.arrived
+      }
+    }
+  }
+
+  if @counters[id].duty is not :open or @ticket_at(id) is not none { return none }
+  ticket = try @choose(id)
+  @counters[id].appointments_running = match @visitors[ticket].kind {
+    :appointment => @counters[id].appointments_running + 1
+    :walk_in => 0
+  }
+
+  @visitors[ticket].place = :called(id, now + @call_wait)
+  ticket
+}
