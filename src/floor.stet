@@ -12,7 +12,10 @@ pub type Kind = appointment | walk_in
 pub type Stops = List<Text> where it.size > 0, "needs at least one stop"
 
 // A visitor has one place, so they can't be at two counters.
-pub type Place = waiting | called(counter: CounterId, until: Duration)
+pub type Place =
+  | waiting
+  | called(counter: CounterId, until: Duration)
+  | served(counter: CounterId, since: Duration)
 
 pub data Visitor {
   ticket: Ticket,
@@ -28,7 +31,7 @@ pub fn Visitor.next_stop(self) -> Str { @stops[0] }
 pub fn Visitor.counter(self) -> CounterId? {
   match @place {
     :waiting => none
-    :called(counter, _) => counter
+    :called(counter, _) | :served(counter, _) => counter
   }
 }
 
@@ -66,6 +69,33 @@ pub type Floor {
       }
     }
   }
+
+  // A ticket keeps its holder, its kind and its arrival time for as long as it's in the hall.
+  claim every method {
+    every ticket, was in (old self).visitors {
+      if @visitors.get(ticket) is some(now) {
+        now.arrived == was.arrived and now.name == was.name and now.kind == was.kind
+      }
+    }
+  }
+
+  // Only `call_next` brings a visitor to a counter or changes a counter's run of appointments, so
+  // its claims cover every call.
+  claim every method except [call_next] {
+    every ticket, visitor in @visitors {
+      visitor.counter() is none
+        or ((old self).visitors.get(ticket) is some(was) and was.counter() == visitor.counter())
+    }
+  }
+
+  claim every method except [call_next] {
+    @counters.size == (old self).counters.size and every id, counter in @counters {
+      counter.appointments_running == (old self).counters[id].appointments_running
+    }
+  }
+
+// Why a clerk's notice doesn't fit what's happening in the hall.
+pub type Mismatch = unknown_ticket | not_called_here | not_served_here
 
 pub fn Floor.new(
   take counters: List<Counter>,
@@ -109,10 +139,24 @@ pub fn Floor.admit(edit self, name: Str, kind: Kind, take stops: Stops, now: Dur
   @last_ticket
 }
 
-pub fn Floor.set_duty(edit self, id: CounterId, duty: Duty) {
+// A clerk who steps away finishes with whomever they're serving. But someone who has only been
+// called goes back to their place in line, and their ticket is returned.
+pub fn Floor.set_duty(edit self, id: CounterId, duty: Duty) -> Ticket? {
   require id < @counters.size
+  claim @counters[id].duty == duty
+  claim match result {
+    none => @visitors == old @visitors
+    some(ticket) => (old @visitors).get(ticket) is some(was)
+      and @visitors.get(ticket) == Visitor { ..was, place: :waiting }
+      and only_changes(ticket, old self, self)
+  }
 
   @counters[id].duty = duty
+  if duty is :open { return none }
+  ticket = try @ticket_at(id)
+  if @visitors[ticket].place is :served(_, _) { return none }
+  @visitors[ticket].place = :waiting
+  ticket
 }
 
 spec fn is_eligible(visitor: Visitor, counter: Counter) -> Bool {
@@ -232,4 +276,54 @@ pub fn Floor.call_next(edit self, id: CounterId, now: Duration) -> Ticket? {
 
   @visitors[ticket].place = :called(id, now + @call_wait)
   ticket
+}
+
+// The visitor has come to the counter that called them.
+pub fn Floor.begin_service(edit self, id: CounterId, ticket: Ticket, now: Duration) {
+  claim if fails { identical(self, old self) }
+  claim only_changes(ticket, old self, self)
+  claim if succeeds {
+    (old @visitors).get(ticket) is some(was)
+      and @visitors.get(ticket) == Visitor { ..was, place: :served(id, now) }
+  }
+
+  edit visitor = @visitors.get(ticket) else fail Mismatch.unknown_ticket
+  if visitor.counter() != id or visitor.place is :served(_, _) { fail Mismatch.not_called_here }
+  visitor.place = :served(id, now)
+}
+
+pub data Finished { service: Text, took: Duration }
+
+// Ends a stop. The visitor then waits for their next one, or leaves if it was their last.
+pub fn Floor.end_service(edit self, id: CounterId, ticket: Ticket, now: Duration) -> Finished {
+  claim succeeds == ((old @visitors).get(ticket)?.place is some(:served(at, _)) and at == id)
+  claim if fails { identical(self, old self) }
+  claim only_changes(ticket, old self, self)
+  claim if succeeds and (old @visitors).get(ticket) is some(was) {
+    match @visitors.get(ticket) {
+      none => was.stops.size == 1
+      some(moved) => moved.stops == was.stops[1..] and moved.place is :waiting
+    }
+  }
+
+  visitor = @visitors.get(ticket) else fail Mismatch.unknown_ticket
+  :served(counter, since) = visitor.place else fail Mismatch.not_served_here
+  if counter != id { fail Mismatch.not_served_here }
+
+  finished = Finished { service: visitor.next_stop(), took: now - since }
+  if visitor.stops.size == 1 {
+    @remove(ticket)
+  } else {
+    @visitors[ticket] = Visitor { ..visitor, stops: copy visitor.stops[1..], place: :waiting }
+  }
+
+  finished
+}
+
+pub fn Floor.remove(edit self, ticket: Ticket) {
+  claim succeeds == (old @visitors).has(ticket)
+  claim not @visitors.has(ticket) and only_changes(ticket, old self, self)
+
+  if not @visitors.has(ticket) { fail Mismatch.unknown_ticket }
+  @visitors.retain((other, _) => other != ticket)  // Unlike swap_remove, this keeps their order.
 }

@@ -36,7 +36,7 @@ test "a call takes up both the visitor and the counter" {
 test "only an open counter calls" {
   var floor = open_floor()
   _ = floor.admit("ana", :walk_in, ["rfc"], 9h)
-  floor.set_duty(rfc, each(Duty.paused, Duty.closed))
+  _ = floor.set_duty(rfc, each(Duty.paused, Duty.closed))
   expect floor.call_next(rfc, 9h) is none
 }
 
@@ -52,4 +52,79 @@ test "a counter with several skills calls whoever came first, and a tie goes by 
   ana = floor.admit("ana", :walk_in, ["pay"], 9h)
   _ = floor.admit("beto", :walk_in, ["rfc"], each(9h, 10h))
   expect floor.call_next(general, 10h) == ana
+}
+
+// Calls the counter's next visitor, serves them at once, and returns their name.
+fn Floor.serve_next(edit self, id: CounterId) -> Text {
+  ticket = @call_next(id, 12h) else panic("someone is waiting")
+  name = copy @visitors[ticket].name
+  @begin_service(id, ticket, 12h)
+  _ = @end_service(id, ticket, 12h)
+  name
+}
+
+test "a walk-in is called after every two appointments" {
+  var floor = open_floor()
+  for name in ["w1", "w2"] { _ = floor.admit(name, :walk_in, ["rfc"], 9h) }
+  for n in 1..=7 { _ = floor.admit("a{n}", :appointment, ["rfc"], 10h) }
+
+  var order = List<Text>()
+  for _ in 0..9 { order.push(floor.serve_next(rfc)) }
+  expect order.join(" ") == "a1 a2 w1 a3 a4 w2 a5 a6 a7" and floor.visitors.is_empty()
+}
+
+test "a run counts from before the walk-in came, and outlasts a break" {
+  var floor = open_floor()
+  for n in 1..=3 { _ = floor.admit("a{n}", :appointment, ["rfc"], 9h) }
+  for _ in 0..2 { _ = floor.serve_next(rfc) }
+  _ = floor.set_duty(rfc, :closed)
+  _ = floor.set_duty(rfc, :open)
+  _ = floor.admit("w1", :walk_in, ["rfc"], 10h)
+  expect floor.serve_next(rfc) == "w1"
+}
+
+test "a walk-in for another service doesn't hold up appointments" {
+  var floor = open_floor()
+  _ = floor.admit("w1", :walk_in, ["pay"], 9h)
+  for n in 1..=3 { _ = floor.admit("a{n}", :appointment, ["rfc"], 9h) }
+  for n in 1..=3 { expect floor.serve_next(rfc) == "a{n}" }
+}
+
+test "at her second stop, a visitor goes ahead of those who came in after her" {
+  var floor = open_floor()
+  _ = floor.admit("ana", :walk_in, ["rfc", "pay"], 9h)
+  _ = floor.admit("beto", :walk_in, ["pay"], 10h)
+  expect floor.serve_next(rfc) == "ana"
+  expect floor.serve_next(payments) == "ana"
+  expect floor.serve_next(payments) == "beto"
+}
+
+test "a clerk who steps away gives up a call, but not a service" {
+  var floor = open_floor()
+  ana = floor.admit("ana", :walk_in, ["rfc"], 9h)
+  _ = floor.admit("beto", :walk_in, ["rfc"], 9h)
+  _ = floor.call_next(rfc, 9h)
+  expect floor.set_duty(rfc, :paused) == ana
+  expect floor.call_next(general, 9h) == ana
+
+  floor.begin_service(general, ana, 9h)
+  expect floor.set_duty(general, :closed) is none
+  expect floor.end_service(general, ana, 10h) == Finished { service: "rfc", took: 1h }
+}
+
+test "a notice from the wrong counter, or sent twice, is rejected" {
+  var floor = open_floor()
+  ana = floor.admit("ana", :walk_in, ["rfc", "rfc"], 9h)
+  expect floor.begin_service(rfc, ana, 9h) fails :not_called_here
+  _ = floor.call_next(rfc, 9h)
+  expect floor.begin_service(general, ana, 9h) fails :not_called_here
+  expect floor.end_service(rfc, ana, 9h) fails :not_served_here
+
+  floor.begin_service(rfc, ana, 9h)
+  expect floor.begin_service(rfc, ana, 9h) fails :not_called_here
+  expect floor.end_service(general, ana, 9h) fails :not_served_here
+  _ = floor.end_service(rfc, ana, 9h)
+  _ = floor.call_next(rfc, 9h)
+  expect floor.end_service(rfc, ana, 9h) fails :not_served_here
+  expect floor.remove(99) fails :unknown_ticket
 }
