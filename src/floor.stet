@@ -15,6 +15,7 @@ pub type Stops = List<Text> where it.size > 0, "needs at least one stop"
 pub type Place =
   | waiting
   | called(counter: CounterId, until: Duration)
+  | recalled(counter: CounterId, until: Duration)
   | served(counter: CounterId, since: Duration)
 
 pub data Visitor {
@@ -31,7 +32,15 @@ pub fn Visitor.next_stop(self) -> Str { @stops[0] }
 pub fn Visitor.counter(self) -> CounterId? {
   match @place {
     :waiting => none
-    :called(counter, _) | :served(counter, _) => counter
+    :called(counter, _) | :recalled(counter, _) | :served(counter, _) => counter
+  }
+}
+
+// When the counter that's calling this visitor will stop waiting for them.
+pub fn Visitor.deadline(self) -> Duration? {
+  match @place {
+    :waiting | :served(_, _) => none
+    :called(_, until) | :recalled(_, until) => until
   }
 }
 
@@ -77,6 +86,11 @@ pub type Floor {
         now.arrived == was.arrived and now.name == was.name and now.kind == was.kind
       }
     }
+  }
+
+  // A ticket only ends at its last stop, at a missed recall, or when it's given up.
+  claim every method except [end_service, expire_call, remove] {
+    every ticket, _ in (old self).visitors { @visitors.has(ticket) }
   }
 
   // Only `call_next` brings a visitor to a counter or changes a counter's run of appointments, so
@@ -320,10 +334,49 @@ pub fn Floor.end_service(edit self, id: CounterId, ticket: Ticket, now: Duration
   finished
 }
 
+pub type Miss = first | second
+
+// Acts on a call that has run out. The first miss brings a recall, and the second ends the ticket.
+pub fn Floor.expire_call(edit self, ticket: Ticket, now: Duration) -> Miss? {
+  spec place = (old @visitors).get(ticket)?.place
+  claim (result == :first) == (place is some(:called(_, until)) and until <= now)
+  claim (result == :second) == (place is some(:recalled(_, until)) and until <= now)
+  claim only_changes(ticket, old self, self)
+  claim match result {
+    none => identical(self, old self)
+    some(:first) => place is some(:called(id, _))
+      and @visitors.get(ticket)
+        == Visitor { ..(old @visitors)[ticket], place: :recalled(id, now + @call_wait) }
+    some(:second) => not @visitors.has(ticket)
+  }
+
+  match (try @visitors.get(ticket)).place {
+    :called(id, until) if until <= now => {
+      // The wait starts now and not at `until`, so a late recall isn't a short one.
+      @visitors[ticket].place = :recalled(id, now + @call_wait)
+      :first
+    }
+    :recalled(_, until) if until <= now => {
+      remove_in_order(edit @visitors, ticket)
+      :second
+    }
+    else => none
+  }
+}
+
+pub fn Floor.next_deadline(self) -> Duration? {
+  @visitors.filter_map((_, visitor) => visitor.deadline()).min()
+}
+
 pub fn Floor.remove(edit self, ticket: Ticket) {
   claim succeeds == (old @visitors).has(ticket)
   claim not @visitors.has(ticket) and only_changes(ticket, old self, self)
 
   if not @visitors.has(ticket) { fail Mismatch.unknown_ticket }
-  @visitors.retain((other, _) => other != ticket)  // Unlike swap_remove, this keeps their order.
+  remove_in_order(edit @visitors, ticket)
+}
+
+// Unlike swap_remove, this leaves the others in order of arrival.
+fn remove_in_order(edit visitors: Map<Ticket, Visitor>, ticket: Ticket) {
+  visitors.retain((other, _) => other != ticket)
 }

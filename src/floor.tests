@@ -128,3 +128,28 @@ test "a notice from the wrong counter, or sent twice, is rejected" {
   expect floor.end_service(rfc, ana, 9h) fails :not_served_here
   expect floor.remove(99) fails :unknown_ticket
 }
+
+test "an absentee is recalled once, gets a whole wait each time, and then loses the ticket" {
+  var floor = open_floor()
+  ana = floor.admit("ana", :walk_in, ["rfc"], 9h)
+  _ = floor.call_next(rfc, 9h)
+  expect floor.next_deadline() == 9h + 1m
+  expect floor.expire_call(ana, 9h + 1m - 1ms) is none
+  expect floor.expire_call(ana, 10h) == :first
+  expect floor.expire_call(ana, 10h + 1m - 1ms) is none
+  expect floor.expire_call(ana, 10h + 1m) == :second
+  expect floor.visitors.is_empty() and floor.next_deadline() is none
+}
+
+test "a visitor who answers the recall is served, and may miss a call at her next stop too" {
+  var floor = open_floor()
+  ana = floor.admit("ana", :walk_in, ["rfc", "pay"], 9h)
+  _ = floor.call_next(rfc, 9h)
+  expect floor.expire_call(ana, 10h) == :first
+  floor.begin_service(rfc, ana, 10h)
+  expect floor.expire_call(ana, 11h) is none
+
+  _ = floor.end_service(rfc, ana, 11h)
+  _ = floor.call_next(payments, 11h)
+  expect floor.expire_call(ana, 12h) == :first
+}
