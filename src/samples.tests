@@ -1,0 +1,16 @@
+// A small hall that the tests share.
+import json
+import ./plan { Plan }
+
+pub const hall_file = """
+  \{
+    "closes": "16:00",
+    "max_appointments_running": 2,
+    "services": \{"rfc": \{"minutes": 10}, "pay": \{"minutes": 5}},
+    "counters": \{"3": ["rfc", "pay"], "1": ["rfc"], "2": ["pay"]}
+  }
+  """
+
+pub fn sample_plan() -> Plan {
+  json.decode_strict<Plan>(hall_file) catch e { panic("{e}") }
+}
