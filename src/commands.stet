@@ -1,0 +1,36 @@
+// The lines that kiosks and clerks send.
+import ./floor { Duty, Stops, Ticket }
+import ./plan { Name }
+
+pub type Command =
+  | walk_in(visitor: Name, stops: Stops)
+  | set_duty(counter: Text, duty: Duty)
+  | here(counter: Text, ticket: Ticket)
+  | done(counter: Text, ticket: Ticket)
+  | leave(ticket: Ticket)
+  | status
+
+pub fn parse(line: Str) -> Command? {
+  words = line.words().list()
+  match words {
+    ["walk-in", visitor, _, ..] => :walk_in(try Name.of(visitor), words[2..].map(word => copy word))
+    ["open", counter] => :set_duty(counter, :open)
+    ["pause", counter] => :set_duty(counter, :paused)
+    ["close", counter] => :set_duty(counter, :closed)
+    ["here", counter, ticket] => :here(counter, try ticket.to_int())
+    ["done", counter, ticket] => :done(counter, try ticket.to_int())
+    ["leave", ticket] => :leave(try ticket.to_int())
+    ["status"] => :status
+    else => none
+  }
+}
+
+expect parse(" walk-in  ana rfc pay ") == :walk_in("ana", ["rfc", "pay"])
+expect parse("pause 2") == :set_duty("2", :paused)
+expect parse("done 2 17") == :done("2", 17)
+
+test "a line with a missing, extra or malformed part is no command" {
+  expect parse(each("walk-in ana", "walk-in a=b rfc", "open", "open 1 2", "here 1 x", "dance"))
+    is none
+  expect parse("leave 99999999999999999999") is none
+}

@@ -1,0 +1,116 @@
+// One day in the hall. It takes commands and the passing of time, and answers with notices.
+import ./commands { Command }
+import ./floor { Counter, CounterId, Duty, Floor, Kind, Stops, Ticket }
+import ./notices { Notice, Rejection }
+import ./plan { Plan }
+
+pub type Day { pub readonly plan: Plan, pub readonly floor: Floor }
+
+pub fn Day.new(plan: Plan) -> Day {
+  // Free counters take turns in this order, which saves the versatile ones for other services.
+  counters = plan.counters
+    .map((name, skills) => Counter { name, skills })
+    .sorted_by(counter => counter.skills.size)
+  call_wait = Duration.from_seconds(plan.call_seconds)
+  Day { plan, floor: Floor.new(counters, plan.max_appointments_running, call_wait) }
+}
+
+// Carries out one line of input, and then has the free counters call.
+pub fn Day.handle(edit self, line: [u8], now: Duration) -> List<Notice> {
+  if line.trim().is_empty() { return [] }
+
+  answer = {
+    text = line.utf8() else fail Rejection.bad_command
+    @apply(commands.parse(text) else fail Rejection.bad_command, now)
+  } catch e {
+    rejection: Rejection = match e {
+      Rejection(reason) => reason
+      floor.Mismatch(:unknown_ticket) => :unknown_ticket
+      floor.Mismatch(:not_called_here) => :not_called_here
+      floor.Mismatch(:not_served_here) => :not_served_here
+    }
+
+    return [:rejected(rejection, line.utf8_lossy())]
+  }
+
+  answer + @make_calls(now)
+}
+
+// Acts on the calls that have run out by now.
+pub fn Day.advance(edit self, now: Duration) -> List<Notice> {
+  var notices = List<Notice>()
+  for id in 0..@floor.counters.size {
+    ticket = @floor.ticket_at(id) else continue
+    counter = copy @floor.counters[id].name
+    match @floor.expire_call(ticket, now) {
+      none => {}
+      some(:first) => notices.push(:recall(ticket, counter, @floor.visitors[ticket].next_stop()))
+      some(:second) => notices.push(:absent(ticket, counter))
+    }
+  }
+
+  notices + @make_calls(now)
+}
+
+fn Day.make_calls(edit self, now: Duration) -> List<Notice> {
+  var notices = List<Notice>()
+  for id in 0..@floor.counters.size {
+    ticket = @floor.call_next(id, now) else continue
+    notices.push(:call(ticket, @floor.counters[id].name, @floor.visitors[ticket].next_stop()))
+  }
+
+  notices
+}
+
+fn Day.apply(edit self, command: Command, now: Duration) -> List<Notice> {
+  match command {
+    :walk_in(visitor, stops) => {
+      if @plan.first_unknown(stops) is not none { fail Rejection.unknown_service }
+      [@check_in(visitor, :walk_in, stops, now)]
+    }
+    :set_duty(counter, duty) => @set_duty(@counter_named(counter), duty)
+    :here(counter, ticket) => {
+      @floor.begin_service(@counter_named(counter), ticket, now)
+      [:serving(ticket, counter)]
+    }
+    :done(counter, ticket) => [@finish_stop(@counter_named(counter), ticket, now)]
+    :leave(ticket) => {
+      @floor.remove(ticket)
+      [:left(ticket)]
+    }
+    :status => @status()
+  }
+}
+
+fn Day.counter_named(self, name: Str) -> CounterId {
+  @floor.counters.find_where(counter => counter.name == name) else fail Rejection.unknown_counter
+}
+
+fn Day.check_in(edit self, name: Str, kind: Kind, stops: Stops, now: Duration) -> Notice {
+  if @floor.ticket_of(name) is some(ticket) { return :refused(name, :already_inside(ticket)) }
+  ticket = @floor.admit(name, kind, stops, now)
+  :ticket(@floor.visitors[ticket])
+}
+
+fn Day.set_duty(edit self, id: CounterId, duty: Duty) -> List<Notice> {
+  withdrawn = @floor.set_duty(id, duty)
+  counter = @floor.counters[id]
+  var notices: List<Notice> = [:counter(counter)]
+  if withdrawn is some(ticket) { notices.push(:withdrawn(ticket, counter.name)) }
+  notices
+}
+
+fn Day.finish_stop(edit self, id: CounterId, ticket: Ticket, now: Duration) -> Notice {
+  _ = @floor.end_service(id, ticket, now)
+  if @floor.visitors.get(ticket) is some(visitor) { :next(visitor) } else { :finished(ticket) }
+}
+
+// All that a display needs to draw itself again.
+pub fn Day.status(self) -> List<Notice> {
+  var notices = @floor.counters.map(counter => Notice.counter(counter))
+  for _, visitor in @floor.visitors {
+    notices.push(:inside(visitor, visitor.counter().map(id => copy @floor.counters[id].name)))
+  }
+
+  notices
+}

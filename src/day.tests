@@ -1,0 +1,75 @@
+import ./samples { sample_plan }
+
+fn lines_of(notices: [Notice]) -> List<Text> { notices.map(notice => notice.line()) }
+
+// Sends commands that are separated by "; ", and returns the answer to the last.
+fn Day.send(edit self, now: Duration, script: Str) -> List<Text> {
+  var answer = List<Text>()
+  for line in script.split_text("; ") { answer = lines_of(@handle(line, now)) }
+  answer
+}
+
+test "a visitor is carried through two counters" {
+  var day = Day.new(sample_plan())
+  expect day.send(9h, "open 1; open 2; walk-in ana rfc pay") == [
+    "ticket ticket=1 visitor=ana kind=walk_in arrived=09:00:00 stops=rfc,pay",
+    "call ticket=1 counter=1 service=rfc",
+  ]
+  expect day.send(9h, "here 1 1") == ["serving ticket=1 counter=1"]
+  expect day.send(9h + 10m, "done 1 1")
+    == ["next ticket=1 service=pay", "call ticket=1 counter=2 service=pay"]
+  expect day.send(9h + 11m, "status").last()
+    == "inside ticket=1 visitor=ana kind=walk_in arrived=09:00:00 stops=pay place=called counter=2"
+  expect day.send(9h + 15m, "here 2 1; done 2 1") == ["finished ticket=1"]
+}
+
+test "of two free counters, the one with fewer skills calls" {
+  var day = Day.new(sample_plan())
+  expect day.send(9h, "open 3; open 1; walk-in ana rfc").has("call ticket=1 counter=1 service=rfc")
+}
+
+test "after a missed recall, the counter calls the next visitor" {
+  var day = Day.new(sample_plan())
+  _ = day.send(9h, "open 1; walk-in ana rfc; walk-in beto rfc")
+  expect day.advance(9h + 59s).is_empty()
+  expect lines_of(day.advance(9h + 1m)) == ["recall ticket=1 counter=1 service=rfc"]
+  expect lines_of(day.advance(9h + 2m))
+    == ["absent ticket=1 counter=1", "call ticket=2 counter=1 service=rfc"]
+}
+
+test "a call that's withdrawn goes to another counter" {
+  var day = Day.new(sample_plan())
+  expect day.send(9h, "open 1; open 3; walk-in ana rfc; pause 1") == [
+    "counter counter=1 duty=paused",
+    "withdrawn ticket=1 counter=1",
+    "call ticket=1 counter=3 service=rfc",
+  ]
+}
+
+test "nobody gets a second ticket until they've left" {
+  var day = Day.new(sample_plan())
+  expect day.send(9h, "open 1; walk-in ana rfc; walk-in ana rfc")
+    == ["refused visitor=ana reason=already_inside ticket=1"]
+  expect day.send(9h, "leave 1") == ["left ticket=1"]
+  expect day.send(9h, "walk-in ana rfc").has("call ticket=2 counter=1 service=rfc")
+}
+
+test "a line that makes no sense is rejected, and changes nothing" {
+  var day = Day.new(sample_plan())
+  _ = day.send(9h, "open 1; walk-in ana rfc")
+  before = copy day
+  for (line, reason) in [
+    ("dance", "bad_command"),
+    ("walk-in beto rfc visa", "unknown_service"),
+    ("open 9", "unknown_counter"),
+    ("leave 7", "unknown_ticket"),
+    ("here 2 1", "not_called_here"),
+    ("done 1 1", "not_served_here"),
+  ] {
+    expect day.send(9h, line) == ["rejected reason={reason} line=\"{line}\""]
+  }
+
+  expect lines_of(day.handle([0xff, 0x1b], 9h))
+    == ["rejected reason=bad_command line=\"\u{fffd}\u{fffd}\""]
+  expect day.send(9h, "  ").is_empty() and day == before
+}

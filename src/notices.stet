@@ -1,0 +1,72 @@
+// The lines that the worker prints, for displays, kiosks and clerks.
+import json
+import printf
+import ./floor { Counter, Ticket, Visitor }
+
+// Why someone got no ticket.
+pub type Refusal = already_inside(Ticket)
+
+// Why a line was ignored.
+pub type Rejection =
+  | bad_command
+  | unknown_service
+  | unknown_counter
+  | unknown_ticket
+  | not_called_here
+  | not_served_here
+
+pub type Notice =
+  | ticket(Visitor)
+  | refused(visitor: Text, Refusal)
+  | counter(Counter)
+  | call(ticket: Ticket, counter: Text, service: Text)
+  | recall(ticket: Ticket, counter: Text, service: Text)
+  | withdrawn(ticket: Ticket, counter: Text)
+  | absent(ticket: Ticket, counter: Text)
+  | serving(ticket: Ticket, counter: Text)
+  | next(Visitor)
+  | finished(Ticket)
+  | left(Ticket)
+  | inside(Visitor, counter: Text?)
+  | rejected(Rejection, line: Text)
+
+// A time of day, such as 09:05:00. After midnight the hours go on from 24.
+pub fn clock_text(time: Duration) -> Text {
+  seconds = time.seconds()
+  "{(seconds / 3600).zero_pad(2)}:{(seconds / 60 % 60).zero_pad(2)}:{(seconds % 60).zero_pad(2)}"
+}
+
+fn Refusal.fields(self) -> Text {
+  match self {
+    :already_inside(ticket) => "reason=already_inside ticket={ticket}"
+  }
+}
+
+fn visitor_fields(visitor: Visitor) -> Text {
+  "ticket={visitor.ticket} visitor={visitor.name} kind={visitor.kind.name}"
+    + " arrived={clock_text(visitor.arrived)} stops={visitor.stops.join(",")}"
+}
+
+pub fn Notice.line(self) -> Text {
+  match self {
+    :ticket(visitor) => "ticket {visitor_fields(visitor)}"
+    :refused(visitor, refusal) => "refused visitor={visitor} {refusal.fields()}"
+    :counter(counter) => "counter counter={counter.name} duty={counter.duty.name}"
+    :call(ticket, counter, service) => "call ticket={ticket} counter={counter} service={service}"
+    :recall(ticket, counter, service) =>
+      "recall ticket={ticket} counter={counter} service={service}"
+    :withdrawn(ticket, counter) => "withdrawn ticket={ticket} counter={counter}"
+    :absent(ticket, counter) => "absent ticket={ticket} counter={counter}"
+    :serving(ticket, counter) => "serving ticket={ticket} counter={counter}"
+    :next(visitor) => "next ticket={visitor.ticket} service={visitor.next_stop()}"
+    :finished(ticket) => "finished ticket={ticket}"
+    :left(ticket) => "left ticket={ticket}"
+    :inside(visitor, none) => "inside {visitor_fields(visitor)} place=waiting"
+    :inside(visitor, some(counter)) =>
+      "inside {visitor_fields(visitor)} place={visitor.place.name} counter={counter}"
+    :rejected(rejection, line) =>
+      "rejected reason={rejection.name} line={json.quote(printf.replace_control_chars(line))}"
+  }
+}
+
+expect clock_text(9h + 5m + 7999ms) == "09:05:07" and clock_text(25h) == "25:00:00"
