@@ -107,10 +107,11 @@ fn Day.finish_stop(edit self, id: CounterId, ticket: Ticket, now: Duration) -> N
 
 // All that a display needs to draw itself again.
 pub fn Day.status(self) -> List<Notice> {
-  var notices = @floor.counters.map(counter => Notice.counter(counter))
-  for _, visitor in @floor.visitors {
-    notices.push(:inside(visitor, visitor.counter().map(id => copy @floor.counters[id].name)))
-  }
+  @floor.counters.map(counter => Notice.counter(counter)) + @visitors_inside()
+}
 
-  notices
+pub fn Day.visitors_inside(self) -> List<Notice> {
+  @floor.visitors.map((_, visitor) => {
+    Notice.inside(visitor, visitor.counter().map(id => copy @floor.counters[id].name))
+  })
 }

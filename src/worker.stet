@@ -1,0 +1,66 @@
+// The loop that waits for input and for every counter's call at once, and prints what follows.
+import io
+import streams
+import system
+import tasks
+import ./day { Day }
+import ./notices { Notice, clock_text }
+
+// The time of day in the hall. It's set once and then only counts, so that a step in the system's
+// clock can't cut a call short or put a newcomer ahead in line.
+pub type HallClock { start: Duration, started: MonotonicTime }
+
+pub fn HallClock.new(start: Duration) -> HallClock {
+  HallClock { start, started: Clock.monotonic() }
+}
+
+fn HallClock.now(self) -> Duration { @start + (Clock.monotonic() - @started) }
+
+pub type Failure = input_lost(Text) | output_lost(Text)
+
+type Input = bytes(List<u8>) | ended | nothing
+
+fn wait_for_input(at_most: Duration) -> Input {
+  // Even when a call is overdue, input that's already there comes first. It may say who has come.
+  (answer, _) = tasks.race(() => Stdin.read(1 << 16), () => tasks.sleep(max(at_most, 10ms)))
+  match take answer {
+    :ok(bytes) => :bytes(bytes)
+    :closed => :ended
+    :timed_out | :canceled => :nothing
+    :failed(cause) => fail Failure.input_lost("{cause}")
+    :malformed => fail Failure.input_lost("the read broke")
+  }
+}
+
+fn announce(notices: [Notice], now: Duration) {
+  if notices.is_empty() { return }
+  text = notices.map(notice => "{clock_text(now)} {notice.line()}\n").join("")
+
+  // What has been decided is printed, even if a signal has come.
+  tasks.uncanceled(forever, () => io.write_stdout(text)) catch e { fail Failure.output_lost("{e}") }
+}
+
+// Runs the day until the input ends or the task is canceled.
+pub fn run(edit day: Day, clock: HallClock) {
+  var lines = streams.LineReader.new(system.no_limit), has_input_ended = false
+  while not has_input_ended and not tasks.is_canceled() {
+    var chunk = List<u8>()
+    match wait_for_input(day.floor.next_deadline().map(due => due - clock.now()) else forever) {
+      :bytes(bytes) => chunk = bytes
+      :ended => has_input_ended = true
+      :nothing => {}
+    }
+
+    now = clock.now()
+    var notices = List<Notice>()
+    while lines.next_from_buffer(edit chunk, has_input_ended) catch _ {
+      panic("lines have no limit")
+    } {
+      notices += day.handle(lines.line(), now)
+    }
+
+    announce(notices + day.advance(now), now)
+  }
+
+  announce(day.visitors_inside(), clock.now())
+}
