@@ -4,6 +4,7 @@ import ./plan { Name }
 
 pub type Command =
   | walk_in(visitor: Name, stops: Stops)
+  | appointment(visitor: Name)
   | set_duty(counter: Text, duty: Duty)
   | here(counter: Text, ticket: Ticket)
   | done(counter: Text, ticket: Ticket)
@@ -14,6 +15,7 @@ pub fn parse(line: Str) -> Command? {
   words = line.words().list()
   match words {
     ["walk-in", visitor, _, ..] => :walk_in(try Name.of(visitor), words[2..].map(word => copy word))
+    ["appointment", visitor] => :appointment(try Name.of(visitor))
     ["open", counter] => :set_duty(counter, :open)
     ["pause", counter] => :set_duty(counter, :paused)
     ["close", counter] => :set_duty(counter, :closed)

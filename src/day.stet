@@ -1,10 +1,14 @@
 // One day in the hall. It takes commands and the passing of time, and answers with notices.
 import ./commands { Command }
 import ./floor { Counter, CounterId, Duty, Floor, Kind, Stops, Ticket }
-import ./notices { Notice, Rejection }
+import ./notices { Notice, Refusal, Rejection }
 import ./plan { Plan }
 
-pub type Day { pub readonly plan: Plan, pub readonly floor: Floor }
+pub type Day {
+  pub readonly plan: Plan,
+  pub readonly floor: Floor,
+  used_appointments: Set<Text> = Set(),
+}
 
 pub fn Day.new(plan: Plan) -> Day {
   // Free counters take turns in this order, which saves the versatile ones for other services.
@@ -66,8 +70,9 @@ fn Day.apply(edit self, command: Command, now: Duration) -> List<Notice> {
   match command {
     :walk_in(visitor, stops) => {
       if @plan.first_unknown(stops) is not none { fail Rejection.unknown_service }
-      [@check_in(visitor, :walk_in, stops, now)]
+      [@check_in(visitor, stops, now)]
     }
+    :appointment(visitor) => [@check_in(visitor, none, now)]
     :set_duty(counter, duty) => @set_duty(@counter_named(counter), duty)
     :here(counter, ticket) => {
       @floor.begin_service(@counter_named(counter), ticket, now)
@@ -86,10 +91,32 @@ fn Day.counter_named(self, name: Str) -> CounterId {
   @floor.counters.find_where(counter => counter.name == name) else fail Rejection.unknown_counter
 }
 
-fn Day.check_in(edit self, name: Str, kind: Kind, stops: Stops, now: Duration) -> Notice {
-  if @floor.ticket_of(name) is some(ticket) { return :refused(name, :already_inside(ticket)) }
-  ticket = @floor.admit(name, kind, stops, now)
+// A walk-in names their stops, and an appointment's are in the hall file.
+fn Day.check_in(edit self, name: Str, stops: Stops?, now: Duration) -> Notice {
+  ticket = {
+    if @floor.ticket_of(name) is some(held) { fail Refusal.already_inside(held) }
+    if stops is some(named) { @admit(name, :walk_in, named, now) } else { @admit_booked(name, now) }
+  } catch refusal {
+    return :refused(name, refusal)
+  }
+
   :ticket(@floor.visitors[ticket])
+}
+
+fn Day.admit_booked(edit self, name: Str, now: Duration) -> Ticket {
+  appointment = @plan.appointments.get(name) else fail Refusal.no_appointment
+  if @used_appointments.has(name) { fail Refusal.appointment_used }
+  begins = @plan.check_in_begins(appointment)
+  if now < begins { fail Refusal.too_early(begins) }
+
+  kind: Kind = if @plan.is_late(appointment, now) { :walk_in } else { :appointment }
+  ticket = @admit(name, kind, appointment.stops, now)
+  @used_appointments.add(name)
+  ticket
+}
+
+fn Day.admit(edit self, name: Str, kind: Kind, stops: Stops, now: Duration) -> Ticket {
+  @floor.admit(name, kind, stops, now)
 }
 
 fn Day.set_duty(edit self, id: CounterId, duty: Duty) -> List<Notice> {

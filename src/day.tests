@@ -73,3 +73,27 @@ test "a line that makes no sense is rejected, and changes nothing" {
     == ["rejected reason=bad_command line=\"\u{fffd}\u{fffd}\""]
   expect day.send(9h, "  ").is_empty() and day == before
 }
+
+test "an appointment holds from 30 minutes before its time until 10 minutes after" {
+  var day = Day.new(sample_plan())
+  expect day.send(13h + 30m - 1ms, "appointment eva")
+    == ["refused visitor=eva reason=too_early until=13:30:00"]
+  _ = day.send(each(13h + 30m, 14h + 10m), "appointment eva")
+  expect day.floor.visitors[1].kind == :appointment
+    and day.floor.visitors[1].stops == ["pay", "rfc"]
+}
+
+test "someone who is later than that waits as a walk-in" {
+  var day = Day.new(sample_plan())
+  _ = day.send(14h + 10m + 1ms, "open 3; appointment eva")
+  expect day.floor.visitors[1].kind == :walk_in
+}
+
+test "an appointment gives one ticket, to the person who has it" {
+  var day = Day.new(sample_plan())
+  expect day.send(14h, "appointment ana") == ["refused visitor=ana reason=no_appointment"]
+  expect day.send(14h, "appointment eva; appointment eva")
+    == ["refused visitor=eva reason=already_inside ticket=1"]
+  expect day.send(14h, "leave 1; appointment eva")
+    == ["refused visitor=eva reason=appointment_used"]
+}

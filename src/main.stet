@@ -13,11 +13,11 @@ import ./plan { Plan, since_midnight }
 import ./worker { HallClock }
 
 // Calls a service hall's visitors to its counters. It reads these commands, one on each line:
-//   walk-in VISITOR SERVICE...   leave TICKET   status
+//   walk-in VISITOR SERVICE...   appointment VISITOR   leave TICKET   status
 //   open COUNTER   pause COUNTER   close COUNTER
 //   here COUNTER TICKET   done COUNTER TICKET
 data Options {
-  hall: cli.File,    // the day's services, counters and settings, in JSON
+  hall: cli.File,    // the day's services, counters and appointments, in JSON
   time: TimeOfDay?,  // start the hall's clock at this time, for a drill
 }
 

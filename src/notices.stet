@@ -4,7 +4,11 @@ import printf
 import ./floor { Counter, Ticket, Visitor }
 
 // Why someone got no ticket.
-pub type Refusal = already_inside(Ticket)
+pub type Refusal =
+  | already_inside(Ticket)
+  | no_appointment
+  | appointment_used
+  | too_early(until: Duration)
 
 // Why a line was ignored.
 pub type Rejection =
@@ -39,6 +43,9 @@ pub fn clock_text(time: Duration) -> Text {
 fn Refusal.fields(self) -> Text {
   match self {
     :already_inside(ticket) => "reason=already_inside ticket={ticket}"
+    :no_appointment => "reason=no_appointment"
+    :appointment_used => "reason=appointment_used"
+    :too_early(until) => "reason=too_early until={clock_text(until)}"
   }
 }
 

@@ -29,3 +29,10 @@ test "a name may have accents, but nothing that could forge a notice" {
   expect is_name("MUÑO800101") and is_name("e.firma")
   expect not is_name(each("", "a b", "a\nb", "a=b", "a,b", "a\"", "a\u{1b}", "a\u{a0}b"))
 }
+
+test "an appointment needs known stops, and a time before closing" {
+  expect problem_with(`["pay", "rfc"]`, `["visa"]`)
+    == "eva's appointment needs visa, which isn't a service"
+  expect problem_with(`["pay", "rfc"]`, "[]") is some(problem) and problem.contains("at least one")
+  expect problem_with("14:00", "16:00") == "eva's appointment isn't before closing time"
+}
