@@ -1,0 +1,85 @@
+// Plays out the rest of the day, supposing that everyone comes when called and that each service
+// takes its expected time. It follows the floor's order of calling, but keeps a heap for each line,
+// because it runs many times for each real event.
+import ./floor { Kind }
+
+// A service's position in `Rehearsal.durations`.
+pub type ServiceId = Size
+
+pub data Desk { skills: List<ServiceId>, free_at: Duration, appointments_running: Int }
+
+// Someone who will join the line for their first stop at `ready`.
+pub data Party { kind: Kind, stops: List<ServiceId>, ready: Duration }
+
+pub data Rehearsal {
+  durations: List<Duration>,
+  max_appointments_running: Int,
+  desks: List<Desk>,
+  parties: List<Party>,  // In order of arrival, within each kind.
+}
+
+// The parties of one kind that wait for each service, by their positions in `Rehearsal.parties`.
+type Lines { by_service: List<Heap<Int>> }
+
+fn Lines.new(services: Size) -> Lines {
+  Lines { by_service: List.filled_by(services, _ => Heap<Int>()) }
+}
+
+fn Lines.join(edit self, service: ServiceId, party: Int) {
+  @by_service[service].push(party, (a, b) => a < b)
+}
+
+// Removes the earliest party that waits for any of these services.
+fn Lines.take_first(edit self, skills: [ServiceId]) -> Int? {
+  service = try skills.min_by(skill => @by_service[skill].peek() else Int.max_value())
+  @by_service[service].pop((a, b) => a < b)
+}
+
+// For each party, when they're called to each stop. A list ends early at a stop that no desk
+// handles.
+pub fn Rehearsal.call_times(self, start: Duration) -> List<List<Duration>> {
+  var calls = @parties.map(_ => List<Duration>()), desks = copy @desks
+  var appointments = Lines.new(@durations.size), walk_ins = Lines.new(@durations.size)
+  var on_the_way = Heap<(Duration, Int)>()
+  for id, party in @parties { on_the_way.push((party.ready, id), (a, b) => a < b) }
+
+  var now = start
+  loop {
+    while on_the_way.peek() is some((ready, id)) and ready <= now {
+      if @parties[id].stops.get(calls[id].size) is some(service) {
+        edit lines = if @parties[id].kind is :appointment { appointments } else { walk_ins }
+        lines.join(service, id)
+      }
+
+      on_the_way.pop((a, b) => a < b)
+    }
+
+    for edit desk in desks {
+      if desk.free_at > now { continue }
+      chosen = if desk.appointments_running < @max_appointments_running {
+        appointments.take_first(desk.skills) else walk_ins.take_first(desk.skills)
+      } else {
+        walk_ins.take_first(desk.skills) else appointments.take_first(desk.skills)
+      }
+
+      id = chosen else continue
+      party = @parties[id]
+      desk.appointments_running = if party.kind is :appointment {
+        desk.appointments_running + 1
+      } else {
+        0
+      }
+
+      desk.free_at = now + @durations[party.stops[calls[id].size]]
+      calls[id].push(now)
+      on_the_way.push((desk.free_at, id), (a, b) => a < b)
+    }
+
+    var next = on_the_way.peek()?.0
+    for desk in desks {
+      if desk.free_at > now { next = min(desk.free_at, next else desk.free_at) }
+    }
+
+    now = next else return calls
+  }
+}

@@ -1,0 +1,76 @@
+import ./floor { Counter, Floor }
+
+test "two desks share a line, and a second stop waits for the first" {
+  rehearsal = Rehearsal {
+    durations: [10m, 5m, 1m],
+    max_appointments_running: 2,
+    desks: [
+      Desk { skills: [0], free_at: 9h + 3m, appointments_running: 0 },
+      Desk { skills: [0, 1], free_at: 9h, appointments_running: 0 },
+    ],
+    parties: [
+      Party { kind: :walk_in, stops: [0, 1], ready: 9h },
+      Party { kind: :walk_in, stops: [0, 2, 0], ready: 9h },
+      Party { kind: :walk_in, stops: [1], ready: 9h },
+    ],
+  }
+
+  expect rehearsal.call_times(9h) == [[9h, 9h + 10m], [9h + 3m], [9h + 15m]]
+}
+
+type Skill = Int where 0 <= it <= 2
+type Skills = List<Skill> where 1 <= it.size <= 3
+type Limit = Int where 1 <= it <= 3
+
+fn names(skills: [Skill]) -> List<Text> { skills.map(skill => "{skill}") }
+
+test "it foresees what the real floor does" (
+  desks: List<Skills>,
+  parties: List<(Kind, Skills)>,
+  limit: Limit,
+) {
+  durations: List<Duration> = [1m, 2m, 3m]
+  var hall = Floor.new(
+    desks.map(skills => Counter { name: "", skills: names(skills), duty: :open }),
+    limit,
+    1m,
+  )
+  var calls = parties.map(_ => List<Duration>())
+
+  // A party arrives each minute, and nobody needs more than nine.
+  for minute in 0..parties.size * 10 {
+    now = 1m * minute
+    for id in 0..desks.size {
+      ticket = hall.ticket_at(id) else continue
+      done = calls[ticket - 1].size - 1
+      if calls[ticket - 1][done] + durations[parties[ticket - 1].1[done]] == now {
+        _ = hall.end_service(id, ticket, now)
+      }
+    }
+
+    if parties.get(minute) is some((kind, stops)) {
+      _ = hall.admit("{minute}", kind, names(stops), now)
+    }
+
+    for id in 0..desks.size {
+      ticket = hall.call_next(id, now) else continue
+      hall.begin_service(id, ticket, now)
+      calls[ticket - 1].push(now)
+    }
+  }
+
+  rehearsal = Rehearsal {
+    durations,
+    max_appointments_running: limit,
+    desks: desks.map(skills => Desk {
+      skills: skills.map(s => s),
+      free_at: 0s,
+      appointments_running: 0,
+    }),
+    parties: List.filled_by(parties.size, at => {
+      Party { kind: parties[at].0, stops: parties[at].1.map(s => s), ready: 1m * at }
+    }),
+  }
+
+  expect rehearsal.call_times(0s) == calls
+}
