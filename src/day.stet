@@ -1,12 +1,15 @@
 // One day in the hall. It takes commands and the passing of time, and answers with notices.
 import ./commands { Command }
 import ./floor { Counter, CounterId, Duty, Floor, Kind, Stops, Ticket }
-import ./notices { Notice, Refusal, Rejection }
+import ./forecast { Forecast }
+import ./notices { Board, Notice, Refusal, Rejection, WaitMinutes, whole_minutes }
+import ./pace { Pace }
 import ./plan { Plan }
 
 pub type Day {
   pub readonly plan: Plan,
   pub readonly floor: Floor,
+  pace: Pace,
   used_appointments: Set<Text> = Set(),
 }
 
@@ -16,7 +19,11 @@ pub fn Day.new(plan: Plan) -> Day {
     .map((name, skills) => Counter { name, skills })
     .sorted_by(counter => counter.skills.size)
   call_wait = Duration.from_seconds(plan.call_seconds)
-  Day { plan, floor: Floor.new(counters, plan.max_appointments_running, call_wait) }
+  Day {
+    plan,
+    pace: Pace.new(plan),
+    floor: Floor.new(counters, plan.max_appointments_running, call_wait),
+  }
 }
 
 // Carries out one line of input, and then has the free counters call.
@@ -83,7 +90,7 @@ fn Day.apply(edit self, command: Command, now: Duration) -> List<Notice> {
       @floor.remove(ticket)
       [:left(ticket)]
     }
-    :status => @status()
+    :status => @status(now)
   }
 }
 
@@ -100,7 +107,7 @@ fn Day.check_in(edit self, name: Str, stops: Stops?, now: Duration) -> Notice {
     return :refused(name, refusal)
   }
 
-  :ticket(@floor.visitors[ticket])
+  :ticket(@floor.visitors[ticket], @wait_of(ticket, now))
 }
 
 fn Day.admit_booked(edit self, name: Str, now: Duration) -> Ticket {
@@ -128,17 +135,48 @@ fn Day.set_duty(edit self, id: CounterId, duty: Duty) -> List<Notice> {
 }
 
 fn Day.finish_stop(edit self, id: CounterId, ticket: Ticket, now: Duration) -> Notice {
-  _ = @floor.end_service(id, ticket, now)
-  if @floor.visitors.get(ticket) is some(visitor) { :next(visitor) } else { :finished(ticket) }
+  finished = @floor.end_service(id, ticket, now)
+  @pace.record(finished.service, finished.took)
+  visitor = @floor.visitors.get(ticket) else return :finished(ticket)
+  :next(visitor, @wait_of(ticket, now))
+}
+
+fn Day.forecast(self, now: Duration) -> Forecast {
+  booked = @plan.appointments.filter_map((name, appointment) => {
+    if @used_appointments.has(name) or @plan.is_late(appointment, now) { none } else { appointment }
+  })
+
+  Forecast.new(@plan, @floor, @pace, booked, now)
+}
+
+fn Day.wait_of(self, ticket: Ticket, now: Duration) -> WaitMinutes {
+  whole_minutes(@forecast(now).waits().get(ticket))
+}
+
+pub fn Day.boards(self, now: Duration) -> List<Notice> {
+  outlook = @forecast(now)
+  @plan.services.map((service, _) => Notice.board(Board {
+    service,
+    waiting: @floor.visitors.count((_, v) => v.place is :waiting and v.next_stop() == service),
+    wait: whole_minutes(outlook.walk_in_wait(service)),
+  }))
 }
 
 // All that a display needs to draw itself again.
-pub fn Day.status(self) -> List<Notice> {
-  @floor.counters.map(counter => Notice.counter(counter)) + @visitors_inside()
+pub fn Day.status(self, now: Duration) -> List<Notice> {
+  @floor.counters.map(counter => Notice.counter(counter)) + @boards(now) + @visitors_inside(now)
 }
 
-pub fn Day.visitors_inside(self) -> List<Notice> {
-  @floor.visitors.map((_, visitor) => {
-    Notice.inside(visitor, visitor.counter().map(id => copy @floor.counters[id].name))
+pub fn Day.visitors_inside(self, now: Duration) -> List<Notice> {
+  waits = @forecast(now).waits()
+  @floor.visitors.map((ticket, visitor) => match visitor.counter() {
+    none => Notice.in_line(visitor, whole_minutes(waits.get(ticket)))
+    some(id) => Notice.at_counter(visitor, @floor.counters[id].name)
   })
+}
+
+// When `advance` or `boards` may next have something new, even if no input comes.
+pub fn Day.next_wake(self, now: Duration) -> Duration {
+  next_minute = now.round_down(1m) + 1m
+  min(next_minute, @floor.next_deadline() else next_minute)
 }

@@ -12,12 +12,12 @@ fn Day.send(edit self, now: Duration, script: Str) -> List<Text> {
 test "a visitor is carried through two counters" {
   var day = Day.new(sample_plan())
   expect day.send(9h, "open 1; open 2; walk-in ana rfc pay") == [
-    "ticket ticket=1 visitor=ana kind=walk_in arrived=09:00:00 stops=rfc,pay",
+    "ticket ticket=1 visitor=ana kind=walk_in arrived=09:00:00 stops=rfc,pay wait=0m",
     "call ticket=1 counter=1 service=rfc",
   ]
   expect day.send(9h, "here 1 1") == ["serving ticket=1 counter=1"]
   expect day.send(9h + 10m, "done 1 1")
-    == ["next ticket=1 service=pay", "call ticket=1 counter=2 service=pay"]
+    == ["next ticket=1 service=pay wait=0m", "call ticket=1 counter=2 service=pay"]
   expect day.send(9h + 11m, "status").last()
     == "inside ticket=1 visitor=ana kind=walk_in arrived=09:00:00 stops=pay place=called counter=2"
   expect day.send(9h + 15m, "here 2 1; done 2 1") == ["finished ticket=1"]
@@ -96,4 +96,38 @@ test "an appointment gives one ticket, to the person who has it" {
     == ["refused visitor=eva reason=already_inside ticket=1"]
   expect day.send(14h, "leave 1; appointment eva")
     == ["refused visitor=eva reason=appointment_used"]
+}
+
+// The wait that the board shows for a service.
+fn Day.board_wait(self, service: Str, now: Duration) -> Int? {
+  for notice in @boards(now) {
+    if notice is :board(board) and board.service == service { return board.wait }
+  }
+
+  panic("every service has a board")
+}
+
+test "a wait counts down, follows recent service times, and is never nothing at a busy counter" {
+  var day = Day.new(sample_plan())
+  _ = day.send(9h, "open 1; walk-in ana rfc; here 1 1")
+  expect day.board_wait("rfc", 9h + 4m) == 6 and day.board_wait("rfc", 9h + 29m) == 1
+
+  // One visit of 30 minutes takes the mean from 10 to 12.
+  _ = day.send(9h + 30m, "walk-in beto rfc; walk-in caro rfc; done 1 1")
+  expect day.board_wait("rfc", 9h + 30m) == 24
+}
+
+test "a wait is unknown while no open counter handles the service" {
+  var day = Day.new(sample_plan())
+  expect day.send(9h, "open 2; pause 1; walk-in ana rfc")[0].ends_with("wait=unknown")
+  expect day.board_wait("rfc", 9h) is none and day.board_wait("pay", 9h) == 0
+}
+
+test "a walk-in's wait allows for appointments to come, and theirs skips the line" {
+  var day = Day.new(sample_plan())
+  _ = day.send(13h + 55m, "open 3; walk-in ana rfc; here 3 1")
+
+  // That's ten minutes for ana, and then five and ten for eva.
+  expect day.send(13h + 55m, "walk-in beto rfc")[0].ends_with("wait=25m")
+  expect day.send(14h, "appointment eva")[0].ends_with("wait=5m")
 }

@@ -101,3 +101,18 @@ test "a bad hall file or option stops it from starting" with scenarios {
     expect run_command(each("missing.json", "hall.json --time noon", "")).exit_code == 2
   })
 }
+
+test "a board is printed when it changes, even with no input" with scenarios {
+  with_tool(() => {
+    hall = start_command("hall.json --time 09:00:30")
+    send(hall, "open 1; walk-in ana rfc; here 1 1; walk-in beto rfc")
+    wait(3m)
+    expect printed(hall, ["board"]) == [
+      "09:00:30 board service=rfc waiting=0 wait=unknown",
+      "09:00:30 board service=pay waiting=0 wait=unknown",
+      "09:00:30 board service=rfc waiting=1 wait=20m",
+      "09:02:00 board service=rfc waiting=1 wait=19m",
+      "09:03:00 board service=rfc waiting=1 wait=18m",
+    ]
+  })
+}

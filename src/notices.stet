@@ -19,8 +19,16 @@ pub type Rejection =
   | not_called_here
   | not_served_here
 
+// What the hall's display shows for one service.
+pub data Board { service: Text, waiting: Int, wait: WaitMinutes }
+
+// A wait is unknown while no open counter handles the service.
+pub type WaitMinutes = Int?
+
+pub fn whole_minutes(wait: Duration?) -> WaitMinutes { wait.map(time => time.round_up(1m) / 1m) }
+
 pub type Notice =
-  | ticket(Visitor)
+  | ticket(Visitor, WaitMinutes)
   | refused(visitor: Text, Refusal)
   | counter(Counter)
   | call(ticket: Ticket, counter: Text, service: Text)
@@ -28,10 +36,12 @@ pub type Notice =
   | withdrawn(ticket: Ticket, counter: Text)
   | absent(ticket: Ticket, counter: Text)
   | serving(ticket: Ticket, counter: Text)
-  | next(Visitor)
+  | next(Visitor, WaitMinutes)
   | finished(Ticket)
   | left(Ticket)
-  | inside(Visitor, counter: Text?)
+  | in_line(Visitor, WaitMinutes)
+  | at_counter(Visitor, counter: Text)
+  | board(Board)
   | rejected(Rejection, line: Text)
 
 // A time of day, such as 09:05:00. After midnight the hours go on from 24.
@@ -54,9 +64,13 @@ fn visitor_fields(visitor: Visitor) -> Text {
     + " arrived={clock_text(visitor.arrived)} stops={visitor.stops.join(",")}"
 }
 
+fn wait_field(wait: WaitMinutes) -> Text {
+  if wait is some(minutes) { "wait={minutes}m" } else { "wait=unknown" }
+}
+
 pub fn Notice.line(self) -> Text {
   match self {
-    :ticket(visitor) => "ticket {visitor_fields(visitor)}"
+    :ticket(visitor, wait) => "ticket {visitor_fields(visitor)} {wait_field(wait)}"
     :refused(visitor, refusal) => "refused visitor={visitor} {refusal.fields()}"
     :counter(counter) => "counter counter={counter.name} duty={counter.duty.name}"
     :call(ticket, counter, service) => "call ticket={ticket} counter={counter} service={service}"
@@ -65,12 +79,15 @@ pub fn Notice.line(self) -> Text {
     :withdrawn(ticket, counter) => "withdrawn ticket={ticket} counter={counter}"
     :absent(ticket, counter) => "absent ticket={ticket} counter={counter}"
     :serving(ticket, counter) => "serving ticket={ticket} counter={counter}"
-    :next(visitor) => "next ticket={visitor.ticket} service={visitor.next_stop()}"
+    :next(visitor, wait) =>
+      "next ticket={visitor.ticket} service={visitor.next_stop()} {wait_field(wait)}"
     :finished(ticket) => "finished ticket={ticket}"
     :left(ticket) => "left ticket={ticket}"
-    :inside(visitor, none) => "inside {visitor_fields(visitor)} place=waiting"
-    :inside(visitor, some(counter)) =>
+    :in_line(visitor, wait) => "inside {visitor_fields(visitor)} place=waiting {wait_field(wait)}"
+    :at_counter(visitor, counter) =>
       "inside {visitor_fields(visitor)} place={visitor.place.name} counter={counter}"
+    :board(board) =>
+      "board service={board.service} waiting={board.waiting} {wait_field(board.wait)}"
     :rejected(rejection, line) =>
       "rejected reason={rejection.name} line={json.quote(printf.replace_control_chars(line))}"
   }

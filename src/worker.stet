@@ -40,27 +40,39 @@ fn announce(notices: [Notice], now: Duration) {
   tasks.uncanceled(forever, () => io.write_stdout(text)) catch e { fail Failure.output_lost("{e}") }
 }
 
-// Runs the day until the input ends or the task is canceled.
-pub fn run(edit day: Day, clock: HallClock) {
-  var lines = streams.LineReader.new(system.no_limit), has_input_ended = false
-  while not has_input_ended and not tasks.is_canceled() {
-    var chunk = List<u8>()
-    match wait_for_input(day.floor.next_deadline().map(due => due - clock.now()) else forever) {
-      :bytes(bytes) => chunk = bytes
-      :ended => has_input_ended = true
-      :nothing => {}
-    }
+// Splits input into lines, and keeps an unfinished one for later.
+type Inbox { lines: streams.LineReader, has_ended: Bool = false }
 
-    now = clock.now()
-    var notices = List<Notice>()
-    while lines.next_from_buffer(edit chunk, has_input_ended) catch _ {
-      panic("lines have no limit")
-    } {
-      notices += day.handle(lines.line(), now)
-    }
-
-    announce(notices + day.advance(now), now)
+fn Inbox.receive(edit self, take input: Input) -> List<List<u8>> {
+  var chunk = List<u8>(), whole_lines = List<List<u8>>()
+  match take input {
+    :bytes(bytes) => chunk = bytes
+    :ended => @has_ended = true
+    :nothing => {}
   }
 
-  announce(day.visitors_inside(), clock.now())
+  while @lines.next_from_buffer(edit chunk, @has_ended) catch _ { panic("lines have no limit") } {
+    whole_lines.push(copy @lines.line())
+  }
+
+  whole_lines
+}
+
+// Runs the day until the input ends or the task is canceled.
+pub fn run(edit day: Day, clock: HallClock) {
+  var inbox = Inbox { lines: streams.LineReader.new(system.no_limit) }
+  var lines = List<List<u8>>(), shown = List<Notice>()
+  loop {
+    now = clock.now()
+    var notices = List<Notice>()
+    for line in lines { notices += day.handle(line, now) }
+    notices += day.advance(now)
+
+    boards = day.boards(now)
+    announce(notices + boards.filter(board => not shown.has(board)), now)
+    shown = boards
+
+    if inbox.has_ended or tasks.is_canceled() { return announce(day.visitors_inside(now), now) }
+    lines = inbox.receive(wait_for_input(day.next_wake(now) - clock.now()))
+  }
 }

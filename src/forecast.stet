@@ -1,0 +1,96 @@
+// Estimates waits, by rehearsing the rest of the day from the hall as it stands.
+import ./floor { Duty, Floor, Ticket, Visitor }
+import ./pace { Pace }
+import ./plan { Appointment, Plan, since_midnight }
+import ./rehearsal { Desk, Party, Rehearsal, ServiceId }
+
+pub type Forecast {
+  plan: read Plan,
+  floor: read Floor,
+  pace: read Pace,
+  booked: List<Appointment>,  // Those who are still expected, earliest first.
+  now: Duration,
+}
+
+pub fn Forecast.new(
+  plan: Plan,
+  floor: Floor,
+  pace: Pace,
+  take booked: List<Appointment>,
+  now: Duration,
+) -> Forecast {
+  booked.sort_by(appointment => since_midnight(appointment.at))
+  Forecast { plan, floor, pace, booked, now }
+}
+
+// A service that has run over is expected to need this much more.
+const overrun = 1m
+
+// When this visitor's counter should be done with them. For one who waits, that's now.
+fn Forecast.busy_until(self, visitor: Visitor) -> Duration {
+  expected = @pace.expected(visitor.next_stop())
+  match visitor.place {
+    :waiting => @now
+    :called(_, _) | :recalled(_, _) => @now + expected
+    :served(_, since) => max(since + expected, @now + min(overrun, expected))
+  }
+}
+
+fn Forecast.ids(self, services: [Text]) -> List<ServiceId> {
+  services.map(
+    name => @plan.services.position(name) else panic("services are checked as they come in")
+  )
+}
+
+// Its parties are those inside, in the floor's order, and then those who are booked.
+fn Forecast.rehearsal(self, working: [Duty]) -> Rehearsal {
+  var desks = @floor.counters.map(counter => Desk {
+    skills: if working.has(counter.duty) { @ids(counter.skills) } else { [] },
+    free_at: @now,
+    appointments_running: counter.appointments_running,
+  })
+
+  var parties = List<Party>()
+  for _, visitor in @floor.visitors {
+    ready = @busy_until(visitor)
+    var stops = @ids(visitor.stops)
+    if visitor.counter() is some(id) {
+      desks[id].free_at = ready
+      _ = stops.remove(0)
+    }
+
+    parties.push(Party { kind: visitor.kind, stops, ready })
+  }
+
+  for appointment in @booked {
+    ready = since_midnight(appointment.at)
+    parties.push(Party { kind: :appointment, stops: @ids(appointment.stops), ready })
+  }
+
+  durations = @plan.services.map((name, _) => @pace.expected(name))
+  Rehearsal { durations, max_appointments_running: @floor.max_appointments_running, desks, parties }
+}
+
+// How long until each waiting visitor is called. It leaves out those whom no open counter handles.
+pub fn Forecast.waits(self) -> Map<Ticket, Duration> {
+  calls = @rehearsal([:open]).call_times(@now)
+  var waits = Map<Ticket, Duration>()
+  for at, ticket in @floor.visitors.keys() {
+    if @floor.visitors[ticket].place is :waiting and calls[at].first() is some(call) {
+      waits[ticket] = call - @now
+    }
+  }
+
+  waits
+}
+
+// When a walk-in who came in now would be called to each of their stops.
+fn Forecast.newcomer_calls(self, take rehearsal: Rehearsal, stops: [Text]) -> List<Duration> {
+  rehearsal.parties.push(Party { kind: :walk_in, stops: @ids(stops), ready: @now })
+  rehearsal.call_times(@now).last() else panic("the newcomer was just added")
+}
+
+// How long a walk-in who came in now would wait, if any open counter handles the service.
+pub fn Forecast.walk_in_wait(self, service: Str) -> Duration? {
+  @newcomer_calls(@rehearsal([:open]), [copy service]).first().map(call => call - @now)
+}
