@@ -2,7 +2,7 @@
 import ./commands { Command }
 import ./floor { Counter, CounterId, Duty, Floor, Kind, Stops, Ticket }
 import ./forecast { Forecast }
-import ./notices { Board, Notice, Refusal, Rejection, WaitMinutes, whole_minutes }
+import ./notices { Board, Intake, Notice, Refusal, Rejection, WaitMinutes, whole_minutes }
 import ./pace { Pace }
 import ./plan { Plan }
 
@@ -10,6 +10,7 @@ pub type Day {
   pub readonly plan: Plan,
   pub readonly floor: Floor,
   pace: Pace,
+  are_doors_closed: Bool = false,  // Whether that has been announced.
   used_appointments: Set<Text> = Set(),
 }
 
@@ -47,8 +48,24 @@ pub fn Day.handle(edit self, line: [u8], now: Duration) -> List<Notice> {
   answer + @make_calls(now)
 }
 
-// Acts on the calls that have run out by now.
+// Acts on the calls that have run out by now, and on closing time.
 pub fn Day.advance(edit self, now: Duration) -> List<Notice> {
+  var notices = @expire_calls(now) + @make_calls(now)
+  if now >= @plan.closing_time() and not @are_doors_closed {
+    @are_doors_closed = true
+    notices.push(:doors_closed(@floor.visitors.size))
+  }
+
+  notices
+}
+
+pub fn Day.is_over(self) -> Bool {
+  claim if result { @floor.visitors.is_empty() }
+
+  @are_doors_closed and @floor.visitors.is_empty()
+}
+
+fn Day.expire_calls(edit self, now: Duration) -> List<Notice> {
   var notices = List<Notice>()
   for id in 0..@floor.counters.size {
     ticket = @floor.ticket_at(id) else continue
@@ -60,7 +77,7 @@ pub fn Day.advance(edit self, now: Duration) -> List<Notice> {
     }
   }
 
-  notices + @make_calls(now)
+  notices
 }
 
 fn Day.make_calls(edit self, now: Duration) -> List<Notice> {
@@ -123,6 +140,15 @@ fn Day.admit_booked(edit self, name: Str, now: Duration) -> Ticket {
 }
 
 fn Day.admit(edit self, name: Str, kind: Kind, stops: Stops, now: Duration) -> Ticket {
+  claim if succeeds { now < @plan.closing_time() }
+  claim if succeeds and kind is :walk_in { Forecast.obstacle returned none }
+  claim if fails { identical(self, old self) }
+
+  if now >= @plan.closing_time() { fail Refusal.closed }
+  if kind is :walk_in and @forecast(now).obstacle(stops) is some(obstacle) {
+    fail Refusal.no_room(obstacle)
+  }
+
   @floor.admit(name, kind, stops, now)
 }
 
@@ -159,7 +185,17 @@ pub fn Day.boards(self, now: Duration) -> List<Notice> {
     service,
     waiting: @floor.visitors.count((_, v) => v.place is :waiting and v.next_stop() == service),
     wait: whole_minutes(outlook.walk_in_wait(service)),
+    walk_ins: @intake(outlook, service, now),
   }))
+}
+
+fn Day.intake(self, outlook: Forecast, service: Str, now: Duration) -> Intake {
+  if now >= @plan.closing_time() { return :closed }
+  match outlook.obstacle([copy service]) {
+    none => :open
+    some(:full(_)) => :full
+    some(:unstaffed(_)) => :unstaffed
+  }
 }
 
 // All that a display needs to draw itself again.
@@ -177,6 +213,8 @@ pub fn Day.visitors_inside(self, now: Duration) -> List<Notice> {
 
 // When `advance` or `boards` may next have something new, even if no input comes.
 pub fn Day.next_wake(self, now: Duration) -> Duration {
-  next_minute = now.round_down(1m) + 1m
-  min(next_minute, @floor.next_deadline() else next_minute)
+  var wake = now.round_down(1m) + 1m
+  if @floor.next_deadline() is some(deadline) { wake = min(wake, deadline) }
+  if now < @plan.closing_time() { wake = min(wake, @plan.closing_time()) }
+  wake
 }

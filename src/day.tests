@@ -131,3 +131,63 @@ test "a walk-in's wait allows for appointments to come, and theirs skips the lin
   expect day.send(13h + 55m, "walk-in beto rfc")[0].ends_with("wait=25m")
   expect day.send(14h, "appointment eva")[0].ends_with("wait=5m")
 }
+
+test "near closing, a slow service stops issuing tickets before a quick one" {
+  var day = Day.new(sample_plan())
+  _ = day.send(15h + 40m, "open 1; open 2; walk-in ana rfc; walk-in beto rfc")
+  expect day.floor.visitors.size == 2
+  expect day.send(15h + 40m, "walk-in caro rfc") == ["refused visitor=caro reason=full service=rfc"]
+  expect day.send(15h + 40m, "walk-in caro pay rfc")
+    == ["refused visitor=caro reason=full service=rfc"]
+  expect lines_of(day.boards(15h + 40m)) == [
+    "board service=rfc waiting=1 wait=20m walk_ins=full",
+    "board service=pay waiting=0 wait=0m walk_ins=open",
+  ]
+  expect day.send(15h + 40m, "walk-in caro pay")[0].starts_with("ticket")
+
+  // Another counter makes room again.
+  expect day.send(15h + 40m, "open 3; walk-in dani rfc")[0].starts_with("ticket")
+}
+
+test "all of a visit's stops have to fit, one after another" {
+  var day = Day.new(sample_plan())
+  expect day.send(15h + 45m + 1ms, "open 1; open 2; walk-in ana rfc pay")
+    == ["refused visitor=ana reason=full service=pay"]
+
+  day = Day.new(sample_plan())
+  expect day.send(15h + 45m, "open 1; open 2; walk-in ana rfc pay")[0].starts_with("ticket")
+}
+
+test "a counter's time isn't promised twice, once for each of its skills" {
+  var day = Day.new(sample_plan())
+  expect day.send(15h + 40m, "open 3; walk-in ana rfc; walk-in beto rfc; walk-in caro pay")
+    == ["refused visitor=caro reason=full service=pay"]
+}
+
+test "a service with no clerk takes no walk-ins, but one whose clerk is on a break does" {
+  var day = Day.new(sample_plan())
+  expect day.send(9h, "open 1; walk-in ana rfc pay")
+    == ["refused visitor=ana reason=unstaffed service=pay"]
+  expect day.send(9h, "pause 2; walk-in ana rfc pay")[0].starts_with("ticket")
+}
+
+test "walk-ins can't fill the time that an appointment needs, until it has lapsed" {
+  var day = Day.new(sample_plan())
+  _ = day.send(13h, "pause 3")
+  for n in 0..50 { _ = day.send(13h, "walk-in w{n} pay") }
+
+  // Three hours, less eva's fifteen minutes, hold 33 payments.
+  expect day.floor.visitors.size == 33
+  expect day.send(14h, "appointment eva")[0].starts_with("ticket")
+
+  day = Day.new(sample_plan())
+  _ = day.send(15h, "pause 3")
+  for n in 0..50 { _ = day.send(15h, "walk-in w{n} pay") }
+  expect day.floor.visitors.size == 12
+  expect day.send(15h, "appointment eva") == ["refused visitor=eva reason=full service=pay"]
+}
+
+test "once the doors close, even an appointment that's on time is refused" {
+  var day = Day.new(Plan { ..sample_plan(), late_minutes: 600 })
+  expect day.send(16h, "open 3; appointment eva") == ["refused visitor=eva reason=closed"]
+}

@@ -94,3 +94,31 @@ fn Forecast.newcomer_calls(self, take rehearsal: Rehearsal, stops: [Text]) -> Li
 pub fn Forecast.walk_in_wait(self, service: Str) -> Duration? {
   @newcomer_calls(@rehearsal([:open]), [copy service]).first().map(call => call - @now)
 }
+
+// What keeps a service from taking another walk-in today.
+pub type Obstacle = full(service: Text) | unstaffed(service: Text)
+
+// Finds the first of a new walk-in's stops that there's no room for. To measure room, every
+// appointment that's still expected goes ahead of them, and clerks on a break count as working.
+pub fn Forecast.obstacle(self, stops: [Text]) -> Obstacle? {
+  var rehearsal = @rehearsal([:open, :paused])
+  rehearsal.max_appointments_running = Int.max_value()
+  for edit party in rehearsal.parties[@floor.visitors.size..] { party.ready = @now }
+
+  calls = @newcomer_calls(rehearsal, stops)
+  ends = List.filled_by(calls.size, at => calls[at] + @pace.expected(stops[at]))
+  first_obstacle(stops, ends, @plan.closing_time())
+}
+
+// `ends` has the time that each stop would end, as far as the first that nobody would serve.
+fn first_obstacle(stops: [Text], ends: [Duration], closes: Duration) -> Obstacle? {
+  claim (result is none)
+    == (ends.size >= stops.size and every at in 0..stops.size { ends[at] <= closes })
+
+  for at, service in stops {
+    end = ends.get(at) else return :unstaffed(service)
+    if end > closes { return :full(service) }
+  }
+
+  none
+}

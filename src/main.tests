@@ -108,11 +108,40 @@ test "a board is printed when it changes, even with no input" with scenarios {
     send(hall, "open 1; walk-in ana rfc; here 1 1; walk-in beto rfc")
     wait(3m)
     expect printed(hall, ["board"]) == [
-      "09:00:30 board service=rfc waiting=0 wait=unknown",
-      "09:00:30 board service=pay waiting=0 wait=unknown",
-      "09:00:30 board service=rfc waiting=1 wait=20m",
-      "09:02:00 board service=rfc waiting=1 wait=19m",
-      "09:03:00 board service=rfc waiting=1 wait=18m",
+      "09:00:30 board service=rfc waiting=0 wait=unknown walk_ins=unstaffed",
+      "09:00:30 board service=pay waiting=0 wait=unknown walk_ins=unstaffed",
+      "09:00:30 board service=rfc waiting=1 wait=20m walk_ins=open",
+      "09:02:00 board service=rfc waiting=1 wait=19m walk_ins=open",
+      "09:03:00 board service=rfc waiting=1 wait=18m walk_ins=open",
     ]
+  })
+}
+
+test "after closing time it refuses newcomers, finishes with those inside, and exits"
+    with scenarios {
+  with_tool(() => {
+    hall = start_command("hall.json --time 15:30")
+    send(hall, "open 3; walk-in ana rfc pay; walk-in beto pay; here 3 1")
+    wait(45m)
+    send(hall, "walk-in caro pay; done 3 1; here 3 1; done 3 1; here 3 2")
+    expect hall.wait_for_exit(10m) is none
+
+    send(hall, "done 3 2")
+    expect hall.wait_for_exit(1s) == 0
+    expect printed(hall, ["doors_closed", "refused", "finished", "day_over"]) == [
+      "16:00:00 doors_closed inside=2",
+      "16:15:00 refused visitor=caro reason=closed",
+      "16:15:00 finished ticket=1",
+      "16:25:00 finished ticket=2",
+      "16:25:00 day_over tickets=2",
+    ]
+  })
+}
+
+test "an empty hall's day ends at closing time" with scenarios {
+  with_tool(() => {
+    hall = start_command("hall.json --time 15:58")
+    expect hall.wait_for_exit(3m) == 0
+    expect printed(hall, ["day_over"]) == ["16:00:00 day_over tickets=0"]
   })
 }

@@ -2,10 +2,13 @@
 import json
 import printf
 import ./floor { Counter, Ticket, Visitor }
+import ./forecast { Obstacle }
 
 // Why someone got no ticket.
 pub type Refusal =
   | already_inside(Ticket)
+  | closed
+  | no_room(Obstacle)
   | no_appointment
   | appointment_used
   | too_early(until: Duration)
@@ -20,7 +23,10 @@ pub type Rejection =
   | not_served_here
 
 // What the hall's display shows for one service.
-pub data Board { service: Text, waiting: Int, wait: WaitMinutes }
+pub data Board { service: Text, waiting: Int, wait: WaitMinutes, walk_ins: Intake }
+
+// Whether a service would give a walk-in a ticket.
+pub type Intake = open | full | unstaffed | closed
 
 // A wait is unknown while no open counter handles the service.
 pub type WaitMinutes = Int?
@@ -42,6 +48,8 @@ pub type Notice =
   | in_line(Visitor, WaitMinutes)
   | at_counter(Visitor, counter: Text)
   | board(Board)
+  | doors_closed(inside: Int)
+  | day_over(tickets: Int)
   | rejected(Rejection, line: Text)
 
 // A time of day, such as 09:05:00. After midnight the hours go on from 24.
@@ -53,6 +61,9 @@ pub fn clock_text(time: Duration) -> Text {
 fn Refusal.fields(self) -> Text {
   match self {
     :already_inside(ticket) => "reason=already_inside ticket={ticket}"
+    :closed => "reason=closed"
+    :no_room(:full(service)) => "reason=full service={service}"
+    :no_room(:unstaffed(service)) => "reason=unstaffed service={service}"
     :no_appointment => "reason=no_appointment"
     :appointment_used => "reason=appointment_used"
     :too_early(until) => "reason=too_early until={clock_text(until)}"
@@ -88,6 +99,9 @@ pub fn Notice.line(self) -> Text {
       "inside {visitor_fields(visitor)} place={visitor.place.name} counter={counter}"
     :board(board) =>
       "board service={board.service} waiting={board.waiting} {wait_field(board.wait)}"
+        + " walk_ins={board.walk_ins.name}"
+    :doors_closed(inside) => "doors_closed inside={inside}"
+    :day_over(tickets) => "day_over tickets={tickets}"
     :rejected(rejection, line) =>
       "rejected reason={rejection.name} line={json.quote(printf.replace_control_chars(line))}"
   }

@@ -58,7 +58,7 @@ fn Inbox.receive(edit self, take input: Input) -> List<List<u8>> {
   whole_lines
 }
 
-// Runs the day until the input ends or the task is canceled.
+// Runs the day until it's over, the input ends or the task is canceled.
 pub fn run(edit day: Day, clock: HallClock) {
   var inbox = Inbox { lines: streams.LineReader.new(system.no_limit) }
   var lines = List<List<u8>>(), shown = List<Notice>()
@@ -72,6 +72,7 @@ pub fn run(edit day: Day, clock: HallClock) {
     announce(notices + boards.filter(board => not shown.has(board)), now)
     shown = boards
 
+    if day.is_over() { return announce([:day_over(day.floor.last_ticket)], now) }
     if inbox.has_ended or tasks.is_canceled() { return announce(day.visitors_inside(now), now) }
     lines = inbox.receive(wait_for_input(day.next_wake(now) - clock.now()))
   }
