@@ -59,6 +59,13 @@ pub fn Day.advance(edit self, now: Duration) -> List<Notice> {
   notices
 }
 
+// A visitor's wait runs from when their call was printed, which may be well after it was decided.
+pub fn Day.mark_printed(edit self, notices: [Notice], now: Duration) {
+  for notice in notices {
+    if notice is :call(ticket, _, _) | :recall(ticket, _, _) { @floor.restart_wait(ticket, now) }
+  }
+}
+
 pub fn Day.is_over(self) -> Bool {
   claim if result { @floor.visitors.is_empty() }
 

@@ -191,3 +191,14 @@ test "once the doors close, even an appointment that's on time is refused" {
   var day = Day.new(Plan { ..sample_plan(), late_minutes: 600 })
   expect day.send(16h, "open 3; appointment eva") == ["refused visitor=eva reason=closed"]
 }
+
+test "a call that was slow to be printed still gets a whole wait" {
+  var day = Day.new(sample_plan())
+  _ = day.send(9h, "open 1")
+  day.mark_printed(day.handle("walk-in ana rfc", 9h), 9h + 5m)
+  expect day.advance(9h + 5m + 59s).is_empty()
+
+  day.mark_printed(day.advance(9h + 6m), 9h + 10m)
+  expect day.advance(9h + 10m + 59s).is_empty()
+  expect lines_of(day.advance(9h + 11m)) == ["absent ticket=1 counter=1"]
+}

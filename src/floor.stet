@@ -364,6 +364,23 @@ pub fn Floor.expire_call(edit self, ticket: Ticket, now: Duration) -> Miss? {
   }
 }
 
+// Gives a visitor who is being called a whole wait from now.
+pub fn Floor.restart_wait(edit self, ticket: Ticket, now: Duration) {
+  claim only_changes(ticket, old self, self)
+  claim @visitors.get(ticket)?.place == match (old @visitors).get(ticket)?.place {
+    some(:called(id, _)) => some(Place.called(id, now + @call_wait))
+    some(:recalled(id, _)) => some(Place.recalled(id, now + @call_wait))
+    other => other
+  }
+
+  edit visitor = @visitors.get(ticket) else return
+  match visitor.place {
+    :called(id, _) => visitor.place = :called(id, now + @call_wait)
+    :recalled(id, _) => visitor.place = :recalled(id, now + @call_wait)
+    :waiting | :served(_, _) => {}
+  }
+}
+
 pub fn Floor.next_deadline(self) -> Duration? {
   @visitors.filter_map((_, visitor) => visitor.deadline()).min()
 }

@@ -70,6 +70,7 @@ pub fn run(edit day: Day, clock: HallClock) {
 
     boards = day.boards(now)
     announce(notices + boards.filter(board => not shown.has(board)), now)
+    day.mark_printed(notices, clock.now())
     shown = boards
 
     if day.is_over() { return announce([:day_over(day.floor.last_ticket)], now) }
