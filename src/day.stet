@@ -1,4 +1,5 @@
 // One day in the hall. It takes commands and the passing of time, and answers with notices.
+import bytes { Bytes }
 import ./commands { Command }
 import ./floor { Counter, CounterId, Duty, Floor, Kind, Stops, Ticket }
 import ./forecast { Forecast }
@@ -10,9 +11,12 @@ pub type Day {
   pub readonly plan: Plan,
   pub readonly floor: Floor,
   pace: Pace,
+  resumed_at: Duration = 0s,
   are_doors_closed: Bool = false,  // Whether that has been announced.
   used_appointments: Set<Text> = Set(),
 }
+
+pub Day is Bytes
 
 pub fn Day.new(plan: Plan) -> Day {
   // Free counters take turns in this order, which saves the versatile ones for other services.
@@ -25,6 +29,19 @@ pub fn Day.new(plan: Plan) -> Day {
     pace: Pace.new(plan),
     floor: Floor.new(counters, plan.max_appointments_running, call_wait),
   }
+}
+
+// Picks up a saved day. Its last notices may never have been printed, so this says how things stand
+// and repeats the calls that are open.
+pub fn Day.resume(edit self, now: Duration) -> List<Notice> {
+  @resumed_at = now
+  open_calls = @floor.visitors.filter_map((ticket, visitor) => match visitor.place {
+    :called(id, _) => Notice.call(ticket, @floor.counters[id].name, visitor.next_stop())
+    :recalled(id, _) => Notice.recall(ticket, @floor.counters[id].name, visitor.next_stop())
+    :waiting | :served(_, _) => none
+  })
+
+  @counter_duties() + @visitors_inside(now) + open_calls
 }
 
 // Carries out one line of input, and then has the free counters call.
@@ -169,7 +186,9 @@ fn Day.set_duty(edit self, id: CounterId, duty: Duty) -> List<Notice> {
 
 fn Day.finish_stop(edit self, id: CounterId, ticket: Ticket, now: Duration) -> Notice {
   finished = @floor.end_service(id, ticket, now)
-  @pace.record(finished.service, finished.took)
+
+  // A service that spans a restart would count the time that the worker was down.
+  if now - finished.took >= @resumed_at { @pace.record(finished.service, finished.took) }
   visitor = @floor.visitors.get(ticket) else return :finished(ticket)
   :next(visitor, @wait_of(ticket, now))
 }
@@ -207,7 +226,11 @@ fn Day.intake(self, outlook: Forecast, service: Str, now: Duration) -> Intake {
 
 // All that a display needs to draw itself again.
 pub fn Day.status(self, now: Duration) -> List<Notice> {
-  @floor.counters.map(counter => Notice.counter(counter)) + @boards(now) + @visitors_inside(now)
+  @counter_duties() + @boards(now) + @visitors_inside(now)
+}
+
+fn Day.counter_duties(self) -> List<Notice> {
+  @floor.counters.map(counter => Notice.counter(counter))
 }
 
 pub fn Day.visitors_inside(self, now: Duration) -> List<Notice> {

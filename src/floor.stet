@@ -1,5 +1,6 @@
 // Who is in the hall, where each of them is, and whom a counter calls next. Times are counted from
 // midnight.
+import bytes { Bytes }
 
 pub type Ticket = Int
 
@@ -71,6 +72,7 @@ pub type Floor {
   }
 
   // Nobody holds two tickets, and no counter has two visitors.
+  // allow(slow-guard): it's tested once at a restart, on no more people than a day can serve.
   claim every ticket, one in @visitors {
     every other_ticket, other in @visitors {
       if ticket != other_ticket {
@@ -107,6 +109,8 @@ pub type Floor {
       counter.appointments_running == (old self).counters[id].appointments_running
     }
   }
+
+pub Floor is Bytes
 
 // Why a clerk's notice doesn't fit what's happening in the hall.
 pub type Mismatch = unknown_ticket | not_called_here | not_served_here

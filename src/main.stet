@@ -1,4 +1,4 @@
-// hall-caller HALL_FILE [--time HH:MM]
+// hall-caller HALL_FILE [--state FOLDER] [--time HH:MM]
 //
 // Reads check-ins and clerks' notices from standard input, and prints tickets and calls.
 import cli
@@ -10,6 +10,7 @@ import time { TimeOfDay }
 import zone
 import ./day { Day }
 import ./plan { Plan, since_midnight }
+import ./saving { DayFile }
 import ./worker { HallClock }
 
 // Calls a service hall's visitors to its counters. It reads these commands, one on each line:
@@ -18,10 +19,13 @@ import ./worker { HallClock }
 //   here COUNTER TICKET   done COUNTER TICKET
 data Options {
   hall: cli.File,    // the day's services, counters and appointments, in JSON
+  state: cli.File?,  // keep the day in this folder, and resume it after a restart
   time: TimeOfDay?,  // start the hall's clock at this time, for a drill
 }
 
-Options is cli.Cli { hall as "HALL_FILE", time as "--time HH:MM" }
+Options is cli.Cli {
+  hall as "HALL_FILE", state as "--state FOLDER", time as "--time HH:MM"
+}
 
 type CannotStart { reason: Text }
 
@@ -41,8 +45,27 @@ fn report(exit_code: u8, message: Str) -> u8 {
 }
 
 fn run(options: Options) -> u8 {
-  var day = Day.new(read_plan(options.hall))
-  worker.run(edit day, HallClock.new(since_midnight(options.time else local_time().time)))
+  plan = read_plan(options.hall)
+  local = local_time()
+  start = since_midnight(options.time else local.time)
+  file: DayFile? = if options.state is some(folder) {
+    DayFile.open(folder.path(), local.date)
+  } else {
+    none
+  }
+
+  var day = Day.new(plan), clock = HallClock.new(start)
+  if file is some(kept) and kept.load() is some(saved) {
+    if saved.day.plan != plan {
+      Log.line("hall-caller: the hall file has changed, but today goes on with the old one")
+    }
+
+    day = saved.day
+    clock = HallClock.new(max(start, saved.at))  // The hall's time never runs backward.
+    worker.resume(edit day, clock)
+  }
+
+  worker.run(edit day, clock, file)
 
   inside = day.floor.visitors.size
   if inside == 0 { return 0 }
@@ -55,6 +78,9 @@ fn main() -> u8 {
     run(options) catch e {
       match e {
         CannotStart(problem) => report(2, problem.reason)
+        saving.Unusable(problem) => report(2, problem.reason)
+        io.Error(problem) => report(2, "{problem}")
+        worker.Failure(:not_saved(reason)) => report(3, "can't save the day: {reason}")
         worker.Failure(:input_lost(reason)) => report(3, "can't read the input: {reason}")
         worker.Failure(:output_lost(reason)) => report(3, "output was lost: {reason}")
       }

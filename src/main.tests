@@ -145,3 +145,111 @@ test "an empty hall's day ends at closing time" with scenarios {
     expect printed(hall, ["day_over"]) == ["16:00:00 day_over tickets=0"]
   })
 }
+
+const with_state = "hall.json --state state --time 09:00"
+
+test "after a power cut, everyone keeps their place and an open call gets a whole wait"
+    with scenarios {
+  with_tool(() => {
+    first = start_command(with_state)
+    send(first, "open 1; open 2; walk-in ana rfc pay; walk-in beto rfc; walk-in caro pay; here 1 1")
+    wait(110s)
+    scenarios.power_loss()
+
+    second = start_command("hall.json --state state --time 09:30")
+    wait(59.5s)
+    send(second, "here 2 3; done 1 1; walk-in dani rfc")
+    wait(500ms)
+    expect printed(second, ["inside", "call", "recall", "absent", "next", "ticket"]) == [
+      "09:30:00 inside ticket=1 visitor=ana kind=walk_in arrived=09:00:00 stops=rfc,pay place=served counter=1",
+      "09:30:00 inside ticket=2 visitor=beto kind=walk_in arrived=09:00:00 stops=rfc place=waiting wait=1m",
+      "09:30:00 inside ticket=3 visitor=caro kind=walk_in arrived=09:00:00 stops=pay place=recalled counter=2",
+      "09:30:00 recall ticket=3 counter=2 service=pay",
+      "09:30:59 next ticket=1 service=pay wait=5m",
+      "09:30:59 call ticket=2 counter=1 service=rfc",
+      "09:30:59 ticket ticket=4 visitor=dani kind=walk_in arrived=09:30:59 stops=rfc wait=10m",
+    ]
+  })
+}
+
+test "whatever fails, a ticket that was printed is still there after a restart" with scenarios {
+  with_tool(() => {
+    var issued = List<Text>()
+    simulate(() => {
+      hall = start_command(with_state)
+      for name in ["ana", "beto"] {
+        send(hall, "pause 1; walk-in {name} rfc")
+        wait(1s)
+      }
+
+      hall.close_input()
+      _ = hall.wait_for_exit(1h)
+      issued = printed(hall, ["ticket"])
+    })
+
+    scenarios.power_loss()
+    after = run_command(with_state)
+    expect after.exit_code <= 1
+    for line in issued {
+      words = line.words().list()
+      expect after.stdout.contains("inside {words[2]} {words[3]} ")
+    }
+  })
+}
+
+test "a ticket that can't be saved isn't printed" with scenarios {
+  with_tool(() => {
+    hall = start_command(with_state)
+    wait(1s)
+    scenarios.set_disk_fault(:full)
+    send(hall, "open 1; walk-in ana rfc")
+    expect hall.wait_for_exit(1s) == 3 and printed(hall, ["ticket"]).is_empty()
+    scenarios.set_disk_fault(:ok)
+  })
+}
+
+test "a slow disk doesn't use up a visitor's wait" with scenarios {
+  with_tool(() => {
+    hall = start_command(with_state)
+    wait(1s)
+    scenarios.set_disk_fault(:slow(20s))
+    send(hall, "open 1; walk-in ana rfc")
+    scenarios.wait_for(1h, () => printed(hall, ["call"]).size == 1)
+    scenarios.set_disk_fault(:ok)
+    wait(55s)
+    expect printed(hall, ["recall"]).is_empty()
+  })
+}
+
+test "a second worker can't use the same folder" with scenarios {
+  with_tool(() => {
+    _ = start_command(with_state)
+    wait(1s)
+    expect run_command(with_state)
+      == CommandResult { exit_code: 2, stderr: "hall-caller: another worker is using state\n" }
+  })
+}
+
+test "a saved day keeps its hall file and its clock, and the next day starts afresh"
+    with scenarios {
+  with_tool(() => {
+    _ = run_command("hall.json --state state --time 10:00", input: "open 1\nwalk-in ana rfc\n")
+    scenarios.write_file("hall.json", hall_file.replace("16:00", "15:00"))
+    resumed = run_command(with_state)
+    expect resumed.stderr.contains("the hall file has changed")
+    expect resumed.stdout.contains("10:00:00 call ticket=1")
+
+    scenarios.move_clock(24h)
+    expect run_command(with_state).exit_code == 0
+  })
+}
+
+test "a damaged day is reported, and isn't overwritten" with scenarios {
+  with_tool(() => {
+    path = "state/{time.date(Clock.now())}.day"
+    scenarios.write_file(path, "nonsense")
+    result = run_command(with_state, input: "open 1\n")
+    expect result.exit_code == 2 and result.stderr.contains("is damaged")
+    expect scenarios.read_file(path) == "nonsense"
+  })
+}

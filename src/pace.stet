@@ -1,4 +1,5 @@
 // How long each service has been taking.
+import bytes { Bytes }
 import ./plan { Plan }
 
 const remembered = 10
@@ -6,6 +7,8 @@ const remembered = 10
 // The latest times of each service, oldest first. They begin as the hall file's usual time, so that
 // the day's first visit doesn't set the pace alone.
 pub type Pace { recent: Map<Text, List<Duration>> }
+
+pub Pace is Bytes
 
 pub fn Pace.new(plan: Plan) -> Pace {
   var recent = Map<Text, List<Duration>>()

@@ -5,6 +5,7 @@ import system
 import tasks
 import ./day { Day }
 import ./notices { Notice, clock_text }
+import ./saving { DayFile }
 
 // The time of day in the hall. It's set once and then only counts, so that a step in the system's
 // clock can't cut a call short or put a newcomer ahead in line.
@@ -16,7 +17,7 @@ pub fn HallClock.new(start: Duration) -> HallClock {
 
 fn HallClock.now(self) -> Duration { @start + (Clock.monotonic() - @started) }
 
-pub type Failure = input_lost(Text) | output_lost(Text)
+pub type Failure = input_lost(Text) | output_lost(Text) | not_saved(Text)
 
 type Input = bytes(List<u8>) | ended | nothing
 
@@ -40,6 +41,20 @@ fn announce(notices: [Notice], now: Duration) {
   tasks.uncanceled(forever, () => io.write_stdout(text)) catch e { fail Failure.output_lost("{e}") }
 }
 
+fn save(file: DayFile?, day: Day, now: Duration) {
+  if file is some(kept) {
+    tasks.uncanceled(forever, () => kept.save(day, now)) catch e { fail Failure.not_saved("{e}") }
+  }
+}
+
+// Repeats what the hall was told before a restart.
+pub fn resume(edit day: Day, clock: HallClock) {
+  now = clock.now()
+  notices = day.resume(now)
+  announce(notices, now)
+  day.mark_printed(notices, clock.now())
+}
+
 // Splits input into lines, and keeps an unfinished one for later.
 type Inbox { lines: streams.LineReader, has_ended: Bool = false }
 
@@ -59,7 +74,7 @@ fn Inbox.receive(edit self, take input: Input) -> List<List<u8>> {
 }
 
 // Runs the day until it's over, the input ends or the task is canceled.
-pub fn run(edit day: Day, clock: HallClock) {
+pub fn run(edit day: Day, clock: HallClock, file: DayFile?) {
   var inbox = Inbox { lines: streams.LineReader.new(system.no_limit) }
   var lines = List<List<u8>>(), shown = List<Notice>()
   loop {
@@ -67,6 +82,9 @@ pub fn run(edit day: Day, clock: HallClock) {
     var notices = List<Notice>()
     for line in lines { notices += day.handle(line, now) }
     notices += day.advance(now)
+
+    // Every change has a notice. It's saved first, so that a ticket that was printed is never lost.
+    if not notices.is_empty() { save(file, day, now) }
 
     boards = day.boards(now)
     announce(notices + boards.filter(board => not shown.has(board)), now)
