@@ -1,0 +1,40 @@
+#!/bin/sh
+# Sends a whole day's crowd to a large hall at once: 60 counters, 12 services, 1,000 appointments
+# and 2,000 walk-ins. The day has to fill up, and a restart has to find everyone.
+set -eu
+
+awk 'BEGIN {
+  printf "{\"closes\": \"16:00\", \"max_appointments_running\": 3, \"call_seconds\": 600, \"services\": {"
+  for (s = 0; s < 12; s++) printf "%s\"s%d\": {\"minutes\": %d}", s ? "," : "", s, 2 + s
+  printf "}, \"counters\": {"
+  for (c = 0; c < 60; c++)
+    printf "%s\"%d\": [\"s%d\", \"s%d\", \"s%d\"]", c ? "," : "", c, c % 12, (c + 5) % 12, (c + 7) % 12
+  printf "}, \"appointments\": {"
+  for (a = 0; a < 1000; a++)
+    printf "%s\"a%d\": {\"at\": \"%02d:%02d\", \"stops\": [\"s%d\"]}", a ? "," : "", a, 9 + a % 6, a % 59, a % 11
+  print "}}"
+}' > hall.json
+
+awk 'BEGIN {
+  for (c = 0; c < 60; c++) print "open " c
+  for (w = 0; w < 2000; w++) print "walk-in w" w " s" w % 12 " s" w % 7
+}' > commands
+
+# Nobody is served, so both runs end with people inside.
+run() {
+  status=0
+  "$PROGRAM" hall.json --state state --time 09:00 2> err || status=$?
+  test $status = 1 || { cat err >&2; exit 1; }
+}
+
+run < commands > first
+tickets=$(grep -c '^[^ ]* ticket ' first)
+refused=$(grep -c ' refused .* reason=full ' first)
+test $((tickets + refused)) = 2000
+
+# The counters have 25,200 minutes and the appointments need about 7,000. At 12.5 minutes each, the
+# rest holds about 1,450 walk-ins.
+test "$tickets" -gt 1350 && test "$tickets" -lt 1550 || { echo "$tickets tickets"; exit 1; }
+
+run < /dev/null > second
+test "$(awk '$2 == "inside" { print $3 }' second | sort -u | wc -l)" = "$tickets"
