@@ -65,8 +65,17 @@ pub fn Day.handle(edit self, line: [u8], now: Duration) -> List<Notice> {
   answer + @make_calls(now)
 }
 
+spec fn keeps_all_but_absentees(before: Floor, after: Floor, now: Duration) -> Bool {
+  every ticket, was in before.visitors {
+    after.visitors.has(ticket) or (was.place is :recalled(_, until) and until <= now)
+  }
+}
+
 // Acts on the calls that have run out by now, and on closing time.
 pub fn Day.advance(edit self, now: Duration) -> List<Notice> {
+  // The passing of time, even past closing, only ends the tickets of those who missed a recall.
+  claim keeps_all_but_absentees(old @floor, @floor, now)
+
   var notices = @expire_calls(now) + @make_calls(now)
   if now >= @plan.closing_time() and not @are_doors_closed {
     @are_doors_closed = true
@@ -90,9 +99,17 @@ pub fn Day.is_over(self) -> Bool {
 }
 
 fn Day.expire_calls(edit self, now: Duration) -> List<Notice> {
+  claim keeps_all_but_absentees(old @floor, @floor, now)
+
   var notices = List<Notice>()
-  for id in 0..@floor.counters.size {
-    ticket = @floor.ticket_at(id) else continue
+  tickets = @floor.visitors.keys()
+  for at, ticket in tickets {
+    invariant keeps_all_but_absentees(old @floor, @floor, now)
+    invariant every later in at..tickets.size {
+      @floor.visitors.get(tickets[later]) == (old @floor).visitors.get(tickets[later])
+    }
+
+    id = @floor.visitors[ticket].counter() else continue
     counter = copy @floor.counters[id].name
     match @floor.expire_call(ticket, now) {
       none => {}
@@ -105,6 +122,8 @@ fn Day.expire_calls(edit self, now: Duration) -> List<Notice> {
 }
 
 fn Day.make_calls(edit self, now: Duration) -> List<Notice> {
+  claim every ticket, _ in (old @floor).visitors { @floor.visitors.has(ticket) }
+
   var notices = List<Notice>()
   for id in 0..@floor.counters.size {
     ticket = @floor.call_next(id, now) else continue
@@ -152,6 +171,8 @@ fn Day.check_in(edit self, name: Str, stops: Stops?, now: Duration) -> Notice {
 }
 
 fn Day.admit_booked(edit self, name: Str, now: Duration) -> Ticket {
+  proved require not @floor.is_inside(name)
+
   appointment = @plan.appointments.get(name) else fail Refusal.no_appointment
   if @used_appointments.has(name) { fail Refusal.appointment_used }
   begins = @plan.check_in_begins(appointment)
@@ -164,6 +185,7 @@ fn Day.admit_booked(edit self, name: Str, now: Duration) -> Ticket {
 }
 
 fn Day.admit(edit self, name: Str, kind: Kind, stops: Stops, now: Duration) -> Ticket {
+  proved require not @floor.is_inside(name)
   claim if succeeds { now < @plan.closing_time() }
   claim if succeeds and kind is :walk_in { Forecast.obstacle returned none }
   claim if fails { identical(self, old self) }

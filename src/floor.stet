@@ -123,7 +123,13 @@ pub fn Floor.new(
   Floor { max_appointments_running, call_wait, counters }
 }
 
+pub spec fn Floor.is_inside(self, name: Str) -> Bool {
+  any _, visitor in @visitors { visitor.name == name }
+}
+
 pub fn Floor.ticket_of(self, name: Str) -> Ticket? {
+  claim (result is not none) == @is_inside(name)
+
   for ticket, visitor in @visitors {
     if visitor.name == name { return ticket }
   }
@@ -147,7 +153,7 @@ spec fn only_changes(ticket: Ticket, before: Floor, after: Floor) -> Bool {
 }
 
 pub fn Floor.admit(edit self, name: Str, kind: Kind, take stops: Stops, now: Duration) -> Ticket {
-  require @ticket_of(name) is none
+  proved require not @is_inside(name)
   claim result > old @last_ticket and only_changes(result, old self, self)
   claim @visitors.get(result)
     == Visitor { ticket: result, name, kind, arrived: now, stops: old stops }
