@@ -202,3 +202,11 @@ test "a call that was slow to be printed still gets a whole wait" {
   expect day.advance(9h + 10m + 59s).is_empty()
   expect lines_of(day.advance(9h + 11m)) == ["absent ticket=1 counter=1"]
 }
+
+test "a service's time includes the walk to the counter" {
+  var day = Day.new(sample_plan())
+  _ = day.send(9h, "open 1; walk-in ana rfc")
+  _ = day.send(9h + 50s, "here 1 1")
+  _ = day.send(9h + 10m + 50s, "done 1 1")
+  expect day.pace.expected("rfc") == 10m + 5s
+}

@@ -53,6 +53,7 @@ pub data Counter {
   skills: List<Text>,
   duty: Duty = :closed,
   appointments_running: Int = 0,  // How many it has called since its last walk-in.
+  last_call: Duration = 0s,
 }
 
 pub type Floor {
@@ -298,6 +299,7 @@ pub fn Floor.call_next(edit self, id: CounterId, now: Duration) -> Ticket? {
     :walk_in => 0
   }
 
+  @counters[id].last_call = now
   @visitors[ticket].place = :called(id, now + @call_wait)
   ticket
 }
@@ -316,6 +318,7 @@ pub fn Floor.begin_service(edit self, id: CounterId, ticket: Ticket, now: Durati
   visitor.place = :served(id, now)
 }
 
+// The time runs from the call, since the counter can do nothing else while the visitor walks up.
 pub data Finished { service: Text, took: Duration }
 
 // Ends a stop. The visitor then waits for their next one, or leaves if it was their last.
@@ -331,10 +334,10 @@ pub fn Floor.end_service(edit self, id: CounterId, ticket: Ticket, now: Duration
   }
 
   visitor = @visitors.get(ticket) else fail Mismatch.unknown_ticket
-  :served(counter, since) = visitor.place else fail Mismatch.not_served_here
+  :served(counter, _) = visitor.place else fail Mismatch.not_served_here
   if counter != id { fail Mismatch.not_served_here }
 
-  finished = Finished { service: visitor.next_stop(), took: now - since }
+  finished = Finished { service: visitor.next_stop(), took: now - @counters[id].last_call }
   if visitor.stops.size == 1 {
     @remove(ticket)
   } else {
