@@ -210,3 +210,18 @@ test "a service's time includes the walk to the counter" {
   _ = day.send(9h + 10m + 50s, "done 1 1")
   expect day.pace.expected("rfc") == 10m + 5s
 }
+
+test "a walk-in isn't let in for a gap before other people's later stops" {
+  var day = Day.new(sample_plan())
+  _ = day.send(15h + 35m, "open 1; open 2; walk-in ana pay rfc; walk-in beto pay rfc")
+  expect day.floor.visitors.size == 2
+  expect day.send(15h + 35m, "walk-in caro rfc") == ["refused visitor=caro reason=full service=rfc"]
+}
+
+test "a quiet service stays open, though people will reach it late from a full one" {
+  var day = Day.new(sample_plan())
+  _ = day.send(15h, "open 1; open 2")
+  for n in 0..9 { _ = day.send(15h, "walk-in w{n} rfc pay") }
+  expect day.floor.visitors.size == 5
+  expect day.send(15h, "walk-in ana pay")[0].starts_with("ticket")
+}

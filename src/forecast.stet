@@ -98,12 +98,16 @@ pub fn Forecast.walk_in_wait(self, service: Str) -> Duration? {
 // What keeps a service from taking another walk-in today.
 pub type Obstacle = full(service: Text) | unstaffed(service: Text)
 
-// Finds the first of a new walk-in's stops that there's no room for. To measure room, every
-// appointment that's still expected goes ahead of them, and clerks on a break count as working.
+// Finds the first of a new walk-in's stops that there's no room for. Clerks on a break count as
+// working.
 pub fn Forecast.obstacle(self, stops: [Text]) -> Obstacle? {
+  // Every stop that's owed to anyone goes ahead of the newcomer, as if it were in line already.
+  // Otherwise they might be let in for a gap between other people's stops, which a slip of a minute
+  // would close.
   var rehearsal = @rehearsal([:open, :paused])
-  rehearsal.max_appointments_running = Int.max_value()
-  for edit party in rehearsal.parties[@floor.visitors.size..] { party.ready = @now }
+  rehearsal.parties = rehearsal.parties.flat_map(party => {
+    party.stops.map(stop => Party { kind: :walk_in, stops: [stop], ready: @now })
+  })
 
   calls = @newcomer_calls(rehearsal, stops)
   ends = List.filled_by(calls.size, at => calls[at] + @pace.expected(stops[at]))
