@@ -91,6 +91,13 @@ pub type Floor {
     }
   }
 
+  // Only finishing a stop changes what a visitor has left to do.
+  claim every method except [end_service] {
+    every ticket, was in (old self).visitors {
+      if @visitors.get(ticket) is some(now) { now.stops == was.stops }
+    }
+  }
+
   // A ticket only ends at its last stop, at a missed recall, or when it's given up.
   claim every method except [end_service, expire_call, remove] {
     every ticket, _ in (old self).visitors { @visitors.has(ticket) }
