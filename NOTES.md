@@ -22,3 +22,39 @@ SPEC.md is a short brief. These are the readings that were chosen, for the owner
 5. If I miss my call I'm recalled once, and I only lose my ticket if I miss that too.
 6. As a walk-in I get no ticket for a visit that isn't expected to end by closing time.
 7. Once I have a ticket, closing time doesn't take it away.
+
+## Other rules
+**Calling**
+- Under the limit, appointments go first. Within each kind it's by arrival, and a tie goes by ticket.
+- An appointment counts as one at all its stops.
+- Of several free counters, the one with the fewest skills calls first, and then the hall file's order.
+- Counters begin the day closed. A clerk who pauses or closes finishes the service in hand, but a call
+  is withdrawn. That visitor keeps their place, and their next call has its own recall.
+- A call's wait runs from when it was printed.
+- Someone whose next service has no open counter waits until one opens or they `leave`, even after
+  closing, and the worker keeps running for them.
+
+**Checking in**
+- A visitor is known by the exact name that's sent, so kiosks have to spell it one way.
+- A visitor has at most one appointment a day, which gives one ticket. One who is too early is told
+  when to come back, and one who is too late is treated as a walk-in.
+- Someone who has finished, left or been absent may come back as a walk-in.
+- To decide whether a walk-in fits, every stop that's owed to those inside, and to appointments that
+  aren't yet late, goes ahead of them. Open and paused counters count, and closed ones don't. So pause
+  a counter whose clerk is due later, to have it counted.
+- The day can still run past closing, since a forecast can be wrong and one person's stops can't overlap.
+
+**Estimates**
+- A service's expected time is the mean of its last ten, from the call to `done`. The hall file's time
+  stands in for those it hasn't had yet. One that spans a restart isn't counted.
+- A wait is rounded up to minutes, counts only open counters, and allows for appointments to come. A
+  board's is for a walk-in who arrives now, and is refreshed at least once a minute.
+
+**Stopping and restarting**
+- The hall's clock is set at the start and then only counts, so restart the worker to correct it. It
+  never goes back past the last save.
+- At a signal or the end of input, the worker lists those inside and stops. Without `--state`, their
+  tickets are lost.
+- A resumed day keeps the hall file that it began with, and warns if that has changed. It lists the
+  counters and those inside, and repeats each open call with a whole wait.
+- The state folder gets a file for each date, and old ones aren't removed.
