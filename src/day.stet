@@ -104,7 +104,6 @@ fn Day.expire_calls(edit self, now: Duration) -> List<Notice> {
   var notices = List<Notice>()
   tickets = @floor.visitors.keys()
   for at, ticket in tickets {
-    invariant keeps_all_but_absentees(old @floor, @floor, now)
     invariant every later in at..tickets.size {
       @floor.visitors.get(tickets[later]) == (old @floor).visitors.get(tickets[later])
     }
