@@ -1,5 +1,6 @@
 // Keeps the day on disk, so that nobody loses their place when the worker is restarted.
 import bytes { Bytes }
+import crc
 import io
 import time { Date }
 import ./day { Day }
@@ -24,9 +25,22 @@ pub fn DayFile.open(folder: Path, today: Date) -> DayFile {
 
 pub fn DayFile.load(self) -> Saved? {
   contents = io.read(@path) catch io.Error { reason: :missing, .. } { return none }
-  bytes.try_decode<Saved>(contents) else fail Unusable { reason: "{@path.display()} is damaged" }
+  decode(contents) else fail Unusable { reason: "{@path.display()} is damaged" }
 }
 
 pub fn DayFile.save(self, day: Day, now: Duration) {
-  io.save_private(@path, bytes.encode(Saved { day, at: now }))
+  io.save_private(@path, encode(Saved { day, at: now }))
+}
+
+// A damaged day may still decode, with the wrong tickets or services. So a checksum comes first.
+fn encode(saved: Saved) -> List<u8> {
+  body = bytes.encode(saved)
+  concat([crc.crc32(0, body).be_bytes(), body])
+}
+
+fn decode(contents: [u8]) -> Saved? {
+  checksum = try contents.be32(0)
+  body = contents[4..]
+  if crc.crc32(0, body) != checksum { return none }
+  bytes.try_decode<Saved>(body)
 }
