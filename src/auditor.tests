@@ -1,0 +1,242 @@
+// Checks the rules in NOTES.md from outside. It sees only the hall file, the commands that are sent
+// and the lines that are printed, and shares no logic with the program.
+import ./plan { Plan, since_midnight }
+
+pub type Step = waiting | called | recalled | served
+
+pub data Person {
+  name: Text,
+  is_appointment: Bool,
+  arrived: Duration,
+  stops: List<Text>,
+  step: Step = :waiting,
+  counter: Text = "",
+  since: Duration = 0s,
+}
+
+pub type Auditor {
+  pub readonly plan: Plan,
+  pub readonly people: Map<Int, Person> = Map(),
+  pub readonly seen: Map<Text, Int> = Map(),  // How many lines of each kind it has heard.
+  duties: Map<Text, Text>,
+  calls: Map<Text, List<Bool>> = Map(),  // For each counter, which calls were of appointments.
+  last_ticket: Int = 0,
+  used_appointments: Set<Text> = Set(),
+}
+
+pub fn Auditor.new(plan: Plan) -> Auditor {
+  Auditor { plan, duties: Map.of(plan.counters.keys(), counter => (copy counter, "closed")) }
+}
+
+fn field(line: Str, name: Str) -> Text { copy (line.cut_text(" {name}=").1 else "").cut(' ').0 }
+
+fn stops_in(line: Str) -> List<Text> { field(line, "stops").split(',').map(stop => copy stop) }
+
+// Reads a time such as 14:05:30.
+pub fn time_in(text: Str) -> Duration {
+  [hours, minutes, seconds] = text.split(':').filter_map(part => part.to_int()) else {
+    panic("{text} isn't a time")
+  }
+
+  1h * hours + 1m * minutes + 1s * seconds
+}
+
+fn Auditor.closes(self) -> Duration { since_midnight(@plan.closes) }
+
+fn Auditor.waits_for(self, person: Person, counter: Str) -> Bool {
+  person.step is :waiting and @plan.counters[counter].has(person.stops[0])
+}
+
+fn Auditor.is_free(self, counter: Str) -> Bool {
+  @duties[counter] == "open"
+    and @people.all((_, person) => person.step is :waiting or person.counter != counter)
+}
+
+// When the counter that's calling this person has to stop waiting for them.
+fn Auditor.deadline(self, person: Person) -> Duration? {
+  if person.step is :called | :recalled { person.since + 1s * @plan.call_seconds } else { none }
+}
+
+fn Auditor.is_on_time(self, name: Str, now: Duration) -> Bool {
+  now <= since_midnight(@plan.appointments[name].at) + 1m * @plan.late_minutes
+}
+
+// Who a check-in at this time would bring into the hall.
+fn Auditor.newcomer(self, command: Str, now: Duration) -> Person {
+  words = command.words().map(word => copy word)
+  name = words[1]
+  if words[0] == "walk-in" {
+    return Person { name, is_appointment: false, arrived: now, stops: copy words[2..] }
+  }
+
+  expect words[0] == "appointment" and not @used_appointments.has(name)
+  appointment = @plan.appointments[name]
+  expect now >= since_midnight(appointment.at) - 1m * @plan.early_minutes
+  Person { name, is_appointment: @is_on_time(name, now), arrived: now, stops: appointment.stops }
+}
+
+fn expect_describes(line: Str, person: Person) {
+  expect field(line, "visitor") == person.name and time_in(field(line, "arrived")) == person.arrived
+  expect field(line, "kind") == if person.is_appointment { "appointment" } else { "walk_in" }
+  expect stops_in(line) == person.stops
+}
+
+fn Auditor.check_ticket(edit self, command: Str, line: Str, ticket: Int, now: Duration) {
+  person = @newcomer(command, now)
+  expect_describes(line, person)
+  expect now < @closes() and ticket == @last_ticket + 1
+  expect @people.all((_, other) => other.name != person.name)
+
+  if command.starts_with("appointment") { @used_appointments.add(person.name) }
+  @last_ticket = ticket
+  @people[ticket] = person
+}
+
+// The reason that's given has to be true.
+fn Auditor.check_refusal(self, command: Str, line: Str, now: Duration) {
+  name = field(line, "visitor")
+  expect command.words().get(1) == name
+  reason = field(line, "reason")
+  if reason.contains("appointment") or reason == "too_early" {
+    expect command == "appointment {name}"
+  }
+
+  match reason {
+    "already_inside" => expect @people.any((_, person) => person.name == name)
+    "no_appointment" => expect not @plan.appointments.has(name)
+    "appointment_used" => expect @used_appointments.has(name)
+    "too_early" =>
+      expect now < since_midnight(@plan.appointments[name].at) - 1m * @plan.early_minutes
+    "closed" => expect now >= @closes()
+    else => expect not @newcomer(command, now).is_appointment
+  }
+}
+
+fn Auditor.check_call(edit self, ticket: Int, counter: Str) {
+  person = copy @people[ticket]
+  expect @is_free(counter) and @waits_for(person, counter)
+
+  others = @people.filter((other, rival) => other != ticket and @waits_for(rival, counter))
+  expect others.all(
+    (other, rival) => rival.is_appointment != person.is_appointment or other > ticket
+  )
+
+  edit calls = @calls.get_or_insert(counter, [])
+  calls.push(person.is_appointment)
+  latest = calls.last_items(@plan.max_appointments_running + 1)
+  if latest.size > @plan.max_appointments_running
+      and others.any((_, rival) => not rival.is_appointment) {
+    expect latest.has(false)
+  }
+}
+
+// Moves a person on, who has to be at this counter and at one of the steps in `from`.
+fn Auditor.move(edit self, ticket: Int, counter: Str, from: [Step], to: Step, now: Duration) {
+  edit person = @people[ticket]
+  expect from.has(person.step) and (person.step is :waiting or person.counter == counter)
+  person = Person { ..person, step: to, counter, since: now }
+}
+
+fn Auditor.finish_stop(edit self, command: Str, ticket: Int) {
+  edit person = @people[ticket]
+  expect person.step is :served and command == "done {person.counter} {ticket}"
+  _ = person.stops.remove(0)
+  person.step = :waiting
+}
+
+fn Auditor.hear(edit self, command: Str, line: Str, now: Duration) {
+  kind = line.cut(' ').0
+  ticket = field(line, "ticket").to_int() else 0
+  counter = field(line, "counter")
+  @seen.increment(kind)
+  match kind {
+    "ticket" => @check_ticket(command, line, ticket, now)
+    "refused" => @check_refusal(command, line, now)
+    "counter" => {
+      verb = match field(line, "duty") {
+        "paused" => "pause"
+        "closed" => "close"
+        else => "open"
+      }
+
+      expect command == "{verb} {counter}"
+      @duties[counter] = field(line, "duty")
+    }
+    "call" => {
+      expect field(line, "service") == @people[ticket].stops[0]
+      @check_call(ticket, counter)
+      @move(ticket, counter, [:waiting], :called, now)
+    }
+    "recall" => {
+      expect @deadline(@people[ticket]) == now
+      @move(ticket, counter, [:called], :recalled, now)
+    }
+    "absent" => {
+      expect @deadline(@people[ticket]) == now and @people[ticket].step is :recalled
+      @remove(ticket)
+    }
+    "withdrawn" => {
+      expect @duties[counter] != "open"
+      @move(ticket, counter, [:called, :recalled], :waiting, now)
+    }
+    "serving" => {
+      expect command == "here {counter} {ticket}"
+      @move(ticket, counter, [:called, :recalled], :served, now)
+    }
+    "next" => {
+      @finish_stop(command, ticket)
+      expect @people[ticket].stops.first() == field(line, "service")
+    }
+    "finished" => {
+      @finish_stop(command, ticket)
+      expect @people[ticket].stops.is_empty()
+      @remove(ticket)
+    }
+    "left" => {
+      expect command == "leave {ticket}"
+      @remove(ticket)
+    }
+    "doors_closed" => expect now >= @closes() and field(line, "inside") == "{@people.size}"
+    else => expect kind is "board" | "rejected"
+  }
+}
+
+// The others stay in order of arrival.
+fn Auditor.remove(edit self, ticket: Int) {
+  expect @people.has(ticket)
+  @people.retain((other, _) => other != ticket)
+}
+
+// A listing has every counter and everyone inside, just as the earlier lines left them.
+fn Auditor.check_listing(edit self, lines: [Text]) {
+  duties = lines
+    .filter(line => line.starts_with("counter "))
+    .map(line => (field(line, "counter"), field(line, "duty")))
+  expect duties.size == @duties.size and Map.of_pairs(duties) == @duties
+
+  inside = lines.filter(line => line.starts_with("inside "))
+  expect inside.filter_map(line => field(line, "ticket").to_int()) == @people.keys()
+  for at, person in @people.values() {
+    @seen.increment("inside")
+    expect_describes(inside[at], person)
+    expect field(inside[at], "place") == person.step.name
+    expect person.step is :waiting or field(inside[at], "counter") == person.counter
+  }
+}
+
+fn is_listed(line: Str) -> Bool { line.starts_with("counter ") or line.starts_with("inside ") }
+
+// Checks the lines that followed a command, or with "" those that came unasked.
+pub fn Auditor.hear_all(edit self, command: Str, lines: [Text], now: Duration) {
+  if command == "status" { @check_listing(lines) }
+  for line in lines {
+    if command != "status" or not is_listed(line) { @hear(command, line, now) }
+  }
+
+  // No counter stands idle while someone waits for it, and no call outlasts its wait.
+  for counter, _ in @plan.counters {
+    expect not (@is_free(counter) and @people.any((_, person) => @waits_for(person, counter)))
+  }
+
+  expect @people.all((_, person) => (@deadline(person) else now) >= now)
+}
