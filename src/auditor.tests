@@ -240,3 +240,18 @@ pub fn Auditor.hear_all(edit self, command: Str, lines: [Text], now: Duration) {
 
   expect @people.all((_, person) => (@deadline(person) else now) >= now)
 }
+
+// After a restart, nothing has changed, and each open call is repeated with a whole wait.
+pub fn Auditor.hear_restart(edit self, lines: [Text], now: Duration) {
+  @check_listing(lines)
+  var open_calls = List<Text>()
+  for ticket, edit person in @people {
+    if person.step is :waiting | :served { continue }
+    kind = if person.step is :called { "call" } else { "recall" }
+    open_calls.push("{kind} ticket={ticket} counter={person.counter} service={person.stops[0]}")
+    person.since = now
+    @seen.increment("repeated_{kind}")
+  }
+
+  expect lines.filter(line => not is_listed(line) and not line.starts_with("board ")) == open_calls
+}

@@ -1,4 +1,5 @@
 // Plays busy afternoons with many visitors and clerks acting at once, and has them audited.
+import bytes
 import random
 import time { TimeOfDay }
 import ./auditor { Auditor }
@@ -58,18 +59,48 @@ fn stray_command(edit rng: random.Rng) -> Text {
 
 fn lines_of(notices: [Notice]) -> List<Text> { notices.map(notice => notice.line()) }
 
+// Stands in for the worker, which only saves the day when there's something to print.
+type Hall { day: Day, saved: Day, auditor: Auditor }
+
+fn Hall.announce(edit self, command: Str, notices: [Notice], now: Duration) {
+  if not notices.is_empty() { @saved = @day }
+  @auditor.hear_all(command, lines_of(notices), now)
+  @day.mark_printed(notices, now)
+}
+
+fn Hall.send(edit self, command: Str, now: Duration) {
+  notices = @day.handle(command, now)
+  @announce(command, notices, now)
+}
+
+fn Hall.advance(edit self, now: Duration) {
+  notices = @day.advance(now)
+  @announce("", notices, now)
+}
+
+fn Hall.restart(edit self, now: Duration) {
+  @day = bytes.try_decode<Day>(bytes.encode(@saved)) else panic("a saved day reads back")
+  notices = @day.resume(now)
+  @auditor.hear_restart(lines_of(notices), now)
+  @day.mark_printed(notices, now)
+}
+
 // Returns the time at which the day ended, and how many notices of each kind it had.
 fn play(seed: u64, is_orderly: Bool) -> (Duration, Map<Text, Int>) {
   var rng = random.new(seed)
-  var auditor = Auditor.new(booked_plan(edit rng))
-  var hall = Day.new(auditor.plan), now = 14h
-  for line in ["open 1", "open 2", "open 3"] {
-    auditor.hear_all(line, lines_of(hall.handle(line, now)), now)
-  }
+  plan = booked_plan(edit rng)
+  var hall = Hall { day: Day.new(plan), saved: Day.new(plan), auditor: Auditor.new(plan) }
+  var now = 14h
+  for counter in 1..=3 { hall.send("open {counter}", now) }
 
-  while not hall.is_over() {
+  while not hall.day.is_over() {
     expect now < 24h
-    var lines = orderly_commands(auditor, now)
+    if not is_orderly and rng.below(25) == 0 {
+      now += 30s * rng.below(8)  // The worker may be down for longer than a call and a recall.
+      hall.restart(now)
+    }
+
+    var lines = orderly_commands(hall.auditor, now)
     if rng.below(4) == 0 {
       lines.push("walk-in w{rng.below(60)} {some_stops(edit rng).join(" ")}")
     }
@@ -80,24 +111,22 @@ fn play(seed: u64, is_orderly: Bool) -> (Duration, Map<Text, Int>) {
       rng.shuffle(edit lines)
     }
 
-    for line in lines {
-      auditor.hear_all(line, lines_of(hall.handle(line, now)), now)
-    }
-
-    auditor.hear_all("", lines_of(hall.advance(now)), now)
-    if not hall.is_over() { now += 30s }
+    for line in lines { hall.send(line, now) }
+    hall.advance(now)
+    if not hall.day.is_over() { now += 30s }
   }
 
-  expect auditor.people.is_empty() and now >= 16h
-  (now, auditor.seen)
+  expect hall.auditor.people.is_empty() and now >= 16h
+  (now, hall.auditor.seen)
 }
 
-test "the rules hold through absences, breaks and stray notices" {
+test "the rules hold through absences, breaks, stray notices and restarts" {
   var seen = Set<Text>()
   for seed in 0..100 { seen.extend(play(u64(seed), is_orderly: false).1.keys()) }
   expect ["recall", "absent", "withdrawn", "next", "left", "refused", "rejected", "inside"].all(
     kind => seen.has(kind)
   )
+  expect seen.has("repeated_call") and seen.has("repeated_recall")
 }
 
 test "a crowded day that goes as expected fills up, and still ends close to closing time" {
