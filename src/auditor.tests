@@ -1,5 +1,6 @@
 // Checks the rules in NOTES.md from outside. It sees only the hall file, the commands that are sent
 // and the lines that are printed, and shares no logic with the program.
+import ./plain_forecast { Guest, Outlook, Post }
 import ./plan { Plan, since_midnight }
 
 pub type Step = waiting | called | recalled | served
@@ -12,6 +13,7 @@ pub data Person {
   step: Step = :waiting,
   counter: Text = "",
   since: Duration = 0s,
+  first_called: Duration? = none,  // To this counter, and none if a restart came after.
 }
 
 pub type Auditor {
@@ -20,6 +22,7 @@ pub type Auditor {
   pub readonly seen: Map<Text, Int> = Map(),  // How many lines of each kind it has heard.
   duties: Map<Text, Text>,
   calls: Map<Text, List<Bool>> = Map(),  // For each counter, which calls were of appointments.
+  service_times: Map<Text, List<Duration>> = Map(),
   last_ticket: Int = 0,
   used_appointments: Set<Text> = Set(),
 }
@@ -61,6 +64,86 @@ fn Auditor.is_on_time(self, name: Str, now: Duration) -> Bool {
   now <= since_midnight(@plan.appointments[name].at) + 1m * @plan.late_minutes
 }
 
+fn Auditor.expected(self, service: Str) -> Duration {
+  times =
+    List.filled(10, 1m * @plan.services[service].minutes) + (@service_times.get(service) else [])
+  Duration.from_ms(times.last_items(10).sum(time => time.ms()) / 10)
+}
+
+// When someone should be free to go on to their next stop.
+fn Auditor.free_at(self, person: Person, now: Duration) -> Duration {
+  expected = @expected(person.stops[0])
+  match person.step {
+    :waiting => now
+    :called | :recalled => now + expected
+    :served => max(person.since + expected, now + min(1m, expected))
+  }
+}
+
+// The rest of the day, at the counters whose duty is one of these.
+fn Auditor.outlook(self, duties: [Str], now: Duration) -> Outlook {
+  var posts = List<Post>()
+  for counter, skills in @plan.counters {
+    if not duties.has(@duties[counter]) { continue }
+    at_it = @people.values().filter(one => one.step is not :waiting and one.counter == counter)
+    calls = @calls.get(counter) else []
+    posts.push(Post {
+      skills,
+      free_at: at_it.first().map(person => @free_at(person, now)) else now,
+      appointments_running: calls.reversed().find(false) else calls.size,
+    })
+  }
+
+  var guests = @people.map((_, person) => Guest {
+    is_appointment: person.is_appointment,
+    stops: if person.step is :waiting { person.stops } else { copy person.stops[1..] },
+    ready: @free_at(person, now),
+  })
+
+  for name in @plan.appointments.keys()
+      .sorted_by(key => since_midnight(@plan.appointments[key].at)) {
+    if @used_appointments.has(name) or not @is_on_time(name, now) { continue }
+    booking = @plan.appointments[name]
+    guests.push(Guest {
+      is_appointment: true,
+      stops: booking.stops,
+      ready: since_midnight(booking.at),
+    })
+  }
+
+  Outlook {
+    now,
+    expected: Map.of(@plan.services.keys(), service => (copy service, @expected(service))),
+    max_appointments_running: @plan.max_appointments_running,
+    posts: posts.sorted_by(post => post.skills.size),
+    guests,
+  }
+}
+
+// Why a walk-in for these stops has to be refused before closing, if they do.
+fn Auditor.hindrance(self, stops: [Text], now: Duration) -> Text? {
+  @outlook(["open", "paused"], now).with_all_in_line().hindrance(stops, @closes())
+}
+
+fn wait_text(calls: [Duration], now: Duration) -> Text {
+  call = calls.first() else return "unknown"
+  "{(call - now).ms().ceil_div(60_000)}m"
+}
+
+fn Auditor.check_wait(self, line: Str, ticket: Int, now: Duration) {
+  at = @people.position(ticket) else panic("ticket {ticket} isn't inside")
+  expect field(line, "wait") == wait_text(@outlook(["open"], now).calls()[at], now)
+}
+
+fn Auditor.check_board(self, line: Str, now: Duration) {
+  service = field(line, "service")
+  waiting = @people.count((_, person) => person.step is :waiting and person.stops[0] == service)
+  wait = wait_text(@outlook(["open"], now).newcomer_calls([service]), now)
+  intake: Text = if now >= @closes() { "closed" } else { @hindrance([service], now) else "open" }
+  expect line
+    == "board service={service} waiting={waiting} wait={wait} walk_ins={intake.cut(' ').0}"
+}
+
 // Who a check-in at this time would bring into the hall.
 fn Auditor.newcomer(self, command: Str, now: Duration) -> Person {
   words = command.words().map(word => copy word)
@@ -86,10 +169,12 @@ fn Auditor.check_ticket(edit self, command: Str, line: Str, ticket: Int, now: Du
   expect_describes(line, person)
   expect now < @closes() and ticket == @last_ticket + 1
   expect @people.all((_, other) => other.name != person.name)
+  expect person.is_appointment or @hindrance(person.stops, now) is none
 
   if command.starts_with("appointment") { @used_appointments.add(person.name) }
   @last_ticket = ticket
   @people[ticket] = person
+  @check_wait(line, ticket, now)
 }
 
 // The reason that's given has to be true.
@@ -108,7 +193,11 @@ fn Auditor.check_refusal(self, command: Str, line: Str, now: Duration) {
     "too_early" =>
       expect now < since_midnight(@plan.appointments[name].at) - 1m * @plan.early_minutes
     "closed" => expect now >= @closes()
-    else => expect not @newcomer(command, now).is_appointment
+    else => {
+      person = @newcomer(command, now)
+      expect not person.is_appointment
+      expect @hindrance(person.stops, now) == "{reason} service={field(line, "service")}"
+    }
   }
 }
 
@@ -137,10 +226,14 @@ fn Auditor.move(edit self, ticket: Int, counter: Str, from: [Step], to: Step, no
   person = Person { ..person, step: to, counter, since: now }
 }
 
-fn Auditor.finish_stop(edit self, command: Str, ticket: Int) {
+fn Auditor.finish_stop(edit self, command: Str, ticket: Int, now: Duration) {
   edit person = @people[ticket]
   expect person.step is :served and command == "done {person.counter} {ticket}"
-  _ = person.stops.remove(0)
+  service = person.stops.remove(0)
+  if person.first_called is some(called) {
+    @service_times.get_or_insert(service, []).push(now - called)
+  }
+
   person.step = :waiting
 }
 
@@ -166,6 +259,7 @@ fn Auditor.hear(edit self, command: Str, line: Str, now: Duration) {
       expect field(line, "service") == @people[ticket].stops[0]
       @check_call(ticket, counter)
       @move(ticket, counter, [:waiting], :called, now)
+      @people[ticket].first_called = now
     }
     "recall" => {
       expect @deadline(@people[ticket]) == now
@@ -184,11 +278,12 @@ fn Auditor.hear(edit self, command: Str, line: Str, now: Duration) {
       @move(ticket, counter, [:called, :recalled], :served, now)
     }
     "next" => {
-      @finish_stop(command, ticket)
+      @finish_stop(command, ticket, now)
       expect @people[ticket].stops.first() == field(line, "service")
+      @check_wait(line, ticket, now)
     }
     "finished" => {
-      @finish_stop(command, ticket)
+      @finish_stop(command, ticket, now)
       expect @people[ticket].stops.is_empty()
       @remove(ticket)
     }
@@ -197,7 +292,8 @@ fn Auditor.hear(edit self, command: Str, line: Str, now: Duration) {
       @remove(ticket)
     }
     "doors_closed" => expect now >= @closes() and field(line, "inside") == "{@people.size}"
-    else => expect kind is "board" | "rejected"
+    "board" => @check_board(line, now)
+    else => expect kind == "rejected"
   }
 }
 
@@ -208,7 +304,7 @@ fn Auditor.remove(edit self, ticket: Int) {
 }
 
 // A listing has every counter and everyone inside, just as the earlier lines left them.
-fn Auditor.check_listing(edit self, lines: [Text]) {
+fn Auditor.check_listing(edit self, lines: [Text], now: Duration) {
   duties = lines
     .filter(line => line.starts_with("counter "))
     .map(line => (field(line, "counter"), field(line, "duty")))
@@ -220,7 +316,11 @@ fn Auditor.check_listing(edit self, lines: [Text]) {
     @seen.increment("inside")
     expect_describes(inside[at], person)
     expect field(inside[at], "place") == person.step.name
-    expect person.step is :waiting or field(inside[at], "counter") == person.counter
+    if person.step is :waiting {
+      @check_wait(inside[at], @people.keys()[at], now)
+    } else {
+      expect field(inside[at], "counter") == person.counter
+    }
   }
 }
 
@@ -228,7 +328,7 @@ fn is_listed(line: Str) -> Bool { line.starts_with("counter ") or line.starts_wi
 
 // Checks the lines that followed a command, or with "" those that came unasked.
 pub fn Auditor.hear_all(edit self, command: Str, lines: [Text], now: Duration) {
-  if command == "status" { @check_listing(lines) }
+  if command == "status" { @check_listing(lines, now) }
   for line in lines {
     if command != "status" or not is_listed(line) { @hear(command, line, now) }
   }
@@ -243,9 +343,10 @@ pub fn Auditor.hear_all(edit self, command: Str, lines: [Text], now: Duration) {
 
 // After a restart, nothing has changed, and each open call is repeated with a whole wait.
 pub fn Auditor.hear_restart(edit self, lines: [Text], now: Duration) {
-  @check_listing(lines)
+  @check_listing(lines, now)
   var open_calls = List<Text>()
   for ticket, edit person in @people {
+    if person.first_called != now { person.first_called = none }
     if person.step is :waiting | :served { continue }
     kind = if person.step is :called { "call" } else { "recall" }
     open_calls.push("{kind} ticket={ticket} counter={person.counter} service={person.stops[0]}")

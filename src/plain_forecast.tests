@@ -1,0 +1,77 @@
+// A slow, plain way to play out the rest of the day, written from NOTES.md. The auditor holds the
+// program's forecast to it, so it mustn't use forecast.stet or rehearsal.stet.
+pub data Post { skills: List<Text>, free_at: Duration, appointments_running: Int }
+
+pub data Guest { is_appointment: Bool, stops: List<Text>, ready: Duration }
+
+pub data Outlook {
+  now: Duration,
+  expected: Map<Text, Duration>,
+  max_appointments_running: Int,
+  posts: List<Post>,    // In the order in which they call.
+  guests: List<Guest>,  // In order of arrival.
+}
+
+// For each guest, when they're called to each stop that they reach.
+pub fn Outlook.calls(self) -> List<List<Duration>> {
+  var posts = copy @posts, guests = copy @guests, now = @now
+  var calls = @guests.map(_ => List<Duration>())
+  loop {
+    for edit post in posts {
+      if post.free_at > now { continue }
+      is_appointments_turn = post.appointments_running < @max_appointments_running
+      at = guests.find_where(
+        g => waits_for(g, post, now) and g.is_appointment == is_appointments_turn
+      )
+        else guests.find_where(guest => waits_for(guest, post, now))
+        else continue
+
+      edit guest = guests[at]
+      post.appointments_running = if guest.is_appointment {
+        post.appointments_running + 1
+      } else {
+        0
+      }
+
+      post.free_at = now + @expected[guest.stops.remove(0)]
+      guest.ready = post.free_at
+      calls[at].push(now)
+    }
+
+    times = posts.map(post => post.free_at) + guests.map(guest => guest.ready)
+    now = times.filter(time => time > now).min() else return calls
+  }
+}
+
+fn waits_for(guest: Guest, post: Post, now: Duration) -> Bool {
+  guest.ready <= now and guest.stops.first() is some(stop) and post.skills.has(stop)
+}
+
+// The same hall, with every stop that's owed to anyone in line already.
+pub fn Outlook.with_all_in_line(self) -> Outlook {
+  var guests = List<Guest>()
+  for guest in @guests {
+    for stop in guest.stops {
+      guests.push(Guest { is_appointment: false, stops: [stop], ready: @now })
+    }
+  }
+
+  Outlook { ..self, guests }
+}
+
+// When a walk-in who came in now would be called to each of these stops.
+pub fn Outlook.newcomer_calls(self, stops: [Text]) -> List<Duration> {
+  newcomer = Guest { is_appointment: false, stops: copy stops, ready: @now }
+  Outlook { ..self, guests: @guests + [newcomer] }.calls()[@guests.size]
+}
+
+// Why that walk-in wouldn't be done by `closes`, in the words of a refusal.
+pub fn Outlook.hindrance(self, stops: [Text], closes: Duration) -> Text? {
+  calls = @newcomer_calls(stops)
+  for at, stop in stops {
+    if at == calls.size { return "unstaffed service={stop}" }
+    if calls[at] + @expected[stop] > closes { return "full service={stop}" }
+  }
+
+  none
+}
