@@ -39,9 +39,10 @@ SPEC.md is a short brief. These are the readings that were chosen, for the owner
 - A visitor has at most one appointment a day, which gives one ticket. One who is too early is told
   when to come back, and one who is too late is treated as a walk-in.
 - Someone who has finished, left or been absent may come back as a walk-in.
-- To decide whether a walk-in fits, every stop that's owed to those inside, and to appointments that
-  aren't yet late, goes ahead of them. Open and paused counters count, and closed ones don't. So pause
-  a counter whose clerk is due later, to have it counted.
+- A walk-in's visit has to end by closing in two forecasts: the day as it's expected to go, and one in
+  which every stop that's owed to those inside, and to appointments that aren't yet late, goes ahead
+  of them. Open and paused counters count, and closed ones don't. So pause a counter whose clerk is
+  due later, to have it counted.
 - The day can still run past closing, since a forecast can be wrong and one person's stops can't overlap.
 
 **Estimates**

@@ -1,3 +1,5 @@
+import time { TimeOfDay }
+import ./plan { Appointment }
 import ./samples { sample_plan }
 
 fn lines_of(notices: [Notice]) -> List<Text> { notices.map(notice => notice.line()) }
@@ -224,4 +226,16 @@ test "a quiet service stays open, though people will reach it late from a full o
   for n in 0..9 { _ = day.send(15h, "walk-in w{n} rfc pay") }
   expect day.floor.visitors.size == 5
   expect day.send(15h, "walk-in ana pay")[0].starts_with("ticket")
+}
+
+test "a walk-in isn't let in if an appointment will hold their last stop up past closing" {
+  var plan = sample_plan()
+  at = TimeOfDay.from_ms_since_midnight((15h + 45m).ms())
+  plan.appointments["eva"] = Appointment { at, stops: ["rfc"] }
+  var day = Day.new(plan)
+
+  // Ana would reach counter 1 at 15:48, and eva has it until 15:55.
+  expect day.send(15h + 38m, "open 1; open 2; walk-in ana pay pay rfc")
+    == ["refused visitor=ana reason=full service=rfc"]
+  expect day.send(15h + 38m, "walk-in ana pay rfc")[0].starts_with("ticket")
 }

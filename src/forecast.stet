@@ -98,17 +98,17 @@ pub fn Forecast.walk_in_wait(self, service: Str) -> Duration? {
 // What keeps a service from taking another walk-in today.
 pub type Obstacle = full(service: Text) | unstaffed(service: Text)
 
-// Finds the first of a new walk-in's stops that there's no room for. Clerks on a break count as
-// working.
+// Finds a new walk-in's stop that there's no room for. Clerks on a break count as working.
 pub fn Forecast.obstacle(self, stops: [Text]) -> Obstacle? {
-  // Every stop that's owed to anyone goes ahead of the newcomer, as if it were in line already.
-  // Otherwise they might be let in for a gap between other people's stops, which a slip of a minute
-  // would close.
-  var rehearsal = @rehearsal([:open, :paused])
-  rehearsal.parties = rehearsal.parties.flat_map(party => {
-    party.stops.map(stop => Party { kind: :walk_in, stops: [stop], ready: @now })
-  })
+  // The visit has to fit both ways. With everyone's stops in line already, the newcomer can't be
+  // let in for a gap between them, which a slip of a minute would close. But that does some work
+  // sooner than it can be done, and so misses an appointment that will hold up the newcomer's later
+  // stop.
+  as_expected = @rehearsal([:open, :paused])
+  @obstacle_in(as_expected.with_all_in_line(@now), stops) else @obstacle_in(as_expected, stops)
+}
 
+fn Forecast.obstacle_in(self, take rehearsal: Rehearsal, stops: [Text]) -> Obstacle? {
   calls = @newcomer_calls(rehearsal, stops)
   ends = List.filled_by(calls.size, at => calls[at] + @pace.expected(stops[at]))
   first_obstacle(stops, ends, @plan.closing_time())

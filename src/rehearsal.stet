@@ -18,6 +18,15 @@ pub data Rehearsal {
   parties: List<Party>,  // In order of arrival, within each kind.
 }
 
+// The same work, as if each stop were a walk-in who is in line by `now`.
+pub fn Rehearsal.with_all_in_line(self, now: Duration) -> Rehearsal {
+  parties = @parties.flat_map(party => {
+    party.stops.map(stop => Party { kind: :walk_in, stops: [stop], ready: now })
+  })
+
+  Rehearsal { ..self, parties }
+}
+
 // The parties of one kind that wait for each service, by their positions in `Rehearsal.parties`.
 type Lines { by_service: List<Heap<Int>> }
 
