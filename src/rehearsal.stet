@@ -50,16 +50,21 @@ pub fn Rehearsal.call_times(self, start: Duration) -> List<List<Duration>> {
   var calls = @parties.map(_ => List<Duration>()), desks = copy @desks
   var appointments = Lines.new(@durations.size), walk_ins = Lines.new(@durations.size)
   var on_the_way = Heap<(Duration, Int)>()
-  for id, party in @parties { on_the_way.push((party.ready, id), (a, b) => a < b) }
+  for id, party in @parties {
+    service = party.stops.first() else continue
+    if party.ready > start {
+      on_the_way.push((party.ready, id), (a, b) => a < b)
+    } else {
+      edit lines = if party.kind is :appointment { appointments } else { walk_ins }
+      lines.join(service, id)
+    }
+  }
 
   var now = start
   loop {
     while on_the_way.peek() is some((ready, id)) and ready <= now {
-      if @parties[id].stops.get(calls[id].size) is some(service) {
-        edit lines = if @parties[id].kind is :appointment { appointments } else { walk_ins }
-        lines.join(service, id)
-      }
-
+      edit lines = if @parties[id].kind is :appointment { appointments } else { walk_ins }
+      lines.join(@parties[id].stops[calls[id].size], id)
       on_the_way.pop((a, b) => a < b)
     }
 
@@ -81,7 +86,7 @@ pub fn Rehearsal.call_times(self, start: Duration) -> List<List<Duration>> {
 
       desk.free_at = now + @durations[party.stops[calls[id].size]]
       calls[id].push(now)
-      on_the_way.push((desk.free_at, id), (a, b) => a < b)
+      if calls[id].size < party.stops.size { on_the_way.push((desk.free_at, id), (a, b) => a < b) }
     }
 
     var next = on_the_way.peek()?.0
