@@ -20,6 +20,7 @@ pub type Auditor {
   pub readonly plan: Plan,
   pub readonly people: Map<Int, Person> = Map(),
   pub readonly seen: Map<Text, Int> = Map(),  // How many lines of each kind it has heard.
+  knows_exact_time: Bool,  // If not, it can't check a forecast, which may turn on a millisecond.
   duties: Map<Text, Text>,
   calls: Map<Text, List<Bool>> = Map(),  // For each counter, which calls were of appointments.
   service_times: Map<Text, List<Duration>> = Map(),
@@ -27,8 +28,12 @@ pub type Auditor {
   used_appointments: Set<Text> = Set(),
 }
 
-pub fn Auditor.new(plan: Plan) -> Auditor {
-  Auditor { plan, duties: Map.of(plan.counters.keys(), counter => (copy counter, "closed")) }
+pub fn Auditor.new(plan: Plan, knows_exact_time: Bool = true) -> Auditor {
+  Auditor {
+    plan,
+    knows_exact_time,
+    duties: Map.of(plan.counters.keys(), counter => (copy counter, "closed")),
+  }
 }
 
 fn field(line: Str, name: Str) -> Text { copy (line.cut_text(" {name}=").1 else "").cut(' ').0 }
@@ -132,11 +137,13 @@ fn wait_text(calls: [Duration], now: Duration) -> Text {
 }
 
 fn Auditor.check_wait(self, line: Str, ticket: Int, now: Duration) {
+  if not @knows_exact_time { return }
   at = @people.position(ticket) else panic("ticket {ticket} isn't inside")
   expect field(line, "wait") == wait_text(@outlook(["open"], now).calls()[at], now)
 }
 
 fn Auditor.check_board(self, line: Str, now: Duration) {
+  if not @knows_exact_time { return }
   service = field(line, "service")
   waiting = @people.count((_, person) => person.step is :waiting and person.stops[0] == service)
   wait = wait_text(@outlook(["open"], now).newcomer_calls([service]), now)
@@ -160,7 +167,8 @@ fn Auditor.newcomer(self, command: Str, now: Duration) -> Person {
 }
 
 fn expect_describes(line: Str, person: Person) {
-  expect field(line, "visitor") == person.name and time_in(field(line, "arrived")) == person.arrived
+  expect field(line, "visitor") == person.name
+  expect time_in(field(line, "arrived")) == person.arrived.round_down(1s)
   expect field(line, "kind") == if person.is_appointment { "appointment" } else { "walk_in" }
   expect stops_in(line) == person.stops
 }
@@ -170,7 +178,9 @@ fn Auditor.check_ticket(edit self, command: Str, line: Str, ticket: Int, now: Du
   expect_describes(line, person)
   expect now < @closes() and ticket == @last_ticket + 1
   expect @people.all((_, other) => other.name != person.name)
-  expect person.is_appointment or @hindrance(person.stops, now) is none
+  if @knows_exact_time and not person.is_appointment {
+    expect @hindrance(person.stops, now) is none
+  }
 
   if command.starts_with("appointment") { @used_appointments.add(person.name) }
   @last_ticket = ticket
@@ -197,9 +207,23 @@ fn Auditor.check_refusal(self, command: Str, line: Str, now: Duration) {
     else => {
       person = @newcomer(command, now)
       expect not person.is_appointment
-      expect @hindrance(person.stops, now) == "{reason} service={field(line, "service")}"
+      if @knows_exact_time {
+        expect @hindrance(person.stops, now) == "{reason} service={field(line, "service")}"
+      }
     }
   }
+}
+
+// Whether a well-formed command fits what's happening in the hall, and so mustn't be rejected.
+fn Auditor.fits(self, command: Str) -> Bool {
+  if command.words().first() is not some("here" | "done" | "leave") { return true }
+  @people.any(
+    (ticket, person) => command == "leave {ticket}" or match person.step {
+      :waiting => false
+      :called | :recalled => command == "here {person.counter} {ticket}"
+      :served => command == "done {person.counter} {ticket}"
+    }
+  )
 }
 
 fn Auditor.check_call(edit self, ticket: Int, counter: Str) {
@@ -293,8 +317,10 @@ fn Auditor.hear(edit self, command: Str, line: Str, now: Duration) {
       @remove(ticket)
     }
     "doors_closed" => expect now >= @closes() and field(line, "inside") == "{@people.size}"
+    "day_over" =>
+      expect now >= @closes() and @people.is_empty() and field(line, "tickets") == "{@last_ticket}"
     "board" => @check_board(line, now)
-    else => expect kind == "rejected"
+    else => expect kind == "rejected" and not @fits(command)
   }
 }
 
@@ -329,8 +355,10 @@ fn is_listed(line: Str) -> Bool { line.starts_with("counter ") or line.starts_wi
 
 // Checks the lines that followed a command, or with "" those that came unasked.
 pub fn Auditor.hear_all(edit self, command: Str, lines: [Text], now: Duration) {
-  if command == "status" { @check_listing(lines, now) }
-  for line in lines {
+  expect command == "" or not lines.is_empty()
+  listing_at = if command == "status" { lines.find_where(is_listed) } else { none }
+  for at, line in lines {
+    if at == listing_at { @check_listing(lines, now) }
     if command != "status" or not is_listed(line) { @hear(command, line, now) }
   }
 

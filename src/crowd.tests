@@ -1,0 +1,76 @@
+// Makes up an afternoon's appointments, and what its visitors and clerks send.
+import random
+import time { TimeOfDay }
+import ./auditor { Auditor }
+import ./plan { Appointment, Plan }
+import ./samples { sample_plan }
+
+fn some_stops(edit rng: random.Rng) -> List<Text> {
+  List.filled_by(1 + rng.below(3), _ => if rng.below(2) == 0 { "rfc" } else { "pay" })
+}
+
+// The sample hall, with an appointment every ten minutes from 14:00 to 15:20.
+pub fn booked_plan(edit rng: random.Rng) -> Plan {
+  var plan = Plan {
+    ..sample_plan(),
+    max_appointments_running: 1 + rng.below(3),
+    appointments: Map(),
+  }
+
+  for n in 0..9 {
+    at = TimeOfDay.from_ms_since_midnight((14h + 10m * n).ms())
+    plan.appointments["a{n}"] = Appointment { at, stops: some_stops(edit rng) }
+  }
+
+  plan
+}
+
+// Everyone comes on time and when called, and each service takes its usual time.
+fn orderly_commands(auditor: Auditor, now: Duration) -> List<Text> {
+  auditor.plan.appointments.filter_map((name, appointment) => {
+    if plan.since_midnight(appointment.at) == now { "appointment {name}" } else { none }
+  })
+    + auditor.people.filter_map((ticket, person) => match person.step {
+      :called | :recalled => "here {person.counter} {ticket}"
+      :served if now - person.since >= 1m * auditor.plan.services[person.stops[0]].minutes =>
+        "done {person.counter} {ticket}"
+      else => none
+    })
+}
+
+// Breaks, people who give up, and notices from the wrong counter.
+fn stray_command(edit rng: random.Rng) -> Text {
+  counter = 1 + rng.below(3)
+  ticket = 1 + rng.below(30)
+  match rng.below(12) {
+    0 => "pause {counter}"
+    1 => "close {counter}"
+    2 => "leave {ticket}"
+    3 => "here {counter} {ticket}"
+    4 => "done {counter} {ticket}"
+    5 => "appointment a{rng.below(10)}"
+    6 => "status"
+    else => "open {counter}"
+  }
+}
+
+// What's sent in one half minute.
+pub fn next_commands(
+  edit rng: random.Rng,
+  auditor: Auditor,
+  now: Duration,
+  is_orderly: Bool,
+) -> List<Text> {
+  var lines = orderly_commands(auditor, now)
+  if rng.below(4) == 0 {
+    lines.push("walk-in w{rng.below(60)} {some_stops(edit rng).join(" ")}")
+  }
+
+  if not is_orderly {
+    lines.retain(_ => rng.below(3) == 0)
+    lines.push(stray_command(edit rng))
+    rng.shuffle(edit lines)
+  }
+
+  lines
+}
