@@ -25,6 +25,24 @@ pub fn booked_plan(edit rng: random.Rng) -> Plan {
   plan
 }
 
+// The same, with other skills, service times and settings.
+pub fn odd_plan(edit rng: random.Rng) -> Plan {
+  var plan = Plan {
+    ..booked_plan(edit rng),
+    closes: TimeOfDay.from_ms_since_midnight((15h + 21m + 1m * rng.below(60)).ms()),
+    call_seconds: 30 + 30 * rng.below(4),
+    early_minutes: rng.below(60),
+    late_minutes: rng.below(120),
+  }
+
+  for _, edit service in plan.services { service.minutes = 1 + rng.below(12) }
+  for counter in ["1", "2"] {
+    plan.counters[counter] = some_stops(edit rng).map(stop => stop)
+  }
+
+  plan
+}
+
 // Everyone comes on time and when called, and each service takes its usual time.
 fn orderly_commands(auditor: Auditor, now: Duration) -> List<Text> {
   auditor.plan.appointments.filter_map((name, appointment) => {

@@ -2,9 +2,10 @@
 import bytes
 import random
 import ./auditor { Auditor }
-import ./crowd { booked_plan, next_commands }
+import ./crowd { booked_plan, next_commands, odd_plan }
 import ./day { Day }
 import ./notices { Notice }
+import ./plan { since_midnight }
 
 fn lines_of(notices: [Notice]) -> List<Text> { notices.map(notice => notice.line()) }
 
@@ -35,9 +36,9 @@ fn Hall.restart(edit self, now: Duration) {
 }
 
 // Returns the time at which the day ended, and how many notices of each kind it had.
-fn play(seed: u64, is_orderly: Bool) -> (Duration, Map<Text, Int>) {
+fn play(seed: u64, is_orderly: Bool, is_odd_hall: Bool = false) -> (Duration, Map<Text, Int>) {
   var rng = random.new(seed)
-  plan = booked_plan(edit rng)
+  plan = if is_odd_hall { odd_plan(edit rng) } else { booked_plan(edit rng) }
   var hall = Hall { day: Day.new(plan), saved: Day.new(plan), auditor: Auditor.new(plan) }
   var now = 14h
   for counter in 1..=3 { hall.send("open {counter}", now) }
@@ -54,7 +55,7 @@ fn play(seed: u64, is_orderly: Bool) -> (Duration, Map<Text, Int>) {
     if not hall.day.is_over() { now += 30s }
   }
 
-  expect hall.auditor.people.is_empty() and now >= 16h
+  expect hall.auditor.people.is_empty() and now >= since_midnight(plan.closes)
   (now, hall.auditor.seen)
 }
 
@@ -65,6 +66,10 @@ test "the rules hold through absences, breaks, stray notices and restarts" {
     kind => seen.has(kind)
   )
   expect seen.has("repeated_call") and seen.has("repeated_recall")
+}
+
+test "the rules hold with other skills, service times and settings" (seed: u64, is_orderly: Bool) {
+  expect play(seed, is_orderly, is_odd_hall: true).1.has("finished")
 }
 
 test "a crowded day that goes as expected fills up, and still ends close to closing time" {
