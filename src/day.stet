@@ -15,10 +15,26 @@ pub type Day {
   are_doors_closed: Bool = false,  // Whether that has been announced.
   used_appointments: Set<Text> = Set(),
 }
+  // The floor works by the hall file's limit, its wait for a call, and its counters.
+  claim @floor.max_appointments_running == @plan.max_appointments_running
+  claim @floor.call_wait == Duration.from_seconds(@plan.call_seconds)
+  claim @floor.counters.size == @plan.counters.size
+  claim every counter in @floor.counters { @plan.counters.get(counter.name) == counter.skills }
+
+  // A counter's name says which one it is.
+  // allow(slow-guard): it's tested once at a restart, on one hall's counters.
+  claim every id in 0..@floor.counters.size {
+    every earlier in 0..id { @floor.counters[earlier].name != @floor.counters[id].name }
+  }
+
+  claim every method { identical(@plan, (old self).plan) }
 
 pub Day is Bytes
 
 pub fn Day.new(plan: Plan) -> Day {
+  claim identical(result.plan, plan) and result.floor.visitors.is_empty()
+  claim every counter in result.floor.counters { counter.appointments_running == 0 }
+
   // Free counters take turns in this order, which saves the versatile ones for other services.
   counters = plan.counters
     .map((name, skills) => Counter { name, skills })

@@ -82,6 +82,9 @@ pub type Floor {
     }
   }
 
+  // The settings, and what each counter handles, last all day.
+  claim every method { same_setup(old self, self) }
+
   // A ticket keeps its holder, its kind and its arrival time for as long as it's in the hall.
   claim every method {
     every ticket, was in (old self).visitors {
@@ -119,6 +122,15 @@ pub type Floor {
   }
 
 pub Floor is Bytes
+
+spec fn same_setup(before: Floor, after: Floor) -> Bool {
+  after.max_appointments_running == before.max_appointments_running
+    and after.call_wait == before.call_wait
+    and after.counters.size == before.counters.size
+    and every id, counter in after.counters {
+      counter.name == before.counters[id].name and counter.skills == before.counters[id].skills
+    }
+}
 
 // Why a clerk's notice doesn't fit what's happening in the hall.
 pub type Mismatch = unknown_ticket | not_called_here | not_served_here
