@@ -11,7 +11,9 @@ pub type Command =
   | leave(ticket: Ticket)
   | status
 
-pub fn parse(line: Str) -> Command? {
+pub fn parse_bytes(line: [u8]) -> Command? { parse(try line.utf8()) }
+
+fn parse(line: Str) -> Command? {
   words = line.words().list()
   match words {
     ["walk-in", visitor, _, ..] => :walk_in(try Name.of(visitor), words[2..].map(word => copy word))

@@ -6,6 +6,7 @@ import ./forecast { Forecast }
 import ./notices { Board, Intake, Notice, Refusal, Rejection, WaitMinutes, whole_minutes }
 import ./pace { Pace }
 import ./plan { Plan }
+import ./rules
 
 pub type Day {
   pub readonly plan: Plan,
@@ -28,6 +29,12 @@ pub type Day {
   }
 
   claim every method { identical(@plan, (old self).plan) }
+  claim every method { rules.keeps_holders((old self).floor, @floor) }
+
+  // Only a command brings anyone in, and only that or the time moves them. So the claims on
+  // `handle` and `advance` cover all that happens to a visitor.
+  claim every pub method except [handle] { rules.admits_nobody((old self).floor, @floor) }
+  claim every pub method except [handle, advance] { rules.moves_nobody((old self).floor, @floor) }
 
 pub Day is Bytes
 
@@ -62,12 +69,17 @@ pub fn Day.resume(edit self, now: Duration) -> List<Notice> {
 
 // Carries out one line of input, and then has the free counters call.
 pub fn Day.handle(edit self, line: [u8], now: Duration) -> List<Notice> {
-  if line.trim().is_empty() { return [] }
+  spec before = old @floor
+  spec asked = commands.parse_bytes(line)
+  claim every ticket, was in before.visitors {
+    rules.stands_as(@floor, ticket, rules.after_command(before, was, asked, now), now)
+  }
 
-  answer = {
-    text = line.utf8() else fail Rejection.bad_command
-    @apply(commands.parse(text) else fail Rejection.bad_command, now)
-  } catch e {
+  command = commands.parse_bytes(line) else {
+    return if line.trim().is_empty() { [] } else { [:rejected(:bad_command, line.utf8_lossy())] }
+  }
+
+  answer = @apply(command, now) catch e {
     rejection: Rejection = match e {
       Rejection(reason) => reason
       floor.Mismatch(:unknown_ticket) => :unknown_ticket
@@ -91,6 +103,9 @@ spec fn keeps_all_but_absentees(before: Floor, after: Floor, now: Duration) -> B
 pub fn Day.advance(edit self, now: Duration) -> List<Notice> {
   // The passing of time, even past closing, only ends the tickets of those who missed a recall.
   claim keeps_all_but_absentees(old @floor, @floor, now)
+  claim every ticket, was in (old @floor).visitors {
+    rules.stands_as(@floor, ticket, rules.after_time(old @floor, was, now), now)
+  }
 
   var notices = @expire_calls(now) + @make_calls(now)
   if now >= @plan.closing_time() and not @are_doors_closed {
@@ -115,13 +130,21 @@ pub fn Day.is_over(self) -> Bool {
 }
 
 fn Day.expire_calls(edit self, now: Duration) -> List<Notice> {
-  claim keeps_all_but_absentees(old @floor, @floor, now)
+  claim rules.admits_nobody(old @floor, @floor)
+  claim every ticket, was in (old @floor).visitors {
+    @floor.visitors.get(ticket) == rules.after_time(old @floor, was, now)
+  }
 
   var notices = List<Notice>()
   tickets = @floor.visitors.keys()
   for at, ticket in tickets {
     invariant every later in at..tickets.size {
       @floor.visitors.get(tickets[later]) == (old @floor).visitors.get(tickets[later])
+    }
+
+    invariant every earlier in 0..at {
+      @floor.visitors.get(tickets[earlier])
+        == rules.after_time(old @floor, (old @floor).visitors[tickets[earlier]], now)
     }
 
     id = @floor.visitors[ticket].counter() else continue
@@ -137,7 +160,8 @@ fn Day.expire_calls(edit self, now: Duration) -> List<Notice> {
 }
 
 fn Day.make_calls(edit self, now: Duration) -> List<Notice> {
-  claim every ticket, _ in (old @floor).visitors { @floor.visitors.has(ticket) }
+  claim rules.admits_nobody(old @floor, @floor)
+  claim every ticket, was in (old @floor).visitors { rules.stands_as(@floor, ticket, was, now) }
 
   var notices = List<Notice>()
   for id in 0..@floor.counters.size {
@@ -149,6 +173,11 @@ fn Day.make_calls(edit self, now: Duration) -> List<Notice> {
 }
 
 fn Day.apply(edit self, command: Command, now: Duration) -> List<Notice> {
+  claim if fails { identical(self, old self) }
+  claim every ticket, was in (old @floor).visitors {
+    @floor.visitors.get(ticket) == rules.after_command(old @floor, was, command, now)
+  }
+
   match command {
     :walk_in(visitor, stops) => {
       if @plan.first_unknown(stops) is not none { fail Rejection.unknown_service }

@@ -1,0 +1,87 @@
+// The rules in NOTES.md, as terms for the claims on a day. Each compares the floor before a
+// command, or the passing of time, with the floor after it.
+import ./commands { Command }
+import ./floor { Floor, Ticket, Visitor }
+
+// A ticket keeps its holder, its kind and its arrival time, and its number isn't used again.
+pub spec fn keeps_holders(before: Floor, after: Floor) -> Bool {
+  after.last_ticket >= before.last_ticket and every ticket, visitor in after.visitors {
+    match before.visitors.get(ticket) {
+      none => ticket > before.last_ticket
+      some(was) =>
+        visitor.name == was.name and visitor.kind == was.kind and visitor.arrived == was.arrived
+    }
+  }
+}
+
+pub spec fn admits_nobody(before: Floor, after: Floor) -> Bool {
+  every ticket, _ in after.visitors { before.visitors.has(ticket) }
+}
+
+// Nobody has moved, though a call may have a new deadline.
+pub spec fn moves_nobody(before: Floor, after: Floor) -> Bool {
+  after.counters == before.counters and every ticket, was in before.visitors {
+    after.visitors.get(ticket) is some(visitor)
+      and visitor.stops == was.stops
+      and visitor.counter() == was.counter()
+      and match was.place {
+        :called(_, _) => visitor.place is :called(_, _)
+        :recalled(_, _) => visitor.place is :recalled(_, _)
+        :waiting | :served(_, _) => visitor.place == was.place
+      }
+  }
+}
+
+// This is the visitor who was expected, except that one who would wait may have just been called.
+pub spec fn stands_as(floor: Floor, ticket: Ticket, expected: Visitor?, now: Duration) -> Bool {
+  match (expected, floor.visitors.get(ticket)) {
+    (some(was), some(visitor)) => visitor == was
+      or (was.place is :waiting
+        and visitor.counter() is some(id)
+        and visitor == Visitor { ..was, place: :called(id, now + floor.call_wait) })
+    (none, none) => true
+    else => false
+  }
+}
+
+// What a command does to one visitor. It only ends their ticket if they give it up or finish their
+// last stop, and nothing that's sent about someone else touches it.
+pub spec fn after_command(
+  floor: Floor,
+  was: Visitor,
+  command: Command?,
+  now: Duration,
+) -> Visitor? {
+  if command == :leave(was.ticket) { return none }
+  id = was.counter() else return was
+  counter = floor.counters.get(id) else return was
+
+  if was.place is :served(_, _) {
+    if command != :done(counter.name, was.ticket) { return was }
+    if was.stops.size <= 1 { return none }
+    return Visitor { ..was, stops: was.stops[1..], place: :waiting }
+  }
+
+  if command == :here(counter.name, was.ticket) {
+    return Visitor { ..was, place: :served(id, now) }
+  }
+
+  if command is some(:set_duty(name, :paused | :closed)) and name == counter.name {
+    return Visitor { ..was, place: :waiting }
+  }
+
+  was
+}
+
+// What the time does to one visitor. A missed call brings a recall with a whole wait, and only a
+// missed recall ends the ticket. Closing time plays no part.
+pub spec fn after_time(floor: Floor, was: Visitor, now: Duration) -> Visitor? {
+  match was.place {
+    :called(id, until) if until <= now => Visitor {
+      ..was,
+      place: :recalled(id, now + floor.call_wait),
+    }
+    :recalled(_, until) if until <= now => none
+    else => was
+  }
+}
