@@ -1,8 +1,8 @@
 // One day in the hall. It takes commands and the passing of time, and answers with notices.
 import bytes { Bytes }
 import ./commands { Command }
-import ./floor { Counter, CounterId, Duty, Floor, Kind, Stops, Ticket }
-import ./forecast { Forecast }
+import ./floor { Counter, CounterId, Duty, Floor, Kind, Stops, Ticket, Visitor }
+import ./forecast { Forecast, Obstacle }
 import ./notices { Board, Intake, Notice, Refusal, Rejection, WaitMinutes, whole_minutes }
 import ./pace { Pace }
 import ./plan { Plan }
@@ -33,7 +33,11 @@ pub type Day {
 
   // Only a command brings anyone in, and only that or the time moves them. So the claims on
   // `handle` and `advance` cover all that happens to a visitor.
-  claim every pub method except [handle] { rules.admits_nobody((old self).floor, @floor) }
+  claim every pub method except [handle] {
+    rules.admits_nobody((old self).floor, @floor)
+      and @used_appointments == (old self).used_appointments
+  }
+
   claim every pub method except [handle, advance] { rules.moves_nobody((old self).floor, @floor) }
 
 pub Day is Bytes
@@ -75,6 +79,9 @@ pub fn Day.handle(edit self, line: [u8], now: Duration) -> List<Notice> {
     rules.stands_as(@floor, ticket, rules.after_command(before, was, asked, now), now)
   }
 
+  claim issues_due_ticket(old self, self, asked, now)
+  claim if not rules.are_doors_open(@plan, now) { rules.admits_nobody(before, @floor) }
+
   command = commands.parse_bytes(line) else {
     return if line.trim().is_empty() { [] } else { [:rejected(:bad_command, line.utf8_lossy())] }
   }
@@ -91,6 +98,32 @@ pub fn Day.handle(edit self, line: [u8], now: Duration) -> List<Notice> {
   }
 
   answer + @make_calls(now)
+}
+
+// A check-in is due a ticket just when the doors are open, the name isn't inside, and it's an
+// appointment that's on time or the forecast at this time has room for these stops.
+spec fn Day.due_ticket(self, command: Command?, now: Duration) -> Visitor? {
+  ticket = try @floor.last_ticket.checked_add(1)
+  visitor = try rules.newcomer(@plan, @used_appointments, command, ticket, now)
+  if not rules.are_doors_open(@plan, now) or @floor.is_inside(visitor.name) { return none }
+  if visitor.kind is :walk_in and @obstacle(visitor.stops, now) is not none { return none }
+  visitor
+}
+
+// That ticket is issued, and no other. An appointment is used up by its ticket, and by nothing
+// else.
+spec fn issues_due_ticket(before: Day, after: Day, command: Command?, now: Duration) -> Bool {
+  match before.due_ticket(command, now) {
+    none => rules.admits_nobody(before.floor, after.floor)
+      and after.used_appointments == before.used_appointments
+    some(visitor) => after.floor.last_ticket == visitor.ticket
+      and rules.stands_as(after.floor, visitor.ticket, visitor, now)
+      and every name: Text {
+        after.used_appointments.has(name)
+          == (before.used_appointments.has(name)
+            or (command is some(:appointment(_)) and name == visitor.name))
+      }
+  }
 }
 
 spec fn keeps_all_but_absentees(before: Floor, after: Floor, now: Duration) -> Bool {
@@ -161,6 +194,7 @@ fn Day.expire_calls(edit self, now: Duration) -> List<Notice> {
 
 fn Day.make_calls(edit self, now: Duration) -> List<Notice> {
   claim rules.admits_nobody(old @floor, @floor)
+    and identical(self, Day { ..old self, floor: @floor })
   claim every ticket, was in (old @floor).visitors { rules.stands_as(@floor, ticket, was, now) }
 
   var notices = List<Notice>()
@@ -174,6 +208,7 @@ fn Day.make_calls(edit self, now: Duration) -> List<Notice> {
 
 fn Day.apply(edit self, command: Command, now: Duration) -> List<Notice> {
   claim if fails { identical(self, old self) }
+  claim issues_due_ticket(old self, self, command, now)
   claim every ticket, was in (old @floor).visitors {
     @floor.visitors.get(ticket) == rules.after_command(old @floor, was, command, now)
   }
@@ -231,13 +266,11 @@ fn Day.admit_booked(edit self, name: Str, now: Duration) -> Ticket {
 fn Day.admit(edit self, name: Str, kind: Kind, stops: Stops, now: Duration) -> Ticket {
   proved require not @floor.is_inside(name)
   claim if succeeds { now < @plan.closing_time() }
-  claim if succeeds and kind is :walk_in { Forecast.obstacle returned none }
+  claim if succeeds and kind is :walk_in { (old self).obstacle(stops, now) is none }
   claim if fails { identical(self, old self) }
 
   if now >= @plan.closing_time() { fail Refusal.closed }
-  if kind is :walk_in and @forecast(now).obstacle(stops) is some(obstacle) {
-    fail Refusal.no_room(obstacle)
-  }
+  if kind is :walk_in and @obstacle(stops, now) is some(obstacle) { fail Refusal.no_room(obstacle) }
 
   @floor.admit(name, kind, stops, now)
 }
@@ -266,6 +299,8 @@ fn Day.forecast(self, now: Duration) -> Forecast {
 
   Forecast.new(@plan, @floor, @pace, booked, now)
 }
+
+fn Day.obstacle(self, stops: [Text], now: Duration) -> Obstacle? { @forecast(now).obstacle(stops) }
 
 fn Day.wait_of(self, ticket: Ticket, now: Duration) -> WaitMinutes {
   whole_minutes(@forecast(now).waits().get(ticket))

@@ -1,7 +1,9 @@
 // The rules in NOTES.md, as terms for the claims on a day. Each compares the floor before a
 // command, or the passing of time, with the floor after it.
+import time { TimeOfDay }
 import ./commands { Command }
-import ./floor { Floor, Ticket, Visitor }
+import ./floor { Floor, Kind, Ticket, Visitor }
+import ./plan { Plan }
 
 // A ticket keeps its holder, its kind and its arrival time, and its number isn't used again.
 pub spec fn keeps_holders(before: Floor, after: Floor) -> Bool {
@@ -15,7 +17,8 @@ pub spec fn keeps_holders(before: Floor, after: Floor) -> Bool {
 }
 
 pub spec fn admits_nobody(before: Floor, after: Floor) -> Bool {
-  every ticket, _ in after.visitors { before.visitors.has(ticket) }
+  after.last_ticket == before.last_ticket
+    and every ticket, _ in after.visitors { before.visitors.has(ticket) }
 }
 
 // Nobody has moved, though a call may have a new deadline.
@@ -83,5 +86,36 @@ pub spec fn after_time(floor: Floor, was: Visitor, now: Duration) -> Visitor? {
     }
     :recalled(_, until) if until <= now => none
     else => was
+  }
+}
+
+spec fn on_the_clock(time: TimeOfDay) -> Duration { Duration.from_ms(time.ms_since_midnight()) }
+
+pub spec fn are_doors_open(plan: Plan, now: Duration) -> Bool { now < on_the_clock(plan.closes) }
+
+// Whom a command asks to bring in, if it names known services or an appointment that can be used.
+pub spec fn newcomer(
+  plan: Plan,
+  used_appointments: Set<Text>,
+  command: Command?,
+  ticket: Ticket,
+  now: Duration,
+) -> Visitor? {
+  match command {
+    some(:walk_in(name, stops)) if stops.all(stop => plan.services.has(stop)) => Visitor {
+      ticket,
+      name,
+      kind: :walk_in,
+      arrived: now,
+      stops,
+    }
+    some(:appointment(name)) if not used_appointments.has(name) => {
+      booking = try plan.appointments.get(name)
+      at = on_the_clock(booking.at)
+      if now < at - 1m * plan.early_minutes { return none }
+      kind: Kind = if now <= at + 1m * plan.late_minutes { :appointment } else { :walk_in }
+      Visitor { ticket, name, kind, arrived: now, stops: booking.stops }
+    }
+    else => none
   }
 }
