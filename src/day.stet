@@ -81,6 +81,8 @@ pub fn Day.handle(edit self, line: [u8], now: Duration) -> List<Notice> {
 
   claim issues_due_ticket(old self, self, asked, now)
   claim if not rules.are_doors_open(@plan, now) { rules.admits_nobody(before, @floor) }
+  claim rules.calls_fairly(before, @floor, result, now)
+  claim if rules.leaves_no_counter_idle(before) { rules.leaves_no_counter_idle(@floor) }
 
   command = commands.parse_bytes(line) else {
     return if line.trim().is_empty() { [] } else { [:rejected(:bad_command, line.utf8_lossy())] }
@@ -140,6 +142,8 @@ pub fn Day.advance(edit self, now: Duration) -> List<Notice> {
     rules.stands_as(@floor, ticket, rules.after_time(old @floor, was, now), now)
   }
 
+  claim rules.calls_fairly(old @floor, @floor, result, now) and rules.leaves_no_counter_idle(@floor)
+
   var notices = @expire_calls(now) + @make_calls(now)
   if now >= @plan.closing_time() and not @are_doors_closed {
     @are_doors_closed = true
@@ -163,7 +167,7 @@ pub fn Day.is_over(self) -> Bool {
 }
 
 fn Day.expire_calls(edit self, now: Duration) -> List<Notice> {
-  claim rules.admits_nobody(old @floor, @floor)
+  claim rules.admits_nobody(old @floor, @floor) and rules.calls_nobody(old @floor, @floor, result)
   claim every ticket, was in (old @floor).visitors {
     @floor.visitors.get(ticket) == rules.after_time(old @floor, was, now)
   }
@@ -196,9 +200,27 @@ fn Day.make_calls(edit self, now: Duration) -> List<Notice> {
   claim rules.admits_nobody(old @floor, @floor)
     and identical(self, Day { ..old self, floor: @floor })
   claim every ticket, was in (old @floor).visitors { rules.stands_as(@floor, ticket, was, now) }
+  claim rules.calls_fairly(old @floor, @floor, result, now) and rules.leaves_no_counter_idle(@floor)
 
   var notices = List<Notice>()
   for id in 0..@floor.counters.size {
+    invariant rules.calls_fairly(old @floor, @floor, notices, now)
+    invariant every later in id..@floor.counters.size {
+      @floor.counters[later] == (old @floor).counters[later]
+    }
+
+    invariant every notice in notices {
+      if notice is :call(called, _, _) {
+        @floor.visitors.get(called)?.counter() is some(at) and at < id
+      }
+    }
+
+    invariant every earlier in 0..id {
+      not @floor.is_free(earlier) or every _, visitor in @floor.visitors {
+        not floor.is_eligible(visitor, @floor.counters[earlier])
+      }
+    }
+
     ticket = @floor.call_next(id, now) else continue
     notices.push(:call(ticket, @floor.counters[id].name, @floor.visitors[ticket].next_stop()))
   }
@@ -208,6 +230,7 @@ fn Day.make_calls(edit self, now: Duration) -> List<Notice> {
 
 fn Day.apply(edit self, command: Command, now: Duration) -> List<Notice> {
   claim if fails { identical(self, old self) }
+  claim if succeeds { rules.calls_nobody(old @floor, @floor, result) }
   claim issues_due_ticket(old self, self, command, now)
   claim every ticket, was in (old @floor).visitors {
     @floor.visitors.get(ticket) == rules.after_command(old @floor, was, command, now)

@@ -203,15 +203,15 @@ pub fn Floor.set_duty(edit self, id: CounterId, duty: Duty) -> Ticket? {
   ticket
 }
 
-spec fn is_eligible(visitor: Visitor, counter: Counter) -> Bool {
+pub spec fn is_eligible(visitor: Visitor, counter: Counter) -> Bool {
   visitor.place is :waiting and counter.skills.has(visitor.stops[0])
 }
 
-spec fn Floor.has_eligible(self, id: CounterId, kind: Kind) -> Bool {
+pub spec fn Floor.has_eligible(self, id: CounterId, kind: Kind) -> Bool {
   any _, visitor in @visitors { visitor.kind == kind and is_eligible(visitor, @counters[id]) }
 }
 
-spec fn Floor.is_free(self, id: CounterId) -> Bool {
+pub spec fn Floor.is_free(self, id: CounterId) -> Bool {
   @counters[id].duty is :open and every _, visitor in @visitors { visitor.counter() != id }
 }
 

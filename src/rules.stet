@@ -2,7 +2,8 @@
 // command, or the passing of time, with the floor after it.
 import time { TimeOfDay }
 import ./commands { Command }
-import ./floor { Floor, Kind, Ticket, Visitor }
+import ./floor { Floor, Kind, Ticket, Visitor, is_eligible }
+import ./notices { Notice }
 import ./plan { Plan }
 
 // A ticket keeps its holder, its kind and its arrival time, and its number isn't used again.
@@ -118,4 +119,63 @@ pub spec fn newcomer(
     }
     else => none
   }
+}
+
+// The visitor has just been called to this counter, for their next stop. An appointment adds to the
+// counter's run, which only passes the limit if no walk-in is left waiting for it. Nobody who still
+// waits for it is of the same kind and came earlier.
+pub spec fn is_fair_call(
+  before: Floor,
+  after: Floor,
+  ticket: Ticket,
+  counter: Text,
+  service: Text,
+  now: Duration,
+) -> Bool {
+  after.visitors.get(ticket) is some(visitor)
+    and visitor.place is :called(id, until)
+    and until == now + after.call_wait
+    and visitor.stops[0] == service
+    and before.counters.get(id) is some(was)
+    and after.counters.get(id) is some(at)
+    and at.name == counter
+    and at.duty is :open
+    and at.appointments_running
+      == (if visitor.kind is :appointment { was.appointments_running + 1 } else { 0 })
+    and every _, other in after.visitors {
+      if is_eligible(other, at) {
+        if other.kind == visitor.kind {
+          visitor.arrived <= other.arrived
+        } else {
+          visitor.kind is :walk_in or at.appointments_running <= after.max_appointments_running
+        }
+      }
+    }
+}
+
+// Each call that's announced is fair, and nothing else changes a counter's run of appointments.
+pub spec fn calls_fairly(before: Floor, after: Floor, notices: [Notice], now: Duration) -> Bool {
+  (every notice in notices {
+    if notice is :call(ticket, counter, service) {
+      is_fair_call(before, after, ticket, counter, service, now)
+    }
+  })
+    and every id, counter in after.counters {
+      before.counters.get(id)?.appointments_running == counter.appointments_running
+        or any notice in notices { notice is :call(_, name, _) and name == counter.name }
+    }
+}
+
+pub spec fn leaves_no_counter_idle(floor: Floor) -> Bool {
+  every id in 0..floor.counters.size {
+    not floor.is_free(id)
+      or every _, visitor in floor.visitors { not is_eligible(visitor, floor.counters[id]) }
+  }
+}
+
+pub spec fn calls_nobody(before: Floor, after: Floor, notices: [Notice]) -> Bool {
+  (every notice in notices { notice is not :call(_, _, _) })
+    and every id, counter in after.counters {
+      before.counters.get(id)?.appointments_running == counter.appointments_running
+    }
 }
