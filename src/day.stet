@@ -61,6 +61,15 @@ pub fn Day.new(plan: Plan) -> Day {
 // Picks up a saved day. Its last notices may never have been printed, so this says how things stand
 // and repeats the calls that are open.
 pub fn Day.resume(edit self, now: Duration) -> List<Notice> {
+  claim identical(@floor, old @floor)
+  claim every ticket, visitor in @floor.visitors {
+    match visitor.place {
+      :called(id, _) => result.has(:call(ticket, @floor.counters[id].name, visitor.stops[0]))
+      :recalled(id, _) => result.has(:recall(ticket, @floor.counters[id].name, visitor.stops[0]))
+      :waiting | :served(_, _) => true
+    }
+  }
+
   @resumed_at = now
   open_calls = @floor.visitors.filter_map((ticket, visitor) => match visitor.place {
     :called(id, _) => Notice.call(ticket, @floor.counters[id].name, visitor.next_stop())
@@ -83,6 +92,11 @@ pub fn Day.handle(edit self, line: [u8], now: Duration) -> List<Notice> {
   claim if not rules.are_doors_open(@plan, now) { rules.admits_nobody(before, @floor) }
   claim rules.calls_fairly(before, @floor, result, now)
   claim if rules.leaves_no_counter_idle(before) { rules.leaves_no_counter_idle(@floor) }
+  claim rules.announces_calls(before, @floor, result)
+  claim announces_due_ticket(old self, asked, result, now)
+
+  // The worker only saves the day when there's a notice. A rejected line changes nothing either.
+  claim if result is [] | [:rejected(_, _), ..] { identical(self, old self) }
 
   command = commands.parse_bytes(line) else {
     return if line.trim().is_empty() { [] } else { [:rejected(:bad_command, line.utf8_lossy())] }
@@ -128,6 +142,18 @@ spec fn issues_due_ticket(before: Day, after: Day, command: Command?, now: Durat
   }
 }
 
+spec fn announces_due_ticket(
+  before: Day,
+  command: Command?,
+  notices: [Notice],
+  now: Duration,
+) -> Bool {
+  due = before.due_ticket(command, now)
+  (due is none or notices.first() is some(:ticket(_, _))) and every notice in notices {
+    if notice is :ticket(visitor, _) { due == visitor }
+  }
+}
+
 spec fn keeps_all_but_absentees(before: Floor, after: Floor, now: Duration) -> Bool {
   every ticket, was in before.visitors {
     after.visitors.has(ticket) or (was.place is :recalled(_, until) and until <= now)
@@ -143,6 +169,9 @@ pub fn Day.advance(edit self, now: Duration) -> List<Notice> {
   }
 
   claim rules.calls_fairly(old @floor, @floor, result, now) and rules.leaves_no_counter_idle(@floor)
+  claim rules.announces_calls(old @floor, @floor, result)
+  claim rules.announces_misses(old @floor, result, now)
+  claim if result.is_empty() { identical(self, old self) }
 
   var notices = @expire_calls(now) + @make_calls(now)
   if now >= @plan.closing_time() and not @are_doors_closed {
@@ -153,8 +182,22 @@ pub fn Day.advance(edit self, now: Duration) -> List<Notice> {
   notices
 }
 
+spec fn is_summons(notice: Notice, ticket: Ticket) -> Bool {
+  notice is :call(named, _, _) | :recall(named, _, _) and named == ticket
+}
+
 // A visitor's wait runs from when their call was printed, which may be well after it was decided.
 pub fn Day.mark_printed(edit self, notices: [Notice], now: Duration) {
+  claim every ticket, visitor in @floor.visitors {
+    if visitor.deadline() is some(until) {
+      if notices.any(notice => is_summons(notice, ticket)) {
+        until == now + @floor.call_wait
+      } else {
+        (old @floor).visitors.get(ticket) == visitor
+      }
+    }
+  }
+
   for notice in notices {
     if notice is :call(ticket, _, _) | :recall(ticket, _, _) { @floor.restart_wait(ticket, now) }
   }
@@ -168,6 +211,8 @@ pub fn Day.is_over(self) -> Bool {
 
 fn Day.expire_calls(edit self, now: Duration) -> List<Notice> {
   claim rules.admits_nobody(old @floor, @floor) and rules.calls_nobody(old @floor, @floor, result)
+  claim rules.announces_misses(old @floor, result, now)
+  claim if result.is_empty() { identical(self, old self) }
   claim every ticket, was in (old @floor).visitors {
     @floor.visitors.get(ticket) == rules.after_time(old @floor, was, now)
   }
@@ -182,6 +227,13 @@ fn Day.expire_calls(edit self, now: Duration) -> List<Notice> {
     invariant every earlier in 0..at {
       @floor.visitors.get(tickets[earlier])
         == rules.after_time(old @floor, (old @floor).visitors[tickets[earlier]], now)
+    }
+
+    invariant every earlier in 0..at {
+      if rules.miss_notice(old @floor, (old @floor).visitors[tickets[earlier]], now)
+          is some(notice) {
+        notices.has(notice)
+      }
     }
 
     id = @floor.visitors[ticket].counter() else continue
@@ -201,6 +253,9 @@ fn Day.make_calls(edit self, now: Duration) -> List<Notice> {
     and identical(self, Day { ..old self, floor: @floor })
   claim every ticket, was in (old @floor).visitors { rules.stands_as(@floor, ticket, was, now) }
   claim rules.calls_fairly(old @floor, @floor, result, now) and rules.leaves_no_counter_idle(@floor)
+  claim rules.announces_calls(old @floor, @floor, result)
+  claim every notice in result { notice is :call(_, _, _) }
+  claim if result.is_empty() { identical(self, old self) }
 
   var notices = List<Notice>()
   for id in 0..@floor.counters.size {
@@ -231,6 +286,10 @@ fn Day.make_calls(edit self, now: Duration) -> List<Notice> {
 fn Day.apply(edit self, command: Command, now: Duration) -> List<Notice> {
   claim if fails { identical(self, old self) }
   claim if succeeds { rules.calls_nobody(old @floor, @floor, result) }
+  claim if succeeds { announces_due_ticket(old self, command, result, now) }
+  claim if succeeds { result is not [:rejected(_, _), ..] }
+  claim if succeeds and result.is_empty() { identical(self, old self) }
+
   claim issues_due_ticket(old self, self, command, now)
   claim every ticket, was in (old @floor).visitors {
     @floor.visitors.get(ticket) == rules.after_command(old @floor, was, command, now)
@@ -257,11 +316,18 @@ fn Day.apply(edit self, command: Command, now: Duration) -> List<Notice> {
 }
 
 fn Day.counter_named(self, name: Str) -> CounterId {
+  claim succeeds == @floor.counters.any(counter => counter.name == name)
+  claim if succeeds {
+    every id, counter in @floor.counters { (counter.name == name) == (id == result) }
+  }
+
   @floor.counters.find_where(counter => counter.name == name) else fail Rejection.unknown_counter
 }
 
 // A walk-in names their stops, and an appointment's are in the hall file.
 fn Day.check_in(edit self, name: Str, stops: Stops?, now: Duration) -> Notice {
+  claim every ticket, was in (old @floor).visitors { @floor.visitors.get(ticket) == was }
+
   ticket = {
     if @floor.ticket_of(name) is some(held) { fail Refusal.already_inside(held) }
     if stops is some(named) { @admit(name, :walk_in, named, now) } else { @admit_booked(name, now) }
@@ -299,6 +365,12 @@ fn Day.admit(edit self, name: Str, kind: Kind, stops: Stops, now: Duration) -> T
 }
 
 fn Day.set_duty(edit self, id: CounterId, duty: Duty) -> List<Notice> {
+  claim every ticket, was in (old @floor).visitors {
+    is_withdrawn = duty is not :open and was.counter() == id and was.deadline() is not none
+    @floor.visitors.get(ticket)
+      == if is_withdrawn { Visitor { ..was, place: :waiting } } else { was }
+  }
+
   withdrawn = @floor.set_duty(id, duty)
   counter = @floor.counters[id]
   var notices: List<Notice> = [:counter(counter)]

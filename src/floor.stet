@@ -188,6 +188,10 @@ pub fn Floor.admit(edit self, name: Str, kind: Kind, take stops: Stops, now: Dur
 pub fn Floor.set_duty(edit self, id: CounterId, duty: Duty) -> Ticket? {
   require id < @counters.size
   claim @counters[id].duty == duty
+  claim every ticket, was in old @visitors {
+    (result == ticket) == (duty is not :open and was.counter() == id and was.deadline() is not none)
+  }
+
   claim match result {
     none => @visitors == old @visitors
     some(ticket) => (old @visitors).get(ticket) is some(was)

@@ -179,3 +179,29 @@ pub spec fn calls_nobody(before: Floor, after: Floor, notices: [Notice]) -> Bool
       before.counters.get(id)?.appointments_running == counter.appointments_running
     }
 }
+
+// Nobody's wait for a counter begins without a notice that calls them to it.
+pub spec fn announces_calls(before: Floor, after: Floor, notices: [Notice]) -> Bool {
+  every ticket, visitor in after.visitors {
+    if visitor.place is :called(id, _) and before.visitors.get(ticket) != visitor {
+      after.counters.get(id) is some(counter)
+        and notices.has(:call(ticket, counter.name, visitor.stops[0]))
+    }
+  }
+}
+
+// Each call or recall that has run out is announced as a recall or an absence.
+pub spec fn announces_misses(before: Floor, notices: [Notice], now: Duration) -> Bool {
+  every _, was in before.visitors {
+    if miss_notice(before, was, now) is some(notice) { notices.has(notice) }
+  }
+}
+
+pub spec fn miss_notice(floor: Floor, was: Visitor, now: Duration) -> Notice? {
+  counter = try floor.counters.get(try was.counter())
+  match was.place {
+    :called(_, until) if until <= now => :recall(was.ticket, counter.name, was.stops[0])
+    :recalled(_, until) if until <= now => :absent(was.ticket, counter.name)
+    else => none
+  }
+}
