@@ -2,7 +2,7 @@
 import bytes { Bytes }
 import ./commands { Command }
 import ./floor { Counter, CounterId, Duty, Floor, Kind, Stops, Ticket, Visitor }
-import ./forecast { Forecast, Obstacle }
+import ./forecast { Forecast }
 import ./notices { Board, Intake, Notice, Refusal, Rejection, WaitMinutes, whole_minutes }
 import ./pace { Pace }
 import ./plan { Plan }
@@ -122,7 +122,7 @@ spec fn Day.due_ticket(self, command: Command?, now: Duration) -> Visitor? {
   ticket = try @floor.last_ticket.checked_add(1)
   visitor = try rules.newcomer(@plan, @used_appointments, command, ticket, now)
   if not rules.are_doors_open(@plan, now) or @floor.is_inside(visitor.name) { return none }
-  if visitor.kind is :walk_in and @obstacle(visitor.stops, now) is not none { return none }
+  if visitor.kind is :walk_in and @forecast(now).obstacle(visitor.stops) is not none { return none }
   visitor
 }
 
@@ -355,11 +355,13 @@ fn Day.admit_booked(edit self, name: Str, now: Duration) -> Ticket {
 fn Day.admit(edit self, name: Str, kind: Kind, stops: Stops, now: Duration) -> Ticket {
   proved require not @floor.is_inside(name)
   claim if succeeds { now < @plan.closing_time() }
-  claim if succeeds and kind is :walk_in { (old self).obstacle(stops, now) is none }
+  claim if succeeds and kind is :walk_in { (old self).forecast(now).obstacle(stops) is none }
   claim if fails { identical(self, old self) }
 
   if now >= @plan.closing_time() { fail Refusal.closed }
-  if kind is :walk_in and @obstacle(stops, now) is some(obstacle) { fail Refusal.no_room(obstacle) }
+  if kind is :walk_in and @forecast(now).obstacle(stops) is some(obstacle) {
+    fail Refusal.no_room(obstacle)
+  }
 
   @floor.admit(name, kind, stops, now)
 }
@@ -388,14 +390,19 @@ fn Day.finish_stop(edit self, id: CounterId, ticket: Ticket, now: Duration) -> N
 }
 
 fn Day.forecast(self, now: Duration) -> Forecast {
+  // It starts from the hall as it stands at this time, and holds room for each appointment to come.
+  claim result.now == now and identical(result.floor, @floor)
+  claim identical(result.plan, @plan) and identical(result.pace, @pace)
+  claim every name, booking in @plan.appointments {
+    @used_appointments.has(name) or @plan.is_late(booking, now) or result.booked.has(booking)
+  }
+
   booked = @plan.appointments.filter_map((name, appointment) => {
     if @used_appointments.has(name) or @plan.is_late(appointment, now) { none } else { appointment }
   })
 
   Forecast.new(@plan, @floor, @pace, booked, now)
 }
-
-fn Day.obstacle(self, stops: [Text], now: Duration) -> Obstacle? { @forecast(now).obstacle(stops) }
 
 fn Day.wait_of(self, ticket: Ticket, now: Duration) -> WaitMinutes {
   whole_minutes(@forecast(now).waits().get(ticket))

@@ -5,11 +5,11 @@ import ./plan { Appointment, Plan, since_midnight }
 import ./rehearsal { Desk, Party, Rehearsal, ServiceId }
 
 pub type Forecast {
-  plan: read Plan,
-  floor: read Floor,
-  pace: read Pace,
-  booked: List<Appointment>,  // Those who are still expected, earliest first.
-  now: Duration,
+  pub readonly plan: read Plan,
+  pub readonly floor: read Floor,
+  pub readonly pace: read Pace,
+  pub readonly booked: List<Appointment>,  // Those who are still expected, earliest first.
+  pub readonly now: Duration,
 }
 
 pub fn Forecast.new(
@@ -98,8 +98,19 @@ pub fn Forecast.walk_in_wait(self, service: Str) -> Duration? {
 // What keeps a service from taking another walk-in today.
 pub type Obstacle = full(service: Text) | unstaffed(service: Text)
 
+// With these call times, every stop is reached, and ends by closing time.
+spec fn Forecast.ends_by_closing(self, stops: [Text], calls: [Duration]) -> Bool {
+  calls.size >= stops.size
+    and every at, service in stops { calls[at] + @pace.expected(service) <= @plan.closing_time() }
+}
+
 // Finds a new walk-in's stop that there's no room for. Clerks on a break count as working.
 pub fn Forecast.obstacle(self, stops: [Text]) -> Obstacle? {
+  spec day = @rehearsal([:open, :paused])
+  claim (result is none)
+    == (@ends_by_closing(stops, @newcomer_calls(day, stops))
+      and @ends_by_closing(stops, @newcomer_calls(day.with_all_in_line(@now), stops)))
+
   // The visit has to fit both ways. With everyone's stops in line already, the newcomer can't be
   // let in for a gap between them, which a slip of a minute would close. But that does some work
   // sooner than it can be done, and so misses an appointment that will hold up the newcomer's later
