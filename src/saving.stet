@@ -44,3 +44,6 @@ fn decode(contents: [u8]) -> Saved? {
   if crc.crc32(0, body) != checksum { return none }
   bytes.try_decode<Saved>(body)
 }
+
+// A restart finds the day that was saved.
+pub proof fn reads_back(saved: Saved) { claim decode(encode(saved)) == saved }

@@ -5,6 +5,7 @@ import system
 import tasks
 import ./day { Day }
 import ./notices { Notice, clock_text }
+import ./rules
 import ./saving { DayFile }
 
 // The time of day in the hall. It's set once and then only counts, so that a step in the system's
@@ -75,6 +76,11 @@ fn Inbox.receive(edit self, take input: Input) -> List<List<u8>> {
 
 // Runs the day until it's over, the input ends or the task is canceled.
 pub fn run(edit day: Day, clock: HallClock, file: DayFile?) {
+  // It keeps to one day, and tells that day the time that it last read from the clock.
+  claim identical(day.plan, (old day).plan) and rules.keeps_holders((old day).floor, day.floor)
+  claim before Day.handle(_, _, now) { last HallClock.now returned time and time == now }
+  claim before Day.advance(_, now) { last HallClock.now returned time and time == now }
+
   var inbox = Inbox { lines: streams.LineReader.new(system.no_limit) }
   var lines = List<List<u8>>(), shown = List<Notice>()
   loop {
