@@ -88,11 +88,12 @@ pub fn Day.handle(edit self, line: [u8], now: Duration) -> List<Notice> {
     rules.stands_as(@floor, ticket, rules.after_command(before, was, asked, now), now)
   }
 
+  claim rules.sets_duties(before, @floor, asked)
   claim issues_due_ticket(old self, self, asked, now)
   claim if not rules.are_doors_open(@plan, now) { rules.admits_nobody(before, @floor) }
   claim rules.calls_fairly(before, @floor, result, now)
   claim if rules.leaves_no_counter_idle(before) { rules.leaves_no_counter_idle(@floor) }
-  claim rules.announces_calls(before, @floor, result)
+  claim rules.announces_calls(before, @floor, result) and rules.reports_no_miss(result)
   claim announces_due_ticket(old self, asked, result, now)
 
   // The worker only saves the day when there's a notice. A rejected line changes nothing either.
@@ -171,6 +172,7 @@ pub fn Day.advance(edit self, now: Duration) -> List<Notice> {
   claim rules.calls_fairly(old @floor, @floor, result, now) and rules.leaves_no_counter_idle(@floor)
   claim rules.announces_calls(old @floor, @floor, result)
   claim rules.announces_misses(old @floor, result, now)
+  claim rules.sets_duties(old @floor, @floor, none)
   claim if result.is_empty() { identical(self, old self) }
 
   var notices = @expire_calls(now) + @make_calls(now)
@@ -212,6 +214,7 @@ pub fn Day.is_over(self) -> Bool {
 fn Day.expire_calls(edit self, now: Duration) -> List<Notice> {
   claim rules.admits_nobody(old @floor, @floor) and rules.calls_nobody(old @floor, @floor, result)
   claim rules.announces_misses(old @floor, result, now)
+  claim rules.sets_duties(old @floor, @floor, none)
   claim if result.is_empty() { identical(self, old self) }
   claim every ticket, was in (old @floor).visitors {
     @floor.visitors.get(ticket) == rules.after_time(old @floor, was, now)
@@ -254,6 +257,7 @@ fn Day.make_calls(edit self, now: Duration) -> List<Notice> {
   claim every ticket, was in (old @floor).visitors { rules.stands_as(@floor, ticket, was, now) }
   claim rules.calls_fairly(old @floor, @floor, result, now) and rules.leaves_no_counter_idle(@floor)
   claim rules.announces_calls(old @floor, @floor, result)
+  claim rules.sets_duties(old @floor, @floor, none)
   claim every notice in result { notice is :call(_, _, _) }
   claim if result.is_empty() { identical(self, old self) }
 
@@ -290,6 +294,8 @@ fn Day.apply(edit self, command: Command, now: Duration) -> List<Notice> {
   claim if succeeds { result is not [:rejected(_, _), ..] }
   claim if succeeds and result.is_empty() { identical(self, old self) }
 
+  claim if succeeds { rules.reports_no_miss(result) }
+  claim rules.sets_duties(old @floor, @floor, command)
   claim issues_due_ticket(old self, self, command, now)
   claim every ticket, was in (old @floor).visitors {
     @floor.visitors.get(ticket) == rules.after_command(old @floor, was, command, now)

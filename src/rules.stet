@@ -77,6 +77,14 @@ pub spec fn after_command(
   was
 }
 
+// A counter only opens, pauses or closes at its own clerk's command.
+pub spec fn sets_duties(before: Floor, after: Floor, command: Command?) -> Bool {
+  every id, was in before.counters {
+    after.counters.get(id)?.duty
+      == if command is some(:set_duty(name, duty)) and name == was.name { duty } else { was.duty }
+  }
+}
+
 // What the time does to one visitor. A missed call brings a recall with a whole wait, and only a
 // missed recall ends the ticket. Closing time plays no part.
 pub spec fn after_time(floor: Floor, was: Visitor, now: Duration) -> Visitor? {
@@ -190,11 +198,23 @@ pub spec fn announces_calls(before: Floor, after: Floor, notices: [Notice]) -> B
   }
 }
 
-// Each call or recall that has run out is announced as a recall or an absence.
+// Each call or recall that has run out is announced as a recall or an absence, and no other is.
 pub spec fn announces_misses(before: Floor, notices: [Notice], now: Duration) -> Bool {
-  every _, was in before.visitors {
+  (every _, was in before.visitors {
     if miss_notice(before, was, now) is some(notice) { notices.has(notice) }
+  }) and reports_only_misses(before, notices, now)
+}
+
+spec fn reports_only_misses(before: Floor, notices: [Notice], now: Duration) -> Bool {
+  every notice in notices {
+    if notice is :recall(ticket, _, _) | :absent(ticket, _) {
+      before.visitors.get(ticket) is some(was) and miss_notice(before, was, now) == notice
+    }
   }
+}
+
+pub spec fn reports_no_miss(notices: [Notice]) -> Bool {
+  every notice in notices { notice is not (:recall(_, _, _) | :absent(_, _)) }
 }
 
 pub spec fn miss_notice(floor: Floor, was: Visitor, now: Duration) -> Notice? {
