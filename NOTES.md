@@ -5,13 +5,16 @@ SPEC.md is a short brief. These are the readings that were chosen, for the owner
 
 - **What is "appointments running"?** Every appointment that a counter has called since its last
   walk-in counts, even one called while no walk-in was waiting. That's the stricter reading. A
-  recall isn't another call, and a break doesn't reset the count.
+  recall isn't another call, and a break doesn't reset the count. A call that's withdrawn still
+  counts, so a withdrawn call of a walk-in ends the run.
 - **Where is an absentee recalled?** At once, to the same counter, which waits again. After that the
   ticket is void, with all its remaining stops.
 - **Does a full day turn appointments away?** No. Their time is held back from walk-ins, so one who
   comes on time gets a ticket until the doors close.
 - **Is a full service full for good?** No. It issues tickets again if room appears before closing,
   as when another counter opens or people give up.
+- **Does rule 6 count a clerk who is on a break?** Yes, as if they were back at once. So during a
+  break, a ticket's printed wait, which counts only open counters, may run past closing.
 
 ## Rules that must always hold
 1. I'm only called to a counter that handles my next step.

@@ -57,17 +57,38 @@ refusal's reason is `full`, `unstaffed`, `closed`, `already_inside`, `no_appoint
 `appointment_used` or `too_early`. NOTES.md has the finer rules.
 
 ## What's proved
-These are proved of the hall's state and its decisions. Turning them into lines is only tested.
+These hold for every command and every passing of time. src/rules.stet has the exact terms.
+- The limit on appointments running, the wait for a call and each counter's services are those of the
+  hall file that the day began with. A counter only opens, pauses or closes at its own command.
 - A visitor is only ever at a counter that handles their next stop, and at one at a time. No counter
   has two visitors, and no name has two tickets.
-- A ticket keeps its arrival time through all its stops, and no stop is skipped. Nobody is passed
-  over for a later arrival of their own kind.
+- A ticket's arrival time is the time of its check-in, and stays so through all its stops. No stop is
+  skipped, and nobody is passed over for a later arrival of their own kind.
 - A counter that has reached the limit on appointments running calls a walk-in, if one waits for it.
-- A missed call brings a recall, and only a missed recall ends the ticket. Otherwise the passing of
-  time, even past closing, ends no ticket, and the day isn't over while anyone is inside.
-- No ticket is issued from closing time on.
+  No free counter is left idle while someone waits for it.
+- A missed call brings one recall. A ticket only ends at its last `done`, at its own `leave` or at a
+  missed recall. So closing time ends none, and the day isn't over while anyone is inside.
+- No ticket is issued from closing time on. Before that, someone who isn't inside gets one just when
+  they have an unused appointment and are on time, or when the forecast has room for them as a walk-in.
+  That's the forecast for their own stops, at that time, and each stop has to end by closing in it.
+- Each ticket, call, recall and absence has a notice, and a restart repeats each open call. A
+  rejected line changes nothing.
+- The bytes of a saved day read back as that day.
 
-Each walk-in's stops are checked against a forecast, and refused unless they all end by closing time.
-The forecast is only tested, as are the estimated waits, the appointment book, the timers, and saving
-and resuming. The tests include whole afternoons that are audited from the printed lines, power cuts,
-and a hall of 60 counters with 3,000 visitors.
+**Where the proofs stop.** They begin once a line has been parsed, and end at the notices, before
+those become text. They take the forecast's call times and expected service times as given. They're
+about calls that return, so they don't rule out a panic.
+
+**Only tested:**
+- the forecast's times, and so the estimated waits, the boards and whether a walk-in really fits
+- reading the hall file and the commands, and the text of each line
+- the clock and the timers, and which counter calls first
+- that a change is on disk before it's printed, and that a restart picks up that file
+
+An auditor, who sees only the hall file, the commands and the printed lines, checks whole afternoons
+with absences, breaks and restarts. It holds each wait and each walk-in's ticket or refusal to a slow,
+plain forecast of its own. It also audits the real worker through power cuts, without the forecast.
+Other tests fail the disk, and run a hall of 60 counters with 3,000 visitors.
+
+**Checked at run time:** a saved day's checksum, and that its counters, limit and visitors' places
+keep the rules above. The worker won't start on one that fails.
