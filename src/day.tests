@@ -239,3 +239,14 @@ test "a walk-in isn't let in if an appointment will hold their last stop up past
     == ["refused visitor=ana reason=full service=rfc"]
   expect day.send(15h + 38m, "walk-in ana pay rfc")[0].starts_with("ticket")
 }
+
+test "a break between two visitors doesn't cost a walk-in her turn" {
+  var plan = sample_plan()
+  for name in ["a1", "a2", "a3"] { plan.appointments[name] = plan.appointments["eva"] }
+  var day = Day.new(plan)
+  _ = day.send(14h, "pause 2; walk-in ana pay; appointment a1; appointment a2; appointment a3")
+  expect day.send(14h, "open 2; here 2 2; done 2 2; here 2 3; done 2 3").last()
+    == "call ticket=1 counter=2 service=pay"
+  expect day.send(14h, each("pause 2", "close 2")).has("withdrawn ticket=1 counter=2")
+  expect day.send(14h + 5m, "open 2").last() == "call ticket=1 counter=2 service=pay"
+}
