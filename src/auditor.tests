@@ -22,7 +22,7 @@ pub type Auditor {
   pub readonly seen: Map<Text, Int> = Map(),  // How many lines of each kind it has heard.
   knows_exact_time: Bool,  // If not, it can't check a forecast, which may turn on a millisecond.
   duties: Map<Text, Text>,
-  calls: Map<Text, List<Bool>> = Map(),  // For each counter, which calls were of appointments.
+  calls: Map<Text, List<Bool>> = Map(),  // For each counter, which turns were appointments'.
   service_times: Map<Text, List<Duration>> = Map(),
   last_ticket: Int = 0,
   used_appointments: Set<Text> = Set(),
@@ -297,6 +297,9 @@ fn Auditor.hear(edit self, command: Str, line: Str, now: Duration) {
     "withdrawn" => {
       expect @duties[counter] != "open"
       @move(ticket, counter, [:called, :recalled], :waiting, now)
+
+      // A walk-in who is sent back to the line hasn't had a turn.
+      if not @people[ticket].is_appointment { _ = @calls[counter].pop() }
     }
     "serving" => {
       expect command == "here {counter} {ticket}"
