@@ -5,8 +5,8 @@ SPEC.md is a short brief. These are the readings that were chosen, for the owner
 
 - **What is "appointments running"?** Every appointment that a counter has called since its last
   walk-in counts, even one called while no walk-in was waiting. That's the stricter reading. A
-  recall isn't another call, and a break doesn't reset the count. A call that's withdrawn still
-  counts, so a withdrawn call of a walk-in ends the run.
+  recall isn't another call, and a break doesn't reset the count. An appointment's call counts even if
+  it's withdrawn, but a walk-in's that's withdrawn doesn't end the run.
 - **Where is an absentee recalled?** At once, to the same counter, which waits again. After that the
   ticket is void, with all its remaining stops.
 - **Does a full day turn appointments away?** No. Their time is held back from walk-ins, so one who

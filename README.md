@@ -65,7 +65,7 @@ These hold for every command and every passing of time. src/rules.stet has the e
 - A ticket's arrival time is the time of its check-in, and stays so through all its stops. No stop is
   skipped, and nobody is passed over for a later arrival of their own kind.
 - A counter that has reached the limit on appointments running calls a walk-in, if one waits for it.
-  No free counter is left idle while someone waits for it.
+  Withdrawing that call doesn't end the run. No free counter is left idle while someone waits for it.
 - A missed call brings one recall. A ticket only ends at its last `done`, at its own `leave` or at a
   missed recall. So closing time ends none, and the day isn't over while anyone is inside.
 - No ticket is issued from closing time on. Before that, someone who isn't inside gets one just when

@@ -92,6 +92,7 @@ pub fn Day.handle(edit self, line: [u8], now: Duration) -> List<Notice> {
   claim issues_due_ticket(old self, self, asked, now)
   claim if not rules.are_doors_open(@plan, now) { rules.admits_nobody(before, @floor) }
   claim rules.calls_fairly(before, @floor, result, now)
+  claim rules.keeps_runs(before, @floor, asked, result)
   claim if rules.leaves_no_counter_idle(before) { rules.leaves_no_counter_idle(@floor) }
   claim rules.announces_calls(before, @floor, result) and rules.reports_no_miss(result)
   claim announces_due_ticket(old self, asked, result, now)
@@ -170,6 +171,7 @@ pub fn Day.advance(edit self, now: Duration) -> List<Notice> {
   }
 
   claim rules.calls_fairly(old @floor, @floor, result, now) and rules.leaves_no_counter_idle(@floor)
+  claim rules.keeps_runs(old @floor, @floor, none, result)
   claim rules.announces_calls(old @floor, @floor, result)
   claim rules.announces_misses(old @floor, result, now)
   claim rules.sets_duties(old @floor, @floor, none)
@@ -212,7 +214,8 @@ pub fn Day.is_over(self) -> Bool {
 }
 
 fn Day.expire_calls(edit self, now: Duration) -> List<Notice> {
-  claim rules.admits_nobody(old @floor, @floor) and rules.calls_nobody(old @floor, @floor, result)
+  claim rules.admits_nobody(old @floor, @floor) and rules.calls_nobody(result)
+  claim rules.keeps_runs(old @floor, @floor, none, [])
   claim rules.announces_misses(old @floor, result, now)
   claim rules.sets_duties(old @floor, @floor, none)
   claim if result.is_empty() { identical(self, old self) }
@@ -256,6 +259,7 @@ fn Day.make_calls(edit self, now: Duration) -> List<Notice> {
     and identical(self, Day { ..old self, floor: @floor })
   claim every ticket, was in (old @floor).visitors { rules.stands_as(@floor, ticket, was, now) }
   claim rules.calls_fairly(old @floor, @floor, result, now) and rules.leaves_no_counter_idle(@floor)
+  claim rules.keeps_runs(old @floor, @floor, none, result)
   claim rules.announces_calls(old @floor, @floor, result)
   claim rules.sets_duties(old @floor, @floor, none)
   claim every notice in result { notice is :call(_, _, _) }
@@ -264,6 +268,7 @@ fn Day.make_calls(edit self, now: Duration) -> List<Notice> {
   var notices = List<Notice>()
   for id in 0..@floor.counters.size {
     invariant rules.calls_fairly(old @floor, @floor, notices, now)
+    invariant rules.keeps_runs(old @floor, @floor, none, notices)
     invariant every later in id..@floor.counters.size {
       @floor.counters[later] == (old @floor).counters[later]
     }
@@ -289,7 +294,8 @@ fn Day.make_calls(edit self, now: Duration) -> List<Notice> {
 
 fn Day.apply(edit self, command: Command, now: Duration) -> List<Notice> {
   claim if fails { identical(self, old self) }
-  claim if succeeds { rules.calls_nobody(old @floor, @floor, result) }
+  claim if succeeds { rules.calls_nobody(result) }
+  claim rules.keeps_runs(old @floor, @floor, command, [])
   claim if succeeds { announces_due_ticket(old self, command, result, now) }
   claim if succeeds { result is not [:rejected(_, _), ..] }
   claim if succeeds and result.is_empty() { identical(self, old self) }

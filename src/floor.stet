@@ -53,6 +53,7 @@ pub data Counter {
   skills: List<Text>,
   duty: Duty = :closed,
   appointments_running: Int = 0,  // How many it has called since its last walk-in.
+  run_before_call: Int = 0,       // What that was before its last call.
   last_call: Duration = 0s,
 }
 
@@ -106,8 +107,7 @@ pub type Floor {
     every ticket, _ in (old self).visitors { @visitors.has(ticket) }
   }
 
-  // Only `call_next` brings a visitor to a counter or changes a counter's run of appointments, so
-  // its claims cover every call.
+  // Only `call_next` brings a visitor to a counter, so its claims cover every call.
   claim every method except [call_next] {
     every ticket, visitor in @visitors {
       visitor.counter() is none
@@ -115,9 +115,11 @@ pub type Floor {
     }
   }
 
-  claim every method except [call_next] {
+  // A counter's run of appointments only changes when it makes a call, or withdraws one.
+  claim every method except [call_next, set_duty] {
     @counters.size == (old self).counters.size and every id, counter in @counters {
       counter.appointments_running == (old self).counters[id].appointments_running
+        and counter.run_before_call == (old self).counters[id].run_before_call
     }
   }
 
@@ -184,10 +186,25 @@ pub fn Floor.admit(edit self, name: Str, kind: Kind, take stops: Stops, now: Dur
 }
 
 // A clerk who steps away finishes with whomever they're serving. But someone who has only been
-// called goes back to their place in line, and their ticket is returned.
+// called goes back to their place in line, and their ticket is returned. A walk-in hasn't had a
+// turn then, so the counter's run of appointments goes on.
 pub fn Floor.set_duty(edit self, id: CounterId, duty: Duty) -> Ticket? {
   require id < @counters.size
-  claim @counters[id].duty == duty
+  spec counter = (old @counters)[id]
+  claim @counters[id] == Counter {
+    ..counter,
+    duty,
+    appointments_running: if duty is not :open and (old self).is_calling_walk_in(id) {
+      counter.run_before_call
+    } else {
+      counter.appointments_running
+    },
+  }
+
+  claim every other in 0..@counters.size {
+    other == id or @counters[other] == (old @counters)[other]
+  }
+
   claim every ticket, was in old @visitors {
     (result == ticket) == (duty is not :open and was.counter() == id and was.deadline() is not none)
   }
@@ -204,7 +221,17 @@ pub fn Floor.set_duty(edit self, id: CounterId, duty: Duty) -> Ticket? {
   ticket = try @ticket_at(id)
   if @visitors[ticket].place is :served(_, _) { return none }
   @visitors[ticket].place = :waiting
+  if @visitors[ticket].kind is :walk_in {
+    @counters[id].appointments_running = @counters[id].run_before_call
+  }
+
   ticket
+}
+
+pub spec fn Floor.is_calling_walk_in(self, id: CounterId) -> Bool {
+  any _, visitor in @visitors {
+    visitor.kind is :walk_in and visitor.place is :called(at, _) | :recalled(at, _) and at == id
+  }
 }
 
 pub spec fn is_eligible(visitor: Visitor, counter: Counter) -> Bool {
@@ -298,8 +325,9 @@ pub fn Floor.call_next(edit self, id: CounterId, now: Duration) -> Ticket? {
   }
 
   claim if result is some(ticket) {
-    @counters[id].appointments_running
-      == if @visitors[ticket].kind is :appointment { running + 1 } else { 0 }
+    @counters[id].run_before_call == running
+      and @counters[id].appointments_running
+        == if @visitors[ticket].kind is :appointment { running + 1 } else { 0 }
   }
 
   claim every other in 0..@counters.size {
@@ -317,6 +345,7 @@ pub fn Floor.call_next(edit self, id: CounterId, now: Duration) -> Ticket? {
 
   if @counters[id].duty is not :open or @ticket_at(id) is not none { return none }
   ticket = try @choose(id)
+  @counters[id].run_before_call = @counters[id].appointments_running
   @counters[id].appointments_running = match @visitors[ticket].kind {
     :appointment => @counters[id].appointments_running + 1
     :walk_in => 0

@@ -70,11 +70,12 @@ pub spec fn after_command(
     return Visitor { ..was, place: :served(id, now) }
   }
 
-  if command is some(:set_duty(name, :paused | :closed)) and name == counter.name {
-    return Visitor { ..was, place: :waiting }
-  }
-
+  if steps_away(command, counter.name) { return Visitor { ..was, place: :waiting } }
   was
+}
+
+spec fn steps_away(command: Command?, counter: Text) -> Bool {
+  command is some(:set_duty(name, :paused | :closed)) and name == counter
 }
 
 // A counter only opens, pauses or closes at its own clerk's command.
@@ -148,6 +149,7 @@ pub spec fn is_fair_call(
     and after.counters.get(id) is some(at)
     and at.name == counter
     and at.duty is :open
+    and at.run_before_call == was.appointments_running
     and at.appointments_running
       == (if visitor.kind is :appointment { was.appointments_running + 1 } else { 0 })
     and every _, other in after.visitors {
@@ -161,17 +163,29 @@ pub spec fn is_fair_call(
     }
 }
 
-// Each call that's announced is fair, and nothing else changes a counter's run of appointments.
+// Each call that's announced is fair.
 pub spec fn calls_fairly(before: Floor, after: Floor, notices: [Notice], now: Duration) -> Bool {
-  (every notice in notices {
+  every notice in notices {
     if notice is :call(ticket, counter, service) {
       is_fair_call(before, after, ticket, counter, service, now)
     }
-  })
-    and every id, counter in after.counters {
-      before.counters.get(id)?.appointments_running == counter.appointments_running
-        or any notice in notices { notice is :call(_, name, _) and name == counter.name }
-    }
+  }
+}
+
+// A counter that makes no call keeps its run of appointments. If it withdraws a walk-in's call, it
+// has the run that it had before that call.
+pub spec fn keeps_runs(before: Floor, after: Floor, command: Command?, notices: [Notice]) -> Bool {
+  every id, counter in after.counters {
+    (any notice in notices { notice is :call(_, name, _) and name == counter.name })
+      or (before.counters.get(id) is some(was)
+        and counter.run_before_call == was.run_before_call
+        and counter.appointments_running
+          == if steps_away(command, was.name) and before.is_calling_walk_in(id) {
+            was.run_before_call
+          } else {
+            was.appointments_running
+          })
+  }
 }
 
 pub spec fn leaves_no_counter_idle(floor: Floor) -> Bool {
@@ -181,11 +195,8 @@ pub spec fn leaves_no_counter_idle(floor: Floor) -> Bool {
   }
 }
 
-pub spec fn calls_nobody(before: Floor, after: Floor, notices: [Notice]) -> Bool {
-  (every notice in notices { notice is not :call(_, _, _) })
-    and every id, counter in after.counters {
-      before.counters.get(id)?.appointments_running == counter.appointments_running
-    }
+pub spec fn calls_nobody(notices: [Notice]) -> Bool {
+  every notice in notices { notice is not :call(_, _, _) }
 }
 
 // Nobody's wait for a counter begins without a notice that calls them to it.
