@@ -250,3 +250,15 @@ test "a break between two visitors doesn't cost a walk-in her turn" {
   expect day.send(14h, each("pause 2", "close 2")).has("withdrawn ticket=1 counter=2")
   expect day.send(14h + 5m, "open 2").last() == "call ticket=1 counter=2 service=pay"
 }
+
+test "an appointment that the closed doors keep out adds nothing to a wait" {
+  var plan = sample_plan()
+  at = TimeOfDay.from_ms_since_midnight((15h + 55m).ms())
+  plan.appointments["eva"] = Appointment { at, stops: ["rfc", "rfc"] }
+  var day = Day.new(plan)
+  _ = day.send(15h, "pause 1; walk-in ana rfc; walk-in beto rfc")
+  _ = day.send(16h - 1ms, "open 1")
+  expect day.wait_of(2, 16h - 1ms) == 30
+  expect day.send(16h, "appointment eva") == ["refused visitor=eva reason=closed"]
+  expect day.wait_of(2, 16h) == 10
+}
