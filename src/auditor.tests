@@ -107,7 +107,7 @@ fn Auditor.outlook(self, duties: [Str], now: Duration) -> Outlook {
 
   for name in @plan.appointments.keys()
       .sorted_by(key => since_midnight(@plan.appointments[key].at)) {
-    if @used_appointments.has(name) or not @is_on_time(name, now) { continue }
+    if now >= @closes() or @used_appointments.has(name) or not @is_on_time(name, now) { continue }
     booking = @plan.appointments[name]
     guests.push(Guest {
       is_appointment: true,

@@ -402,11 +402,18 @@ fn Day.finish_stop(edit self, id: CounterId, ticket: Ticket, now: Duration) -> N
 }
 
 fn Day.forecast(self, now: Duration) -> Forecast {
-  // It starts from the hall as it stands at this time, and holds room for each appointment to come.
+  // It starts from the hall as it stands at this time. It holds room for each appointment to come,
+  // and for no other.
   claim result.now == now and identical(result.floor, @floor)
   claim identical(result.plan, @plan) and identical(result.pace, @pace)
   claim every name, booking in @plan.appointments {
-    @used_appointments.has(name) or @plan.is_late(booking, now) or result.booked.has(booking)
+    if rules.is_expected(@plan, @used_appointments, name, now) { result.booked.has(booking) }
+  }
+
+  claim every held in result.booked {
+    any name, booking in @plan.appointments {
+      booking == held and rules.is_expected(@plan, @used_appointments, name, now)
+    }
   }
 
   booked = @plan.appointments.filter_map((name, appointment) => {

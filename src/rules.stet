@@ -4,7 +4,7 @@ import time { TimeOfDay }
 import ./commands { Command }
 import ./floor { Floor, Kind, Ticket, Visitor, is_eligible }
 import ./notices { Notice }
-import ./plan { Plan }
+import ./plan { Name, Plan }
 
 // A ticket keeps its holder, its kind and its arrival time, and its number isn't used again.
 pub spec fn keeps_holders(before: Floor, after: Floor) -> Bool {
@@ -128,6 +128,20 @@ pub spec fn newcomer(
     }
     else => none
   }
+}
+
+// If this visitor came at their booked time, or at once if that has passed, they'd be let in as an
+// appointment.
+pub spec fn is_expected(
+  plan: Plan,
+  used_appointments: Set<Text>,
+  name: Name,
+  now: Duration,
+) -> Bool {
+  booking = plan.appointments.get(name) else return false
+  comes = max(now, on_the_clock(booking.at))
+  are_doors_open(plan, now)
+    and newcomer(plan, used_appointments, :appointment(name), 0, comes)?.kind == :appointment
 }
 
 // The visitor has just been called to this counter, for their next stop. An appointment adds to the
