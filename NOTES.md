@@ -51,8 +51,9 @@ SPEC.md is a short brief. These are the readings that were chosen, for the owner
 **Estimates**
 - A service's expected time is the mean of its last ten, from the call to `done`. The hall file's time
   stands in for those it hasn't had yet. One that spans a restart isn't counted.
-- A wait is rounded up to minutes, counts only open counters, and allows for appointments to come. A
-  board's is for a walk-in who arrives now, and is refreshed at least once a minute.
+- A wait is rounded up to minutes, counts only open counters, and allows for appointments to come,
+  until the doors close. A board's is for a walk-in who arrives now, and is refreshed at least once
+  a minute.
 
 **Stopping and restarting**
 - The hall's clock is set at the start and then only counts, so restart the worker to correct it. It

@@ -416,8 +416,10 @@ fn Day.forecast(self, now: Duration) -> Forecast {
     }
   }
 
+  are_doors_open = now < @plan.closing_time()
   booked = @plan.appointments.filter_map((name, appointment) => {
-    if @used_appointments.has(name) or @plan.is_late(appointment, now) { none } else { appointment }
+    has_lapsed = @used_appointments.has(name) or @plan.is_late(appointment, now)
+    if are_doors_open and not has_lapsed { appointment } else { none }
   })
 
   Forecast.new(@plan, @floor, @pace, booked, now)
