@@ -262,3 +262,14 @@ test "an appointment that the closed doors keep out adds nothing to a wait" {
   expect day.send(16h, "appointment eva") == ["refused visitor=eva reason=closed"]
   expect day.wait_of(2, 16h) == 10
 }
+
+test "an open counter isn't taken for unstaffed after ten services that took no time" {
+  var day = Day.new(sample_plan())
+  for n in 1..=10 {
+    _ = day.send(15h, "open 1; walk-in w{n} rfc; here 1 {n}; done 1 {n}")
+  }
+
+  for name in ["ana", "beto", "caro"] {
+    expect day.send(15h, "walk-in {name} rfc")[0].ends_with("wait=0m")
+  }
+}
