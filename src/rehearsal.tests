@@ -74,3 +74,34 @@ test "it foresees what the real floor does" (
 
   expect rehearsal.call_times(0s) == calls
 }
+
+type WholeMinutes = Int where 0 <= it <= 2
+
+test "everyone is called to each stop, as far as the first that no desk handles" (
+  minutes: [WholeMinutes; 3],
+  desks: List<(Skills, WholeMinutes)>,
+  parties: List<(Kind, Skills, WholeMinutes)>,
+  limit: Limit,
+) {
+  rehearsal = Rehearsal {
+    durations: minutes.map(n => 1m * n),
+    max_appointments_running: limit,
+    desks: desks.map(((skills, free_at)) => Desk {
+      skills: skills.map(s => s),
+      free_at: 1m * free_at,
+      appointments_running: 0,
+    }),
+    parties: parties.map(((kind, stops, ready)) => Party {
+      kind,
+      stops: stops.map(s => s),
+      ready: 1m * ready,
+    }),
+  }
+
+  calls = rehearsal.call_times(0s)
+  for at, party in rehearsal.parties {
+    unhandled =
+      party.stops.find_where(stop => not rehearsal.desks.any(desk => desk.skills.has(stop)))
+    expect calls[at].size == (unhandled else party.stops.size)
+  }
+}
