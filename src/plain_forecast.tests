@@ -17,6 +17,7 @@ pub fn Outlook.calls(self) -> List<List<Duration>> {
   var posts = copy @posts, guests = copy @guests, now = @now
   var calls = @guests.map(_ => List<Duration>())
   loop {
+    var has_called = false
     for edit post in posts {
       if post.free_at > now { continue }
       is_appointments_turn = post.appointments_running < @max_appointments_running
@@ -36,8 +37,10 @@ pub fn Outlook.calls(self) -> List<List<Duration>> {
       post.free_at = now + @expected[guest.stops.remove(0)]
       guest.ready = post.free_at
       calls[at].push(now)
+      has_called = true
     }
 
+    if has_called { continue }
     times = posts.map(post => post.free_at) + guests.map(guest => guest.ready)
     now = times.filter(time => time > now).min() else return calls
   }

@@ -68,6 +68,7 @@ pub fn Rehearsal.call_times(self, start: Duration) -> List<List<Duration>> {
       on_the_way.pop((a, b) => a < b)
     }
 
+    var is_any_free_again = false
     for edit desk in desks {
       if desk.free_at > now { continue }
       chosen = if desk.appointments_running < @max_appointments_running {
@@ -85,10 +86,12 @@ pub fn Rehearsal.call_times(self, start: Duration) -> List<List<Duration>> {
       }
 
       desk.free_at = now + @durations[party.stops[calls[id].size]]
+      if desk.free_at == now { is_any_free_again = true }  // A service may take no time.
       calls[id].push(now)
       if calls[id].size < party.stops.size { on_the_way.push((desk.free_at, id), (a, b) => a < b) }
     }
 
+    if is_any_free_again { continue }
     var next = on_the_way.peek()?.0
     for desk in desks {
       if desk.free_at > now { next = min(desk.free_at, next else desk.free_at) }
