@@ -273,3 +273,11 @@ test "an open counter isn't taken for unstaffed after ten services that took no 
     expect day.send(15h, "walk-in {name} rfc")[0].ends_with("wait=0m")
   }
 }
+
+test "a service that's listed twice for a counter is one skill" {
+  var plan = sample_plan()
+  plan.counters["1"] = ["rfc", "rfc"]
+  var day = Day.new(plan)
+  expect day.send(9h, "open 3; open 1; walk-in ana rfc").last()
+    == "call ticket=1 counter=1 service=rfc"
+}
