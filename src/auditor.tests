@@ -60,6 +60,13 @@ fn Auditor.is_free(self, counter: Str) -> Bool {
     and @people.all((_, person) => person.step is :waiting or person.counter != counter)
 }
 
+// The order in which free counters call.
+fn Auditor.counters_in_turn(self) -> List<Text> {
+  @plan.counters.keys().map(name => name).sorted_by(counter => {
+    @plan.services.count((service, _) => @plan.counters[counter].has(service))
+  })
+}
+
 // When the counter that's calling this person has to stop waiting for them.
 fn Auditor.deadline(self, person: Person) -> Duration? {
   if person.step is :called | :recalled { person.since + 1s * @plan.call_seconds } else { none }
@@ -88,12 +95,12 @@ fn Auditor.free_at(self, person: Person, now: Duration) -> Duration {
 // The rest of the day, at the counters whose duty is one of these.
 fn Auditor.outlook(self, duties: [Str], now: Duration) -> Outlook {
   var posts = List<Post>()
-  for counter, skills in @plan.counters {
+  for counter in @counters_in_turn() {
     if not duties.has(@duties[counter]) { continue }
     at_it = @people.values().filter(one => one.step is not :waiting and one.counter == counter)
     calls = @calls.get(counter) else []
     posts.push(Post {
-      skills,
+      skills: @plan.counters[counter],
       free_at: at_it.first().map(person => @free_at(person, now)) else now,
       appointments_running: calls.reversed().find(false) else calls.size,
     })
@@ -120,7 +127,7 @@ fn Auditor.outlook(self, duties: [Str], now: Duration) -> Outlook {
     now,
     expected: Map.of(@plan.services.keys(), service => (copy service, @expected(service))),
     max_appointments_running: @plan.max_appointments_running,
-    posts: posts.sorted_by(post => post.skills.size),
+    posts,
     guests,
   }
 }
@@ -228,7 +235,8 @@ fn Auditor.fits(self, command: Str) -> Bool {
 
 fn Auditor.check_call(edit self, ticket: Int, counter: Str) {
   person = copy @people[ticket]
-  expect @is_free(counter) and @waits_for(person, counter)
+  expect @counters_in_turn().first_where(one => @is_free(one) and @waits_for(person, one))
+    == counter
 
   others = @people.filter((other, rival) => other != ticket and @waits_for(rival, counter))
   expect others.all(
