@@ -49,7 +49,7 @@ pub fn Day.new(plan: Plan) -> Day {
   // Free counters take turns in this order, which saves the versatile ones for other services.
   counters = plan.counters
     .map((name, skills) => Counter { name, skills })
-    .sorted_by(counter => counter.skills.size)
+    .sorted_by(counter => Set.of(counter.skills).size)
   call_wait = Duration.from_seconds(plan.call_seconds)
   Day {
     plan,
