@@ -226,6 +226,22 @@ test "a slow disk doesn't use up a visitor's wait" with scenarios {
   })
 }
 
+// Sets the machine's clock, whose time zone is UTC.
+fn set_time_of_day(to: Duration) {
+  scenarios.move_clock(24h + to - plan.since_midnight(time.time_of_day(Clock.now())))
+}
+
+test "a slow start doesn't keep the doors open after closing time" with scenarios {
+  with_tool(() => {
+    set_time_of_day(15h)
+    scenarios.set_disk_fault(:slow(20s))
+    hall = start_command("hall.json --state state")
+    wait(30m)
+    scenarios.set_disk_fault(:ok)
+    expect hall.wait_for_exit(30m + 1s) == 0
+  })
+}
+
 test "a second worker can't use the same folder" with scenarios {
   with_tool(() => {
     _ = start_command(with_state)
