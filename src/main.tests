@@ -242,6 +242,25 @@ test "a slow start doesn't keep the doors open after closing time" with scenario
   })
 }
 
+test "the hall keeps local time, on a new day or a resumed one, however slow the disk"
+    with scenarios {
+  with_tool(() => {
+    set_time_of_day(9h)
+    if each(false, true) {
+      _ = run_command("hall.json --state state", input: "open 1\n")
+    }
+
+    scenarios.set_disk_fault(:slow(each(1ms, 1s, 20s)))
+    hall = start_command("hall.json --state state")
+    wait(30m + 500ms)
+    scenarios.set_disk_fault(:ok)
+    now = clock_text(plan.since_midnight(time.time_of_day(Clock.now())))
+    send(hall, "open 2; walk-in ana pay")
+    wait(1s)
+    expect printed(hall, ["call"]) == ["{now} call ticket=1 counter=2 service=pay"]
+  })
+}
+
 test "a second worker can't use the same folder" with scenarios {
   with_tool(() => {
     _ = start_command(with_state)
