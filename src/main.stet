@@ -47,21 +47,21 @@ fn report(exit_code: u8, message: Str) -> u8 {
 fn run(options: Options) -> u8 {
   plan = read_plan(options.hall)
   local = local_time()
-  start = since_midnight(options.time else local.time)
+  var clock = HallClock.new(since_midnight(options.time else local.time))  // The disk may be slow.
   file: DayFile? = if options.state is some(folder) {
     DayFile.open(folder.path(), local.date)
   } else {
     none
   }
 
-  var day = Day.new(plan), clock = HallClock.new(start)
+  var day = Day.new(plan)
   if file is some(kept) and kept.load() is some(saved) {
     if saved.day.plan != plan {
       Log.line("hall-caller: the hall file has changed, but today goes on with the old one")
     }
 
     day = saved.day
-    clock = HallClock.new(max(start, saved.at))  // The hall's time never runs backward.
+    if clock.now() < saved.at { clock = HallClock.new(saved.at) }  // It never runs backward.
     worker.resume(edit day, clock)
   }
 

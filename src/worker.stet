@@ -16,7 +16,7 @@ pub fn HallClock.new(start: Duration) -> HallClock {
   HallClock { start, started: Clock.monotonic() }
 }
 
-fn HallClock.now(self) -> Duration { @start + (Clock.monotonic() - @started) }
+pub fn HallClock.now(self) -> Duration { @start + (Clock.monotonic() - @started) }
 
 pub type Failure = input_lost(Text) | output_lost(Text) | not_saved(Text)
 
