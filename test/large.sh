@@ -38,3 +38,9 @@ test "$tickets" -gt 1350 && test "$tickets" -lt 1550 || { echo "$tickets tickets
 
 run < /dev/null > second
 test "$(awk '$2 == "inside" { print $3 }' second | sort -u | wc -l)" = "$tickets"
+
+# Each status has over 1,500 lines, so the answers to this backlog come to over a gigabyte. The first
+# of them mustn't wait for the rest.
+yes status | head -n 9000 > backlog
+timeout -s KILL 20 "$PROGRAM" hall.json --state state --time 09:00 < backlog | head -n 20000 > third
+test "$(wc -l < third)" = 20000
