@@ -74,6 +74,10 @@ fn Inbox.receive(edit self, take input: Input) -> List<List<u8>> {
   whole_lines
 }
 
+// Answers are gathered so that they share one save. But a short line can have a long answer, so
+// those to a backlog are printed in parts.
+const max_held_notices = 10_000
+
 // Runs the day until it's over, the input ends or the task is canceled.
 pub fn run(edit day: Day, clock: HallClock, file: DayFile?) {
   // It keeps to one day, and tells that day the time that it last read from the clock.
@@ -86,7 +90,12 @@ pub fn run(edit day: Day, clock: HallClock, file: DayFile?) {
   loop {
     now = clock.now()
     var notices = List<Notice>()
-    for line in lines { notices += day.handle(line, now) }
+    for line in lines {
+      invariant notices.size < max_held_notices
+
+      notices += day.handle(line, now)
+    }
+
     notices += day.advance(now)
 
     // Every change has a notice. It's saved first, so that a ticket that was printed is never lost.
