@@ -74,36 +74,68 @@ fn Inbox.receive(edit self, take input: Input) -> List<List<u8>> {
   whole_lines
 }
 
+spec fn is_same_day(before: Day, after: Day) -> Bool {
+  identical(after.plan, before.plan) and rules.keeps_holders(before.floor, after.floor)
+}
+
 // Answers are gathered so that they share one save. But a short line can have a long answer, so
 // those to a backlog are printed in parts.
 const max_held_notices = 10_000
 
+// Acts on the lines that had come by `now`, and then on that time. Printing may take long, but
+// `now` stays as it is, or a call could run out while the line that says who has come is still
+// unread.
+fn take_turn(edit day: Day, lines: [List<u8>], now: Duration, clock: HallClock, file: DayFile?) {
+  claim is_same_day(old day, day)
+  claim before Day.handle(_, _, time) { time == now }
+  claim before Day.advance(_, time) { time == now }
+
+  var notices = List<Notice>()
+  for line in lines {
+    invariant notices.size < max_held_notices
+
+    notices += day.handle(line, now)
+    if notices.size >= max_held_notices {
+      publish(edit day, notices, now, clock, file)
+      notices.clear()
+    }
+  }
+
+  notices += day.advance(now)
+  publish(edit day, notices, now, clock, file)
+}
+
+// Every change has a notice. It's saved first, so that a ticket that was printed is never lost.
+fn publish(edit day: Day, notices: [Notice], now: Duration, clock: HallClock, file: DayFile?) {
+  claim is_same_day(old day, day)
+
+  if notices.is_empty() { return }
+  save(file, day, now)
+  announce(notices, now)
+  day.mark_printed(notices, clock.now())
+}
+
 // Runs the day until it's over, the input ends or the task is canceled.
 pub fn run(edit day: Day, clock: HallClock, file: DayFile?) {
-  // It keeps to one day, and tells that day the time that it last read from the clock.
-  claim identical(day.plan, (old day).plan) and rules.keeps_holders((old day).floor, day.floor)
-  claim before Day.handle(_, _, now) { last HallClock.now returned time and time == now }
-  claim before Day.advance(_, now) { last HallClock.now returned time and time == now }
+  // It keeps to one day, and tells that day the time that it read from the clock as the turn began.
+  claim is_same_day(old day, day)
+  claim before take_turn(_, _, now, _, _) { last HallClock.now returned time and time == now }
+  claim before Day.handle(_, _, now) {
+    any HallClock.now returned time { time == now }
+  }
+
+  claim before Day.advance(_, now) {
+    any HallClock.now returned time { time == now }
+  }
 
   var inbox = Inbox { lines: streams.LineReader.new(system.no_limit) }
   var lines = List<List<u8>>(), shown = List<Notice>()
   loop {
     now = clock.now()
-    var notices = List<Notice>()
-    for line in lines {
-      invariant notices.size < max_held_notices
-
-      notices += day.handle(line, now)
-    }
-
-    notices += day.advance(now)
-
-    // Every change has a notice. It's saved first, so that a ticket that was printed is never lost.
-    if not notices.is_empty() { save(file, day, now) }
+    take_turn(edit day, lines, now, clock, file)
 
     boards = day.boards(now)
-    announce(notices + boards.filter(board => not shown.has(board)), now)
-    day.mark_printed(notices, clock.now())
+    announce(boards.filter(board => not shown.has(board)), now)
     shown = boards
 
     if day.is_over() { return announce([:day_over(day.floor.last_ticket)], now) }
