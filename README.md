@@ -59,7 +59,8 @@ refusal's reason is `full`, `unstaffed`, `closed`, `already_inside`, `no_appoint
 ## What's proved
 These hold for every command and every passing of time. src/rules.stet has the exact terms.
 - The limit on appointments running, the wait for a call and each counter's services are those of the
-  hall file that the day began with. A counter only opens, pauses or closes at its own command.
+  hall file that the day began with. A counter begins closed, and only opens, pauses or closes at its
+  own command.
 - A visitor is only ever at a counter that handles their next stop, and at one at a time. No counter
   has two visitors, and no name has two tickets.
 - A ticket's arrival time is the time of its check-in, and stays so through all its stops. No stop is
@@ -67,7 +68,8 @@ These hold for every command and every passing of time. src/rules.stet has the e
 - A counter that has reached the limit on appointments running calls a walk-in, if one waits for it.
   Withdrawing that call doesn't end the run. No free counter is left idle while someone waits for it.
 - A missed call brings one recall. A ticket only ends at its last `done`, at its own `leave` or at a
-  missed recall. So closing time ends none, and the day isn't over while anyone is inside.
+  missed recall. So closing time ends none. The day is over just when that time has come and the hall
+  is empty.
 - No ticket is issued from closing time on. Before that, someone who isn't inside gets one just when
   they have an unused appointment and are on time, or when the forecast has room for them as a walk-in.
   That's the forecast for their own stops, at that time, and each stop has to end by closing in it.

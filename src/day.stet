@@ -40,11 +40,17 @@ pub type Day {
 
   claim every pub method except [handle, advance] { rules.moves_nobody((old self).floor, @floor) }
 
+  // Only the time closes the doors.
+  claim every method except [advance] { @are_doors_closed == (old self).are_doors_closed }
+
 pub Day is Bytes
 
 pub fn Day.new(plan: Plan) -> Day {
   claim identical(result.plan, plan) and result.floor.visitors.is_empty()
-  claim every counter in result.floor.counters { counter.appointments_running == 0 }
+  claim not result.is_over()
+  claim every counter in result.floor.counters {
+    counter.duty is :closed and counter.appointments_running == 0
+  }
 
   // Free counters take turns in this order, which saves the versatile ones for other services.
   counters = plan.counters
@@ -176,6 +182,10 @@ pub fn Day.advance(edit self, now: Duration) -> List<Notice> {
   claim rules.announces_misses(old @floor, result, now)
   claim rules.sets_duties(old @floor, @floor, none)
   claim if result.is_empty() { identical(self, old self) }
+
+  spec has_closed = (old @are_doors_closed) or not rules.are_doors_open(old @plan, now)
+  claim @are_doors_closed == has_closed
+    and @is_over() == (has_closed and @floor.visitors.is_empty())
 
   var notices = @expire_calls(now) + @make_calls(now)
   if now >= @plan.closing_time() and not @are_doors_closed {
