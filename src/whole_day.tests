@@ -69,7 +69,15 @@ test "the rules hold through absences, breaks, stray notices and restarts" {
 }
 
 test "the rules hold with other skills, service times and settings" (seed: u64, is_orderly: Bool) {
-  expect play(seed, is_orderly, is_odd_hall: true).1.has("finished")
+  (_, seen) = play(seed, is_orderly, is_odd_hall: true)
+  ended = ["finished", "absent", "left"].sum(kind => seen.get(kind) else 0)
+  expect ended == (seen.get("ticket") else 0)
+  if is_orderly { expect seen["finished"] == ended }
+}
+
+test "a day ends even if everyone is absent or gives up" {
+  (_, seen) = play(14914305704671946755, is_orderly: false, is_odd_hall: true)
+  expect seen["ticket"] == seen["absent"] + seen["left"]
 }
 
 test "a crowded day that goes as expected fills up, and still ends close to closing time" {
