@@ -281,3 +281,10 @@ test "a service that's listed twice for a counter is one skill" {
   expect day.send(9h, "open 3; open 1; walk-in ana rfc").last()
     == "call ticket=1 counter=1 service=rfc"
 }
+
+test "two appointments for the same time and stops each have room held" {
+  var plan = sample_plan()
+  plan.appointments["ivan"] = plan.appointments["eva"]
+  var day = Day.new(plan)
+  expect day.send(14h, "open 1; open 2; walk-in ana pay")[0].ends_with("wait=10m")
+}
