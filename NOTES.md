@@ -14,14 +14,25 @@ SPEC.md is a short brief. These are the readings that were chosen, for the owner
 - **Is a full service full for good?** No. It issues tickets again if room appears before closing,
   as when another counter opens or people give up.
 - **Does rule 6 count a clerk who is on a break?** Yes, as if they were back at once. So during a
-  break, a ticket's printed wait, which counts only open counters, may run past closing.
+  break, a ticket's printed wait, which counts only open counters, may run past closing. Counting
+  only open counters would turn walk-ins away during every break of a service's only clerk.
+- **Does a day end at midnight?** No. One ticket without its `done` or `leave` keeps the worker on
+  that day, and next morning it refuses everyone as `closed`. A restart after midnight begins a new
+  day, and doesn't mention those who were inside. The day could end at a set hour instead.
+- **May a drill share the real state folder?** Nothing stops it, but the clock never goes back. So
+  after a save under `--time 16:30`, a real start that morning finds the day over, until that
+  date's file is removed. A start whose clock is far behind the saved one could be refused instead.
+- **Does a forgotten `done` count as a long service?** Yes. One of three hours takes a five-minute
+  service to 23 for its next ten visits, and so fills it early. A median would ignore it.
+- **Is the walk to the counter counted twice in a wait?** For those at a counter, yes. A service's
+  expected time includes the walk, and starts again at `here`. So a wait errs long by about one walk.
 
 ## Rules that must always hold
 1. I'm only called to a counter that handles my next step.
 2. I'm called to one counter at a time, and nobody else is called to it while I'm there.
 3. Moving to my next counter keeps the time I arrived, and so my place in line.
 4. While I wait as a walk-in, a counter that could serve me never calls more than the set number of
-   appointments running.
+   appointments running. Calling me and taking it back doesn't start a new run.
 5. If I miss my call I'm recalled once, and I only lose my ticket if I miss that too.
 6. As a walk-in I get no ticket for a visit that isn't expected to end by closing time.
 7. Once I have a ticket, closing time doesn't take it away.

@@ -24,8 +24,9 @@ For a real day, leave out `--time` to use local time, and let kiosks and clerks 
     echo 'open 1' > inbox
 
 With `--state`, each change is saved before it's printed, and a restart on the same date resumes the
-day. The worker exits with 0 once the doors have closed and the hall is empty. It exits with 1 if its
-input ends with people inside, 2 if it can't start, and 3 if it can't read, print or save.
+day. The worker exits with 0 once the hall is empty and the doors have closed or its input has ended.
+It exits with 1 if its input ends with people inside, 2 if it can't start, and 3 if it can't read,
+print or save.
 
 ## The hall file
 See hall.example.json. Times are local, and each name is one word.
@@ -73,6 +74,8 @@ These hold for every command and every passing of time. src/rules.stet has the e
 - No ticket is issued from closing time on. Before that, someone who isn't inside gets one just when
   they have an unused appointment and are on time, or when the forecast has room for them as a walk-in.
   That's the forecast for their own stops, at that time, and each stop has to end by closing in it.
+- The forecast is given every appointment that could still be let in on time, and no other. That two
+  with the same time and stops count as two is only tested.
 - Each ticket, call, recall and absence has a notice, and a restart repeats each open call. A
   rejected line changes nothing.
 - The bytes of a saved day read back as that day.
@@ -90,7 +93,8 @@ about calls that return, so they don't rule out a panic.
 An auditor, who sees only the hall file, the commands and the printed lines, checks whole afternoons
 with absences, breaks and restarts. It holds each wait and each walk-in's ticket or refusal to a slow,
 plain forecast of its own. It also audits the real worker through power cuts, without the forecast.
-Other tests fail the disk, and run a hall of 60 counters with 3,000 visitors.
+Other tests fail or slow the disk, and run a hall of 60 counters with 3,000 visitors and a backlog of
+commands.
 
 **Checked at run time:** a saved day's checksum, and that its counters, limit and visitors' places
 keep the rules above. The worker won't start on one that fails.
