@@ -92,6 +92,7 @@ fn take_turn(edit day: Day, lines: [List<u8>], now: Duration, clock: HallClock, 
 
   var notices = List<Notice>()
   for line in lines {
+    // However long the backlog is, no more than this and one answer are ever held.
     invariant notices.size < max_held_notices
 
     notices += day.handle(line, now)
