@@ -3,19 +3,6 @@
 ## Open questions
 SPEC.md is a short brief. These are the readings that were chosen, for the owner to confirm.
 
-- **What is "appointments running"?** Every appointment that a counter has called since its last
-  walk-in counts, even one called while no walk-in was waiting. That's the stricter reading. A
-  recall isn't another call, and a break doesn't reset the count. An appointment's call counts even if
-  it's withdrawn, but a walk-in's that's withdrawn doesn't end the run.
-- **Where is an absentee recalled?** At once, to the same counter, which waits again. After that the
-  ticket is void, with all its remaining stops.
-- **Does a full day turn appointments away?** No. Their time is held back from walk-ins, so one who
-  comes on time gets a ticket until the doors close.
-- **Is a full service full for good?** No. It issues tickets again if room appears before closing,
-  as when another counter opens or people give up.
-- **Does rule 6 count a clerk who is on a break?** Yes, as if they were back at once. So during a
-  break, a ticket's printed wait, which counts only open counters, may run past closing. Counting
-  only open counters would turn walk-ins away during every break of a service's only clerk.
 - **Does a day end at midnight?** No. One ticket without its `done` or `leave` keeps the worker on
   that day, and next morning it refuses everyone as `closed`. A restart after midnight begins a new
   day, and doesn't mention those who were inside. The day could end at a set hour instead.
@@ -24,8 +11,6 @@ SPEC.md is a short brief. These are the readings that were chosen, for the owner
   date's file is removed. A start whose clock is far behind the saved one could be refused instead.
 - **Does a forgotten `done` count as a long service?** Yes. One of three hours takes a five-minute
   service to 23 for its next ten visits, and so fills it early. A median would ignore it.
-- **Is the walk to the counter counted twice in a wait?** For those at a counter, yes. A service's
-  expected time includes the walk, and starts again at `here`. So a wait errs long by about one walk.
 
 ## Rules that must always hold
 1. I'm only called to a counter that handles my next step.
@@ -41,6 +26,11 @@ SPEC.md is a short brief. These are the readings that were chosen, for the owner
 **Calling**
 - Under the limit, appointments go first. Within each kind it's by arrival, and a tie goes by ticket.
 - An appointment counts as one at all its stops.
+- "Appointments running" are all that a counter has called since its last walk-in, even one called
+  while no walk-in was waiting. A recall isn't another call, and a break doesn't reset the count. An
+  appointment's call counts even if it's withdrawn, but a walk-in's that's withdrawn doesn't end the run.
+- An absentee is recalled at once, to the same counter, which waits again. After that the ticket is
+  void, with all its remaining stops.
 - Of several free counters, the one with the fewest skills calls first, and then the hall file's order.
 - Counters begin the day closed. A clerk who pauses or closes finishes the service in hand, but a call
   is withdrawn. That visitor keeps their place, and their next call has its own recall.
@@ -57,6 +47,12 @@ SPEC.md is a short brief. These are the readings that were chosen, for the owner
   which every stop that's owed to those inside, and to appointments that aren't yet late, goes ahead
   of them. Open and paused counters count, and closed ones don't. So pause a counter whose clerk is
   due later, to have it counted.
+- For rule 6, a clerk on a break counts as back at once. So during a break, a ticket's printed wait,
+  which counts only open counters, may run past closing.
+- A full day turns no appointment away. Their time is held back from walk-ins, so one who comes on
+  time gets a ticket until the doors close.
+- A full service issues tickets again if room appears before closing, as when another counter opens
+  or people give up.
 - The day can still run past closing, since a forecast can be wrong and one person's stops can't overlap.
 
 **Estimates**
@@ -65,6 +61,8 @@ SPEC.md is a short brief. These are the readings that were chosen, for the owner
 - A wait is rounded up to minutes, counts only open counters, and allows for appointments to come,
   until the doors close. A board's is for a walk-in who arrives now, and is refreshed at least once
   a minute.
+- A wait errs long by about one walk to the counter. A service's expected time includes the walk, and
+  starts again at `here`.
 
 **Stopping and restarting**
 - The hall's clock is set at the start and then only counts, so restart the worker to correct it. It
