@@ -294,6 +294,136 @@ test "a damaged day is reported, and isn't overwritten" with scenarios {
   })
 }
 
+// A hall whose one counter handles one service.
+fn write_small_hall(closes: Str = "16:00", minutes: Int = 10, appointments: Str = "") {
+  scenarios.write_file(
+    "hall.json",
+    """
+      \{
+        "closes": "{closes}",
+        "max_appointments_running": 1,
+        "services": \{"rfc": \{"minutes": {minutes}}},
+        "counters": \{"1": ["rfc"]},
+        "appointments": \{{appointments}}
+      }
+      """,
+  )
+}
+
+fn expect_run(arguments: Str, script: Str, exit_code: Int, lines: [Str]) {
+  result = run_command(arguments, input: script.replace("; ", "\n") + "\n")
+  expect result.exit_code == exit_code and result.stdout == lines.join("\n") + "\n"
+}
+
+test "a drill is resumed, and its clock doesn't go back" with scenarios {
+  with_tool(() => {
+    write_small_hall()
+    expect_run("hall.json --state state --time 14:00", "open 1; walk-in ana rfc; here 1 1", 1, [
+      "14:00:00 board service=rfc waiting=0 wait=unknown walk_ins=unstaffed",
+      "14:00:00 counter counter=1 duty=open",
+      "14:00:00 ticket ticket=1 visitor=ana kind=walk_in arrived=14:00:00 stops=rfc wait=0m",
+      "14:00:00 call ticket=1 counter=1 service=rfc",
+      "14:00:00 serving ticket=1 counter=1",
+      "14:00:00 board service=rfc waiting=0 wait=10m walk_ins=open",
+      "14:00:00 inside ticket=1 visitor=ana kind=walk_in arrived=14:00:00 stops=rfc place=served counter=1",
+    ])
+
+    expect_run("hall.json --state state --time 14:30", "walk-in beto rfc", 1, [
+      "14:30:00 counter counter=1 duty=open",
+      "14:30:00 inside ticket=1 visitor=ana kind=walk_in arrived=14:00:00 stops=rfc place=served counter=1",
+      "14:30:00 board service=rfc waiting=0 wait=1m walk_ins=open",
+      "14:30:00 ticket ticket=2 visitor=beto kind=walk_in arrived=14:30:00 stops=rfc wait=1m",
+      "14:30:00 board service=rfc waiting=1 wait=11m walk_ins=open",
+      "14:30:00 inside ticket=1 visitor=ana kind=walk_in arrived=14:00:00 stops=rfc place=served counter=1",
+      "14:30:00 inside ticket=2 visitor=beto kind=walk_in arrived=14:30:00 stops=rfc place=waiting wait=1m",
+    ])
+
+    expect_run("hall.json --state state --time 09:00", "leave 2; done 1 1", 0, [
+      "14:30:00 counter counter=1 duty=open",
+      "14:30:00 inside ticket=1 visitor=ana kind=walk_in arrived=14:00:00 stops=rfc place=served counter=1",
+      "14:30:00 inside ticket=2 visitor=beto kind=walk_in arrived=14:30:00 stops=rfc place=waiting wait=1m",
+      "14:30:00 board service=rfc waiting=1 wait=11m walk_ins=open",
+      "14:30:00 left ticket=2",
+      "14:30:00 finished ticket=1",
+      "14:30:00 board service=rfc waiting=0 wait=0m walk_ins=open",
+    ])
+  })
+}
+
+test "a hall may close just before midnight" with scenarios {
+  with_tool(() => {
+    write_small_hall(closes: "23:55")
+    expect_run(
+      "hall.json --time 23:30",
+      "open 1; walk-in ana rfc; walk-in beto rfc; walk-in caro rfc",
+      1,
+      [
+        "23:30:00 board service=rfc waiting=0 wait=unknown walk_ins=unstaffed",
+        "23:30:00 counter counter=1 duty=open",
+        "23:30:00 ticket ticket=1 visitor=ana kind=walk_in arrived=23:30:00 stops=rfc wait=0m",
+        "23:30:00 call ticket=1 counter=1 service=rfc",
+        "23:30:00 ticket ticket=2 visitor=beto kind=walk_in arrived=23:30:00 stops=rfc wait=10m",
+        "23:30:00 refused visitor=caro reason=full service=rfc",
+        "23:30:00 board service=rfc waiting=1 wait=20m walk_ins=full",
+        "23:30:00 inside ticket=1 visitor=ana kind=walk_in arrived=23:30:00 stops=rfc place=called counter=1",
+        "23:30:00 inside ticket=2 visitor=beto kind=walk_in arrived=23:30:00 stops=rfc place=waiting wait=10m",
+      ],
+    )
+  })
+}
+
+test "a clerk on a break counts as back at once" with scenarios {
+  with_tool(() => {
+    write_small_hall()
+    expect_run(
+      "hall.json --time 15:35",
+      "pause 1; walk-in ana rfc; walk-in beto rfc; walk-in caro rfc",
+      1,
+      [
+        "15:35:00 board service=rfc waiting=0 wait=unknown walk_ins=unstaffed",
+        "15:35:00 counter counter=1 duty=paused",
+        "15:35:00 ticket ticket=1 visitor=ana kind=walk_in arrived=15:35:00 stops=rfc wait=unknown",
+        "15:35:00 ticket ticket=2 visitor=beto kind=walk_in arrived=15:35:00 stops=rfc wait=unknown",
+        "15:35:00 refused visitor=caro reason=full service=rfc",
+        "15:35:00 board service=rfc waiting=2 wait=unknown walk_ins=full",
+        "15:35:00 inside ticket=1 visitor=ana kind=walk_in arrived=15:35:00 stops=rfc place=waiting wait=unknown",
+        "15:35:00 inside ticket=2 visitor=beto kind=walk_in arrived=15:35:00 stops=rfc place=waiting wait=unknown",
+      ],
+    )
+  })
+}
+
+test "a walk-in whose call is withdrawn still has the next turn" with scenarios {
+  with_tool(() => {
+    write_small_hall(
+      appointments: `"eva": {"at": "10:05", "stops": ["rfc"]}, "luz": {"at": "10:15", "stops": ["rfc"]}`
+    )
+    expect_run(
+      "hall.json --time 10:00",
+      "pause 1; appointment eva; appointment luz; walk-in ana rfc; open 1; leave 1; pause 1; open 1",
+      1,
+      [
+        "10:00:00 board service=rfc waiting=0 wait=unknown walk_ins=unstaffed",
+        "10:00:00 counter counter=1 duty=paused",
+        "10:00:00 ticket ticket=1 visitor=eva kind=appointment arrived=10:00:00 stops=rfc wait=unknown",
+        "10:00:00 ticket ticket=2 visitor=luz kind=appointment arrived=10:00:00 stops=rfc wait=unknown",
+        "10:00:00 ticket ticket=3 visitor=ana kind=walk_in arrived=10:00:00 stops=rfc wait=unknown",
+        "10:00:00 counter counter=1 duty=open",
+        "10:00:00 call ticket=1 counter=1 service=rfc",
+        "10:00:00 left ticket=1",
+        "10:00:00 call ticket=3 counter=1 service=rfc",
+        "10:00:00 counter counter=1 duty=paused",
+        "10:00:00 withdrawn ticket=3 counter=1",
+        "10:00:00 counter counter=1 duty=open",
+        "10:00:00 call ticket=3 counter=1 service=rfc",
+        "10:00:00 board service=rfc waiting=1 wait=20m walk_ins=open",
+        "10:00:00 inside ticket=2 visitor=luz kind=appointment arrived=10:00:00 stops=rfc place=waiting wait=10m",
+        "10:00:00 inside ticket=3 visitor=ana kind=walk_in arrived=10:00:00 stops=rfc place=called counter=1",
+      ],
+    )
+  })
+}
+
 // A worker that began with the hall's clock at `start`, and how much of its output has been read.
 type Watched { process: HostProcess, start: Duration, started: MonotonicTime, bytes_read: Size = 0 }
 
