@@ -424,6 +424,23 @@ test "a walk-in whose call is withdrawn still has the next turn" with scenarios 
   })
 }
 
+test "a forgotten done doesn't shut the hall next morning" with scenarios {
+  with_tool(() => {
+    set_time_of_day(15h)
+    today = start_command("hall.json --state state")
+    send(today, "open 1; walk-in ana rfc; here 1 1")
+    expect today.wait_for_exit(9h - 1s) is none
+    expect today.wait_for_exit(2s) == 1
+    expect printed(today, ["inside"]) == [
+      "24:00:00 inside ticket=1 visitor=ana kind=walk_in arrived=15:00:00 stops=rfc place=served counter=1",
+    ]
+
+    wait(8h)
+    tomorrow = run_command("hall.json --state state", input: "open 1\nwalk-in beto rfc\n")
+    expect tomorrow.stdout.contains("08:00:00 ticket ticket=1 visitor=beto ")
+  })
+}
+
 // A worker that began with the hall's clock at `start`, and how much of its output has been read.
 type Watched { process: HostProcess, start: Duration, started: MonotonicTime, bytes_read: Size = 0 }
 
