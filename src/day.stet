@@ -477,6 +477,8 @@ pub fn Day.visitors_inside(self, now: Duration) -> List<Notice> {
 
 // When `advance` or `boards` may next have something new, even if no input comes.
 pub fn Day.next_wake(self, now: Duration) -> Duration {
+  claim if now < 24h { result <= 24h }  // The worker doesn't sleep through midnight.
+
   var wake = now.round_down(1m) + 1m
   if @floor.next_deadline() is some(deadline) { wake = min(wake, deadline) }
   if now < @plan.closing_time() { wake = min(wake, @plan.closing_time()) }

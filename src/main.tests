@@ -5,7 +5,7 @@ import server/scenarios { CommandResult, HostProcess, run_command, start_command
 import ./auditor { Auditor, time_in }
 import ./crowd { booked_plan, next_commands }
 import ./notices { clock_text }
-import ./samples { hall_file }
+import ./samples { hall_file, sample_plan }
 
 fn with_tool(scene: fn()) {
   scenarios.run(main, autostart: false, files: [("hall.json", hall_file)], scene)
@@ -438,6 +438,72 @@ test "a forgotten done doesn't shut the hall next morning" with scenarios {
     wait(8h)
     tomorrow = run_command("hall.json --state state", input: "open 1\nwalk-in beto rfc\n")
     expect tomorrow.stdout.contains("08:00:00 ticket ticket=1 visitor=beto ")
+  })
+}
+
+test "whoever is inside and whatever is being sent, the worker stops at midnight" with scenarios {
+  with_tool(() => {
+    _ = run_command(with_state, input: "pause 1\nwalk-in ana rfc\n")
+    hall = start_command("hall.json --state state --time 23:59:30")
+    (script, place) = each(
+      ("close 1", "waiting wait=unknown"),
+      ("open 1", "called counter=1"),
+      ("open 1; here 1 1", "served counter=1"),
+    )
+
+    send(hall, script)
+    chatter = each("", "pause 2\n", "\n", "a line without an end")
+    for _ in 0..100 {
+      expect hall.exit_code() is none
+      hall.type_text(chatter)
+      wait(299ms)
+    }
+
+    expect hall.wait_for_exit(200ms) == 1
+    expect hall.stdout().lines().last()
+      == "24:00:00 inside ticket=1 visitor=ana kind=walk_in arrived=09:00:00 stops=rfc place={place}"
+  })
+}
+
+test "a backlog doesn't put midnight off, and a here that's left unread isn't an absence"
+    with scenarios {
+  with_tool(() => {
+    _ = run_command(with_state, input: "open 1\nwalk-in ana rfc\n")
+    hall = start_command("hall.json --state state --time 23:57:59")
+    wait(119s)
+    scenarios.set_disk_fault(:slow(1s))
+    send(hall, "status; ".repeat(4000) + "here 1 1")
+    expect hall.wait_for_exit(1m) == 1
+    scenarios.set_disk_fault(:ok)
+    expect printed(hall, ["serving", "absent"]).is_empty()
+    expect printed(hall, ["inside"]).last() is some(line)
+      and line.starts_with("24:00:")
+      and line.ends_with("place=recalled counter=1")
+  })
+}
+
+test "a real day that was saved at or past midnight stops at once" with scenarios {
+  with_tool(() => {
+    at = each(24h, 32h)
+    var day = Day.new(sample_plan())
+    for line in ["open 1", "walk-in ana rfc", "here 1 1"] { _ = day.handle(line, 15h) }
+    scenarios.main_host().run_function(() => {
+      DayFile.open("state", time.date(Clock.now())).save(day, at) catch e { panic("{e}") }
+    })
+
+    hall = start_command("hall.json --state state")
+    send(hall, "done 1 1")
+    expect hall.wait_for_exit(1ms) == 1 and printed(hall, ["finished"]).is_empty()
+    expect printed(hall, ["inside"]).last() is some(line) and line.starts_with(clock_text(at))
+  })
+}
+
+test "an empty hall's day still ends if the worker is held up until after midnight" with scenarios {
+  with_tool(() => {
+    hall = start_command("hall.json --time 15:00")
+    wait(1s)
+    scenarios.main_host().pause(10h)
+    expect hall.wait_for_exit(11h) == 0 and printed(hall, ["day_over"]).size == 1
   })
 }
 

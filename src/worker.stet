@@ -90,6 +90,9 @@ fn take_turn(edit day: Day, lines: [List<u8>], now: Duration, clock: HallClock, 
   claim before Day.handle(_, _, time) { time == now }
   claim before Day.advance(_, time) { time == now }
 
+  // However many lines there are, none is begun once the clock has reached midnight.
+  claim before Day.handle(_, _, _) { last HallClock.now(clock) returned time and time < 24h }
+
   var notices = List<Notice>()
   for line in lines {
     // However long the backlog is, no more than this and one answer are ever held.
@@ -127,6 +130,11 @@ pub fn run(edit day: Day, clock: HallClock, file: DayFile?) {
 
   claim before Day.advance(_, now) {
     any HallClock.now returned time { time == now }
+  }
+
+  // Whoever is inside, a turn that begins at or past midnight is the last.
+  claim before wait_for_input(_) {
+    every take_turn(_, _, now, _, _) returned _ { now < 24h }
   }
 
   var inbox = Inbox { lines: streams.LineReader.new(system.no_limit) }
