@@ -3,9 +3,6 @@
 ## Open questions
 SPEC.md is a short brief. These are the readings that were chosen, for the owner to confirm.
 
-- **Does a day end at midnight?** No. One ticket without its `done` or `leave` keeps the worker on
-  that day, and next morning it refuses everyone as `closed`. A restart after midnight begins a new
-  day, and doesn't mention those who were inside. The day could end at a set hour instead.
 - **May a drill share the real state folder?** Nothing stops it, but the clock never goes back. So
   after a save under `--time 16:30`, a real start that morning finds the day over, until that
   date's file is removed. A start whose clock is far behind the saved one could be refused instead.
@@ -21,6 +18,7 @@ SPEC.md is a short brief. These are the readings that were chosen, for the owner
 5. If I miss my call I'm recalled once, and I only lose my ticket if I miss that too.
 6. As a walk-in I get no ticket for a visit that isn't expected to end by closing time.
 7. Once I have a ticket, closing time doesn't take it away.
+8. A forgotten ticket never keeps the worker running into the next day.
 
 ## Other rules
 **Calling**
@@ -36,7 +34,7 @@ SPEC.md is a short brief. These are the readings that were chosen, for the owner
   is withdrawn. That visitor keeps their place, and their next call has its own recall.
 - A call's wait runs from when it was printed.
 - Someone whose next service has no open counter waits until one opens or they `leave`, even after
-  closing, and the worker keeps running for them.
+  closing, and the worker keeps running for them until midnight.
 
 **Checking in**
 - A visitor is known by the exact name that's sent, so kiosks have to spell it one way.
@@ -67,8 +65,11 @@ SPEC.md is a short brief. These are the readings that were chosen, for the owner
 **Stopping and restarting**
 - The hall's clock is set at the start and then only counts, so restart the worker to correct it. It
   never goes back past the last save.
-- At a signal or the end of input, the worker lists those inside and stops. Without `--state`, their
-  tickets are lost.
+- At a signal, the end of input or 24:00:00 on the hall's clock, the worker lists those inside and
+  stops. Without `--state`, their tickets are lost. A day that's resumed at or past 24:00:00 stops at
+  once, and a start on the next date begins a new day without them.
+- From 24:00:00 on, lines get no answer, even those of a backlog that came earlier, and no call is made
+  or runs out. What was already decided is still saved and printed, however long that takes.
 - A resumed day keeps the hall file that it began with, and warns if that has changed. It lists the
   counters and those inside, and repeats each open call with a whole wait.
 - The state folder gets a file for each date, and old ones aren't removed.

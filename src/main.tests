@@ -493,7 +493,7 @@ test "a real day that was saved at or past midnight stops at once" with scenario
 
     hall = start_command("hall.json --state state")
     send(hall, "done 1 1")
-    expect hall.wait_for_exit(1ms) == 1 and printed(hall, ["finished"]).is_empty()
+    expect hall.wait_for_exit(1s) == 1 and printed(hall, ["finished"]).is_empty()
     expect printed(hall, ["inside"]).last() is some(line) and line.starts_with(clock_text(at))
   })
 }

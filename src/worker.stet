@@ -82,6 +82,9 @@ spec fn is_same_day(before: Day, after: Day) -> Bool {
 // those to a backlog are printed in parts.
 const max_held_notices = 10_000
 
+// A hall can't serve past this, or one forgotten ticket would keep it from the next day's visitors.
+const midnight = 24h
+
 // Acts on the lines that had come by `now`, and then on that time. Printing may take long, but
 // `now` stays as it is, or a call could run out while the line that says who has come is still
 // unread.
@@ -98,6 +101,7 @@ fn take_turn(edit day: Day, lines: [List<u8>], now: Duration, clock: HallClock, 
     // However long the backlog is, no more than this and one answer are ever held.
     invariant notices.size < max_held_notices
 
+    if clock.now() >= midnight { break }
     notices += day.handle(line, now)
     if notices.size >= max_held_notices {
       publish(edit day, notices, now, clock, file)
@@ -105,7 +109,8 @@ fn take_turn(edit day: Day, lines: [List<u8>], now: Duration, clock: HallClock, 
     }
   }
 
-  notices += day.advance(now)
+  // From midnight on no call runs out, since a line that was left unread may say who has come.
+  if clock.now() < midnight or day.floor.visitors.is_empty() { notices += day.advance(now) }
   publish(edit day, notices, now, clock, file)
 }
 
@@ -119,7 +124,7 @@ fn publish(edit day: Day, notices: [Notice], now: Duration, clock: HallClock, fi
   day.mark_printed(notices, clock.now())
 }
 
-// Runs the day until it's over, the input ends or the task is canceled.
+// Runs the day until it's over, midnight comes, the input ends or the task is canceled.
 pub fn run(edit day: Day, clock: HallClock, file: DayFile?) {
   // It keeps to one day, and tells that day the time that it read from the clock as the turn began.
   claim is_same_day(old day, day)
@@ -148,7 +153,10 @@ pub fn run(edit day: Day, clock: HallClock, file: DayFile?) {
     shown = boards
 
     if day.is_over() { return announce([:day_over(day.floor.last_ticket)], now) }
-    if inbox.has_ended or tasks.is_canceled() { return announce(day.visitors_inside(now), now) }
+    if now >= midnight or inbox.has_ended or tasks.is_canceled() {
+      return announce(day.visitors_inside(now), now)
+    }
+
     lines = inbox.receive(wait_for_input(day.next_wake(now) - clock.now()))
   }
 }
