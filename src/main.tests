@@ -507,6 +507,17 @@ test "an empty hall's day still ends if the worker is held up until after midnig
   })
 }
 
+test "a drill leaves the real day neither its time nor its visitors" with scenarios {
+  with_tool(() => {
+    set_time_of_day(12h + 58m)
+    script = "open 1\nwalk-in ana rfc\n"
+    _ = run_command("hall.json --state state --time {each("16:30", "15:30")}", input: script)
+    real = run_command("hall.json --state state", input: "open 1\nwalk-in beto rfc\n")
+    expect real.stdout.contains("12:58:00 ticket ticket=1 visitor=beto ")
+    expect not real.stdout.contains("visitor=ana")
+  })
+}
+
 // A worker that began with the hall's clock at `start`, and how much of its output has been read.
 type Watched { process: HostProcess, start: Duration, started: MonotonicTime, bytes_read: Size = 0 }
 
