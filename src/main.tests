@@ -518,6 +518,32 @@ test "a drill leaves the real day neither its time nor its visitors" with scenar
   })
 }
 
+test "drills and real runs that share a folder go just as they would in folders of their own"
+    with scenarios {
+  with_tool(() => {
+    var rng = random.new(u64(each(0..10)))
+    var tickets = Map<Text, Int>()
+    set_time_of_day(8h)
+    for n in 0..12 {
+      scenarios.move_clock(if rng.below(6) == 0 { 24h } else { 1m * rng.below(30) })
+      began = Clock.now()
+      is_drill = rng.below(2) == 0
+      option: Text = if is_drill { " --time {clock_text(7h + 1m * rng.below(400))}" } else { "" }
+      own_folder = "{time.date(began)}-{if is_drill { "drill" } else { "real" }}"
+      script = "pause 3\nwalk-in w{n} pay\n"
+      alone = run_command("hall.json --state {own_folder}{option}", input: script)
+
+      scenarios.move_clock(began - Clock.now())
+      expect run_command("hall.json --state state{option}", input: script) == alone
+      scenarios.move_clock(began - Clock.now())
+
+      // Each resumes its own kind's earlier runs of that date.
+      tickets.increment(own_folder)
+      expect alone.stdout.contains(" ticket ticket={tickets[own_folder]} visitor=w{n} ")
+    }
+  })
+}
+
 // A worker that began with the hall's clock at `start`, and how much of its output has been read.
 type Watched { process: HostProcess, start: Duration, started: MonotonicTime, bytes_read: Size = 0 }
 
