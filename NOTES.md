@@ -3,9 +3,6 @@
 ## Open questions
 SPEC.md is a short brief. These are the readings that were chosen, for the owner to confirm.
 
-- **May a drill share the real state folder?** Nothing stops it, but the clock never goes back. So
-  after a save under `--time 16:30`, a real start that morning finds the day over, until that
-  date's file is removed. A start whose clock is far behind the saved one could be refused instead.
 - **Does a forgotten `done` count as a long service?** Yes. One of three hours takes a five-minute
   service to 23 for its next ten visits, and so fills it early. A median would ignore it.
 
@@ -19,6 +16,7 @@ SPEC.md is a short brief. These are the readings that were chosen, for the owner
 6. As a walk-in I get no ticket for a visit that isn't expected to end by closing time.
 7. Once I have a ticket, closing time doesn't take it away.
 8. A forgotten ticket never keeps the worker running into the next day.
+9. A drill never changes the real day.
 
 ## Other rules
 **Calling**
@@ -72,4 +70,5 @@ SPEC.md is a short brief. These are the readings that were chosen, for the owner
   or runs out. What was already decided is still saved and printed, however long that takes.
 - A resumed day keeps the hall file that it began with, and warns if that has changed. It lists the
   counters and those inside, and repeats each open call with a whole wait.
-- The state folder gets a file for each date, and old ones aren't removed.
+- The state folder gets `DATE.day` for each real day and `DATE.drill` for each date's drill, and old
+  ones aren't removed. A `.day` file is the real day, even if an older build's drill wrote it.

@@ -28,6 +28,9 @@ day. The worker exits with 0 once the hall is empty and the doors have closed or
 It exits with 1 if its input ends with people inside, 2 if it can't start, and 3 if it can't read,
 print or save.
 
+Any run with `--time` is a drill. In a state folder it saves and resumes only that date's drill, and a
+run without `--time` only that date's real day. A folder takes one worker at a time, of either kind.
+
 A hall can't serve past midnight. At 24:00:00 on the hall's clock, the worker lists those still inside
 and exits with 1. Start it again for the new day.
 

@@ -20,7 +20,7 @@ import ./worker { HallClock }
 data Options {
   hall: cli.File,    // the day's services, counters and appointments, in JSON
   state: cli.File?,  // keep the day in this folder, and resume it after a restart
-  time: TimeOfDay?,  // start the hall's clock at this time, for a drill
+  time: TimeOfDay?,  // start the hall's clock at this time, for a drill, which is saved apart
 }
 
 Options is cli.Cli {
@@ -49,7 +49,7 @@ fn run(options: Options) -> u8 {
   local = local_time()
   var clock = HallClock.new(since_midnight(options.time else local.time))  // The disk may be slow.
   file: DayFile? = if options.state is some(folder) {
-    DayFile.open(folder.path(), local.date)
+    DayFile.open(folder.path(), local.date, if options.time is none { :real } else { :drill })
   } else {
     none
   }

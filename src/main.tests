@@ -152,6 +152,7 @@ test "an empty hall's day ends at closing time" with scenarios {
 }
 
 const with_state = "hall.json --state state --time 09:00"
+const real_with_state = "hall.json --state state"
 
 test "after a power cut, everyone keeps their place and an open call gets a whole wait"
     with scenarios {
@@ -235,7 +236,7 @@ test "a slow start doesn't keep the doors open after closing time" with scenario
   with_tool(() => {
     set_time_of_day(15h)
     scenarios.set_disk_fault(:slow(20s))
-    hall = start_command("hall.json --state state")
+    hall = start_command(real_with_state)
     wait(30m)
     scenarios.set_disk_fault(:ok)
     expect hall.wait_for_exit(30m + 1s) == 0
@@ -246,12 +247,10 @@ test "the hall keeps local time, on a new day or a resumed one, however slow the
     with scenarios {
   with_tool(() => {
     set_time_of_day(9h)
-    if each(false, true) {
-      _ = run_command("hall.json --state state", input: "open 1\n")
-    }
+    if each(false, true) { _ = run_command(real_with_state, input: "open 1\n") }
 
     scenarios.set_disk_fault(:slow(each(1ms, 1s, 20s)))
-    hall = start_command("hall.json --state state")
+    hall = start_command(real_with_state)
     wait(30m + 500ms)
     scenarios.set_disk_fault(:ok)
     now = clock_text(plan.since_midnight(time.time_of_day(Clock.now())))
@@ -263,9 +262,10 @@ test "the hall keeps local time, on a new day or a resumed one, however slow the
 
 test "a second worker can't use the same folder" with scenarios {
   with_tool(() => {
-    _ = start_command(with_state)
+    set_time_of_day(9h)
+    _ = start_command(each(with_state, real_with_state))
     wait(1s)
-    expect run_command(with_state)
+    expect run_command(each(with_state, real_with_state))
       == CommandResult { exit_code: 2, stderr: "hall-caller: another worker is using state\n" }
   })
 }
@@ -284,12 +284,17 @@ test "a saved day keeps its hall file and its clock, and the next day starts afr
   })
 }
 
-test "a damaged day is reported, and isn't overwritten" with scenarios {
+test "a damaged day is reported, isn't overwritten, and doesn't stop the other kind"
+    with scenarios {
   with_tool(() => {
-    path = "state/{time.date(Clock.now())}.day"
+    (extension, own, other) =
+      each(("day", real_with_state, with_state), ("drill", with_state, real_with_state))
+
+    path = "state/{time.date(Clock.now())}.{extension}"
     scenarios.write_file(path, "nonsense")
-    result = run_command(with_state, input: "open 1\n")
+    result = run_command(own, input: "open 1\n")
     expect result.exit_code == 2 and result.stderr.contains("is damaged")
+    expect run_command(other, input: "open 1\n").exit_code == 0
     expect scenarios.read_file(path) == "nonsense"
   })
 }
@@ -427,7 +432,7 @@ test "a walk-in whose call is withdrawn still has the next turn" with scenarios 
 test "a forgotten done doesn't shut the hall next morning" with scenarios {
   with_tool(() => {
     set_time_of_day(15h)
-    today = start_command("hall.json --state state")
+    today = start_command(real_with_state)
     send(today, "open 1; walk-in ana rfc; here 1 1")
     expect today.wait_for_exit(9h - 1s) is none
     expect today.wait_for_exit(2s) == 1
@@ -436,7 +441,7 @@ test "a forgotten done doesn't shut the hall next morning" with scenarios {
     ]
 
     wait(8h)
-    tomorrow = run_command("hall.json --state state", input: "open 1\nwalk-in beto rfc\n")
+    tomorrow = run_command(real_with_state, input: "open 1\nwalk-in beto rfc\n")
     expect tomorrow.stdout.contains("08:00:00 ticket ticket=1 visitor=beto ")
   })
 }
@@ -488,10 +493,10 @@ test "a real day that was saved at or past midnight stops at once" with scenario
     var day = Day.new(sample_plan())
     for line in ["open 1", "walk-in ana rfc", "here 1 1"] { _ = day.handle(line, 15h) }
     scenarios.main_host().run_function(() => {
-      DayFile.open("state", time.date(Clock.now())).save(day, at) catch e { panic("{e}") }
+      DayFile.open("state", time.date(Clock.now()), :real).save(day, at) catch e { panic("{e}") }
     })
 
-    hall = start_command("hall.json --state state")
+    hall = start_command(real_with_state)
     send(hall, "done 1 1")
     expect hall.wait_for_exit(1s) == 1 and printed(hall, ["finished"]).is_empty()
     expect printed(hall, ["inside"]).last() is some(line) and line.starts_with(clock_text(at))
@@ -512,7 +517,7 @@ test "a drill leaves the real day neither its time nor its visitors" with scenar
     set_time_of_day(12h + 58m)
     script = "open 1\nwalk-in ana rfc\n"
     _ = run_command("hall.json --state state --time {each("16:30", "15:30")}", input: script)
-    real = run_command("hall.json --state state", input: "open 1\nwalk-in beto rfc\n")
+    real = run_command(real_with_state, input: "open 1\nwalk-in beto rfc\n")
     expect real.stdout.contains("12:58:00 ticket ticket=1 visitor=beto ")
     expect not real.stdout.contains("visitor=ana")
   })

@@ -9,18 +9,24 @@ pub data Saved { day: Day, at: Duration }
 
 pub Saved is Bytes { is_saved = true }
 
+// A real day and a drill each have a file of their own, so that neither sees the other.
+pub table DayKind | extension: Str {
+  real            | "day"
+  drill           | "drill"
+}
+
 // Today's file, in a folder that no other worker can use while this is held.
 pub type DayFile { path: Path, lock: io.Lock }
 
 pub type Unusable { pub reason: Text }
 
-pub fn DayFile.open(folder: Path, today: Date) -> DayFile {
+pub fn DayFile.open(folder: Path, today: Date, kind: DayKind) -> DayFile {
   io.make_private_folders(folder)  // Visitors' names may be tax numbers.
   lock = io.lock("{folder}/", 0s) catch io.Error { reason: :busy, .. } {
     fail Unusable { reason: "another worker is using {folder.display()}" }
   }
 
-  DayFile { path: "{folder}/{today}.day", lock }
+  DayFile { path: "{folder}/{today}.{kind.extension}", lock }
 }
 
 pub fn DayFile.load(self) -> Saved? {
