@@ -549,6 +549,19 @@ test "drills and real runs that share a folder go just as they would in folders 
   })
 }
 
+test "one late done doesn't fill a service" with scenarios {
+  with_tool(() => {
+    write_small_hall(minutes: 5)
+    hall = start_command("hall.json --time 11:00")
+    send(hall, "open 1; walk-in ana rfc; here 1 1")
+    wait(3h)
+    send(hall, "done 1 1; " + List.filled_by(7, n => "walk-in w{n} rfc").join("; "))
+    expect printed(hall, ["refused"]).is_empty()
+    expect printed(hall, ["ticket"])[1..].map(line => copy (line.cut_text(" wait=").1 else ""))
+      == ["0m", "6m", "12m", "18m", "24m", "30m", "36m"]
+  })
+}
+
 // A worker that began with the hall's clock at `start`, and how much of its output has been read.
 type Watched { process: HostProcess, start: Duration, started: MonotonicTime, bytes_read: Size = 0 }
 
