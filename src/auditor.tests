@@ -79,7 +79,7 @@ fn Auditor.is_on_time(self, name: Str, now: Duration) -> Bool {
 fn Auditor.expected(self, service: Str) -> Duration {
   times =
     List.filled(10, 1m * @plan.services[service].minutes) + (@service_times.get(service) else [])
-  Duration.from_ms(times.last_items(10).sum(time => time.ms()) / 10)
+  1us * (times.last_items(10).sum(time => time.micros()) / 10)
 }
 
 // When someone should be free to go on to their next stop.
@@ -140,7 +140,7 @@ fn Auditor.hindrance(self, stops: [Text], now: Duration) -> Text? {
 
 fn wait_text(calls: [Duration], now: Duration) -> Text {
   call = calls.first() else return "unknown"
-  "{(call - now).ms().ceil_div(60_000)}m"
+  "{(call - now).micros().ceil_div(60_000_000)}m"
 }
 
 fn Auditor.check_wait(self, line: Str, ticket: Int, now: Duration) {
@@ -263,11 +263,12 @@ fn Auditor.finish_stop(edit self, command: Str, ticket: Int, now: Duration) {
   edit person = @people[ticket]
   expect person.step is :served and command == "done {person.counter} {ticket}"
   service = person.stops.remove(0)
-  if person.first_called is some(called) {
-    @service_times.get_or_insert(service, []).push(now - called)
-  }
-
   person.step = :waiting
+  if person.first_called is some(called) {
+    longest = max(1m * @plan.services[service].minutes, @expected(service)) * 3
+    if now - called > longest { @seen.increment("late_done") }
+    @service_times.get_or_insert(service, []).push(min(now - called, longest))
+  }
 }
 
 fn Auditor.hear(edit self, command: Str, line: Str, now: Duration) {

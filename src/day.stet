@@ -40,6 +40,9 @@ pub type Day {
 
   claim every pub method except [handle, advance] { rules.moves_nobody((old self).floor, @floor) }
 
+  // However late a `done` is, it can't make a service seem much slower.
+  claim every method { rules.limits_each_rise(@plan, (old self).pace, @pace) }
+
   // Only the time closes the doors.
   claim every method except [advance] { @are_doors_closed == (old self).are_doors_closed }
 

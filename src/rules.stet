@@ -4,6 +4,7 @@ import time { TimeOfDay }
 import ./commands { Command }
 import ./floor { Floor, Kind, Ticket, Visitor, is_eligible }
 import ./notices { Notice }
+import ./pace { Pace }
 import ./plan { Name, Plan }
 
 // A ticket keeps its holder, its kind and its arrival time, and its number isn't used again.
@@ -248,5 +249,16 @@ pub spec fn miss_notice(floor: Floor, was: Visitor, now: Duration) -> Notice? {
     :called(_, until) if until <= now => :recall(was.ticket, counter.name, was.stops[0])
     :recalled(_, until) if until <= now => :absent(was.ticket, counter.name)
     else => none
+  }
+}
+
+// No service's expected time rises by more than three tenths of the greater of that and its usual
+// time, to the microsecond.
+pub spec fn limits_each_rise(plan: Plan, before: Pace, after: Pace) -> Bool {
+  every name, service in plan.services {
+    if before.mean(name) is some(was) {
+      after.mean(name) is some(mean)
+        and mean - was <= (3 * max(service.minutes * 60_000_000, was)).ceil_div(10)
+    }
   }
 }

@@ -75,6 +75,16 @@ test "the rules hold with other skills, service times and settings" (seed: u64, 
   if is_orderly { expect seen["finished"] == ended }
 }
 
+test "waits and refusals are right after a late done" {
+  var late = 0
+  for seed in 0..20 {
+    (_, seen) = play(u64(seed), is_orderly: false, is_odd_hall: true)
+    late += seen.get("late_done") else 0
+  }
+
+  expect late >= 20
+}
+
 test "a day ends even if everyone is absent or gives up" {
   (_, seen) = play(14914305704671946755, is_orderly: false, is_odd_hall: true)
   expect seen["ticket"] == seen["absent"] + seen["left"]
