@@ -1,10 +1,7 @@
 # Notes
 
 ## Open questions
-SPEC.md is a short brief. These are the readings that were chosen, for the owner to confirm.
-
-- **Does a forgotten `done` count as a long service?** Yes. One of three hours takes a five-minute
-  service to 23 for its next ten visits, and so fills it early. A median would ignore it.
+None.
 
 ## Rules that must always hold
 1. I'm only called to a counter that handles my next step.
@@ -17,6 +14,8 @@ SPEC.md is a short brief. These are the readings that were chosen, for the owner
 7. Once I have a ticket, closing time doesn't take it away.
 8. A forgotten ticket never keeps the worker running into the next day.
 9. A drill never changes the real day.
+10. One `done`, however late, adds at most three tenths of the greater of a service's usual and
+    expected times to its expected time.
 
 ## Other rules
 **Calling**
@@ -54,6 +53,8 @@ SPEC.md is a short brief. These are the readings that were chosen, for the owner
 **Estimates**
 - A service's expected time is the mean of its last ten, from the call to `done`. The hall file's time
   stands in for those it hasn't had yet. One that spans a restart isn't counted.
+- A time enters the last ten as at most three times the greater of the hall file's minutes and the
+  expected time just before that `done`. Times that are already saved stay as they are.
 - A wait is rounded up to minutes, counts only open counters, and allows for appointments to come,
   until the doors close. A board's is for a walk-in who arrives now, and is refreshed at least once
   a minute.

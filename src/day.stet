@@ -409,7 +409,11 @@ fn Day.finish_stop(edit self, id: CounterId, ticket: Ticket, now: Duration) -> N
   finished = @floor.end_service(id, ticket, now)
 
   // A service that spans a restart would count the time that the worker was down.
-  if now - finished.took >= @resumed_at { @pace.record(finished.service, finished.took) }
+  if now - finished.took >= @resumed_at {
+    usual = 1m * @plan.services[finished.service].minutes
+    @pace.record(finished.service, finished.took, usual)
+  }
+
   visitor = @floor.visitors.get(ticket) else return :finished(ticket)
   :next(visitor, @wait_of(ticket, now))
 }

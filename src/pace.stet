@@ -21,12 +21,15 @@ pub fn Pace.new(plan: Plan) -> Pace {
   Pace { recent }
 }
 
-pub fn Pace.record(edit self, service: Str, took: Duration) {
+// A very long time is most likely a late `done`, so it's cut short. The limit rises with the
+// expected time, so a service that really has slowed down is still followed.
+pub fn Pace.record(edit self, service: Str, took: Duration, usual: Duration) {
   require took >= 0s
 
+  longest = max(usual, @expected(service)) * 3
   edit times = @recent[service]
   _ = times.remove(0)
-  times.push(took)
+  times.push(min(took, longest))
 }
 
 // The mean of a service's last ten, in whole microseconds. A Duration's sum stops at its limit.

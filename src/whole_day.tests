@@ -77,7 +77,7 @@ test "the rules hold with other skills, service times and settings" (seed: u64, 
 
 test "waits and refusals are right after a late done" {
   var late = 0
-  for seed in 0..20 {
+  for seed in 0..100 {
     (_, seen) = play(u64(seed), is_orderly: false, is_odd_hall: true)
     late += seen.get("late_done") else 0
   }
