@@ -27,6 +27,10 @@ Options is cli.Cli {
   hall as "HALL_FILE", state as "--state FOLDER", time as "--time HH:MM"
 }
 
+// Only the worker's loop hands the day a line or the time, so the claims there cover them all.
+claim never uses Day.handle except [worker.run]
+claim never uses Day.advance except [worker.run]
+
 type CannotStart { reason: Text }
 
 fn read_plan(file: cli.File) -> Plan {

@@ -143,6 +143,16 @@ test "after closing time it refuses newcomers, finishes with those inside, and e
   })
 }
 
+test "a walk-in is judged as of when she comes, and not when the worker started" with scenarios {
+  with_tool(() => {
+    hall = start_command("hall.json --time 15:30")
+    send(hall, "open 1; open 2; walk-in ana rfc; here 1 1")
+    wait(35m)
+    send(hall, "walk-in beto pay")
+    expect printed(hall, ["refused"]) == ["16:05:00 refused visitor=beto reason=closed"]
+  })
+}
+
 test "an empty hall's day ends at closing time" with scenarios {
   with_tool(() => {
     hall = start_command("hall.json --time 15:58")

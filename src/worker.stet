@@ -128,13 +128,15 @@ fn publish(edit day: Day, notices: [Notice], now: Duration, clock: HallClock, fi
 pub fn run(edit day: Day, clock: HallClock, file: DayFile?) {
   // It keeps to one day, and tells that day the time that it read from the clock as the turn began.
   claim is_same_day(old day, day)
-  claim before take_turn(_, _, now, _, _) { last HallClock.now returned time and time == now }
-  claim before Day.handle(_, _, now) {
-    any HallClock.now returned time { time == now }
+  claim never uses Day.handle except [take_turn]
+  claim never uses Day.advance except [take_turn]
+  claim before take_turn(_, _, now, _, _) {
+    last HallClock.now(clock) returned time and time == now
   }
 
-  claim before Day.advance(_, now) {
-    any HallClock.now returned time { time == now }
+  // That reading isn't from before the wait for the turn's lines.
+  claim before take_turn(_, _, _, _, _) {
+    after wait_for_input(_) returned _ { HallClock.now(clock) called }
   }
 
   // Whoever is inside, a turn that begins at or past midnight is the last.
