@@ -84,17 +84,26 @@ These hold for every command and every passing of time. src/rules.stet has the e
   with the same time and stops count as two is only tested.
 - Each ticket, call, recall and absence has a notice, and a restart repeats each open call. A
   rejected line changes nothing.
+- Each line, and each passing of time, is judged as of the clock's reading when the worker's turn
+  began, which is made after the wait for that turn's input.
+- No line is begun once the clock reads 24:00:00, and the worker waits for no input after a turn that
+  began then or later.
+- A `done` adds at most three tenths of the greater of a service's usual and expected times to its
+  expected time, rounded up to a microsecond.
 - The bytes of a saved day read back as that day.
 
 **Where the proofs stop.** They begin once a line has been parsed, and end at the notices, before
-those become text. They take the forecast's call times and expected service times as given. They're
-about calls that return, so they don't rule out a panic.
+those become text. They take the forecast's call times as given, and only limit how fast an expected
+service time rises. They're about calls that return, so they don't rule out a panic.
 
 **Only tested:**
 - the forecast's times, and so the estimated waits, the boards and whether a walk-in really fits
+- which times enter a service's last ten, and so that a service that has slowed down is followed
 - reading the hall file and the commands, and the text of each line
 - the clock and the timers, and which counter calls first
+- that the worker wakes at midnight, lists those inside and exits with 1
 - that a change is on disk before it's printed, and that a restart picks up that file
+- that a drill and the real day are kept apart
 
 An auditor, who sees only the hall file, the commands and the printed lines, checks whole afternoons
 with absences, breaks and restarts. It holds each wait and each walk-in's ticket or refusal to a slow,
