@@ -16,6 +16,10 @@ None.
 9. A drill never changes the real day.
 10. One `done`, however late, adds at most three tenths of the greater of a service's usual and
     expected times to its expected time.
+11. A change of stops keeps my ticket, my kind and my arrival time, and changes nobody else's stops.
+12. No stop is added to my visit unless the whole visit is then expected to end by closing. A refused
+    change changes nothing.
+13. However my stops change, I'm only ever called to, or served at, a counter that handles my next one.
 
 ## Other rules
 **Calling**
@@ -50,9 +54,28 @@ None.
   or people give up.
 - The day can still run past closing, since a forecast can be wrong and one person's stops can't overlap.
 
+**Changing stops**
+- `route` replaces the stops that haven't begun. A stop begins at `here`, so one that's being served
+  goes on, and the list follows it. With an empty list, the visitor finishes at its `done`.
+- A call or recall goes on with the same deadline if the first stop stays the same. Otherwise it's
+  withdrawn as at a pause, even if that counter handles the new stop.
+- `send` ends the service and replaces all the stops, the unfinished one too. The visitor waits in their
+  own place, so the same counter may call them straight back. A walk-in who is sent on has had a turn.
+- A list adds a stop wherever it names a service more often than the stops that it replaces did, and the
+  later mentions are the added ones. A list that adds nothing is always taken, even after closing.
+- One that adds a stop is refused from closing time on, and before that it needs room, for an
+  appointment too. It's judged on the hall as the change would leave it, before any counter calls, in a
+  walk-in's two forecasts. The refusal names the first stop that fails, in this order:
+  1. The added stops are those of a walk-in who comes now, behind every other stop that's owed, even
+     those that this visitor keeps. Each added stop has to end by closing.
+  2. The day goes as expected, with the visitor in their own place. Each listed stop has to end by closing.
+- Only that visitor's stops are judged. They keep their place, so a change may lengthen others' waits.
+- A bad line gets the first of these that applies: `bad_command`, `unknown_counter`, `unknown_ticket`,
+  `not_served_here`, `unknown_service`, and `no_stops` for an empty `route` when they aren't being served.
+
 **Estimates**
 - A service's expected time is the mean of its last ten, from the call to `done`. The hall file's time
-  stands in for those it hasn't had yet. One that spans a restart isn't counted.
+  stands in for those it hasn't had yet. One that spans a restart, or ends in a `send`, isn't counted.
 - A time enters the last ten as at most three times the greater of the hall file's minutes and the
   expected time just before that `done`. Times that are already saved stay as they are.
 - A wait is rounded up to minutes, counts only open counters, and allows for appointments to come,
