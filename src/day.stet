@@ -119,6 +119,7 @@ pub fn Day.handle(edit self, line: [u8], now: Duration) -> List<Notice> {
       floor.Mismatch(:unknown_ticket) => :unknown_ticket
       floor.Mismatch(:not_called_here) => :not_called_here
       floor.Mismatch(:not_served_here) => :not_served_here
+      floor.Mismatch(:no_stops) => :no_stops
     }
 
     return [:rejected(rejection, line.utf8_lossy())]

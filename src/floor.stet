@@ -30,6 +30,11 @@ pub data Visitor {
 
 pub fn Visitor.next_stop(self) -> Str { @stops[0] }
 
+// A stop begins when the visitor reaches the counter, and not when they're called.
+pub fn Visitor.stops_not_begun(self) -> [Text] {
+  if @place is :served(_, _) { @stops[1..] } else { @stops[..] }
+}
+
 pub fn Visitor.counter(self) -> CounterId? {
   match @place {
     :waiting => none
@@ -95,8 +100,8 @@ pub type Floor {
     }
   }
 
-  // Only finishing a stop changes what a visitor has left to do.
-  claim every method except [end_service] {
+  // Only finishing a stop, or a new route, changes what a visitor has left to do.
+  claim every method except [end_service, reroute] {
     every ticket, was in (old self).visitors {
       if @visitors.get(ticket) is some(now) { now.stops == was.stops }
     }
@@ -116,7 +121,7 @@ pub type Floor {
   }
 
   // A counter's run of appointments only changes when it makes a call, or withdraws one.
-  claim every method except [call_next, set_duty] {
+  claim every method except [call_next, set_duty, reroute, withdraw_call] {
     @counters.size == (old self).counters.size and every id, counter in @counters {
       counter.appointments_running == (old self).counters[id].appointments_running
         and counter.run_before_call == (old self).counters[id].run_before_call
@@ -135,7 +140,7 @@ spec fn same_setup(before: Floor, after: Floor) -> Bool {
 }
 
 // Why a clerk's notice doesn't fit what's happening in the hall.
-pub type Mismatch = unknown_ticket | not_called_here | not_served_here
+pub type Mismatch = unknown_ticket | not_called_here | not_served_here | no_stops
 
 pub fn Floor.new(
   take counters: List<Counter>,
@@ -186,8 +191,7 @@ pub fn Floor.admit(edit self, name: Str, kind: Kind, take stops: Stops, now: Dur
 }
 
 // A clerk who steps away finishes with whomever they're serving. But someone who has only been
-// called goes back to their place in line, and their ticket is returned. A walk-in hasn't had a
-// turn then, so the counter's run of appointments goes on.
+// called goes back to their place in line, and their ticket is returned.
 pub fn Floor.set_duty(edit self, id: CounterId, duty: Duty) -> Ticket? {
   require id < @counters.size
   spec counter = (old @counters)[id]
@@ -220,12 +224,16 @@ pub fn Floor.set_duty(edit self, id: CounterId, duty: Duty) -> Ticket? {
   if duty is :open { return none }
   ticket = try @ticket_at(id)
   if @visitors[ticket].place is :served(_, _) { return none }
+  @withdraw_call(id, ticket)
+  ticket
+}
+
+// A walk-in hasn't had a turn, so the counter's run of appointments goes on.
+fn Floor.withdraw_call(edit self, id: CounterId, ticket: Ticket) {
   @visitors[ticket].place = :waiting
   if @visitors[ticket].kind is :walk_in {
     @counters[id].appointments_running = @counters[id].run_before_call
   }
-
-  ticket
 }
 
 pub spec fn Floor.is_calling_walk_in(self, id: CounterId) -> Bool {
@@ -397,6 +405,22 @@ pub fn Floor.end_service(edit self, id: CounterId, ticket: Ticket, now: Duration
   }
 
   finished
+}
+
+// Replaces the stops that a visitor hasn't begun. A call for a stop that's no longer their first is
+// withdrawn, and its counter is returned.
+pub fn Floor.reroute(edit self, ticket: Ticket, listed: [Text]) -> CounterId? {
+  visitor = @visitors.get(ticket) else fail Mismatch.unknown_ticket
+  if visitor.place is :served(_, _) {
+    @visitors[ticket].stops = visitor.stops[..1] + listed
+    return none
+  }
+
+  first = listed.first() else fail Mismatch.no_stops
+  withdrawn = if first == visitor.next_stop() { none } else { visitor.counter() }
+  if withdrawn is some(id) { @withdraw_call(id, ticket) }
+  @visitors[ticket].stops = copy listed
+  withdrawn
 }
 
 pub type Miss = first | second

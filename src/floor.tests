@@ -153,3 +153,51 @@ test "a visitor who answers the recall is served, and may miss a call at her nex
   _ = floor.call_next(payments, 11h)
   expect floor.expire_call(ana, 12h) == :first
 }
+
+test "a new route follows the stop in hand, and may be empty only then" {
+  var floor = open_floor()
+  ana = floor.admit("ana", :walk_in, ["rfc", "rfc"], 9h)
+  expect floor.reroute(99, ["pay"]) fails :unknown_ticket
+  expect floor.reroute(ana, []) fails :no_stops
+  _ = floor.call_next(rfc, 9h)
+  expect floor.reroute(ana, []) fails :no_stops
+
+  floor.begin_service(rfc, ana, 9h)
+  expect floor.reroute(ana, ["pay", "pay"]) is none
+  expect floor.visitors[ana].stops == ["rfc", "pay", "pay"]
+  expect floor.reroute(ana, []) is none and floor.visitors[ana].place == :served(rfc, 9h)
+  _ = floor.end_service(rfc, ana, 10h)
+  expect floor.visitors.is_empty()
+}
+
+test "a visitor with a new route goes ahead of those who came in after her" {
+  var floor = open_floor()
+  ana = floor.admit("ana", :walk_in, ["rfc"], 9h)
+  _ = floor.admit("beto", :walk_in, ["pay"], 10h)
+  expect floor.reroute(ana, ["pay"]) is none
+  expect floor.serve_next(payments) == "ana"
+}
+
+test "a call or recall goes on if the first stop stays the same, and otherwise is withdrawn" {
+  var floor = open_floor()
+  ana = floor.admit("ana", :walk_in, ["rfc"], 9h)
+  _ = floor.call_next(general, 9h)
+  if each(false, true) { _ = floor.expire_call(ana, 9h + 1m) }
+  place = floor.visitors[ana].place
+  expect floor.reroute(ana, ["rfc", "pay"]) is none and floor.visitors[ana].place == place
+
+  // That counter handles the new stop too. Its next call has its own recall.
+  expect floor.reroute(ana, ["pay", "rfc"]) == general and floor.visitors[ana].place is :waiting
+  expect floor.call_next(general, 10h) == ana
+  expect floor.expire_call(ana, 11h) == :first
+}
+
+test "a call that a new route withdraws adds to a run if it was an appointment's, and ends none" {
+  var floor = open_floor()
+  for n in 1..=3 { _ = floor.admit("a{n}", :appointment, ["rfc"], 9h) }
+  for n in 1..=2 { _ = floor.admit("w{n}", :walk_in, ["rfc"], 9h) }
+  for ticket in [1, 2, 4, 5, 3] {
+    expect floor.call_next(rfc, 9h) == ticket
+    expect floor.reroute(ticket, ["pay"]) == rfc
+  }
+}

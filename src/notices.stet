@@ -21,6 +21,7 @@ pub type Rejection =
   | unknown_ticket
   | not_called_here
   | not_served_here
+  | no_stops
 
 // What the hall's display shows for one service.
 pub data Board { service: Text, waiting: Int, wait: WaitMinutes, walk_ins: Intake }
