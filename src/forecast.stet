@@ -3,6 +3,7 @@ import ./floor { Duty, Floor, Ticket, Visitor }
 import ./pace { Pace }
 import ./plan { Appointment, Plan, since_midnight }
 import ./rehearsal { Desk, Party, Rehearsal, ServiceId }
+import ./route { Route }
 
 pub type Forecast {
   pub readonly plan: read Plan,
@@ -95,7 +96,7 @@ pub fn Forecast.walk_in_wait(self, service: Str) -> Duration? {
   @newcomer_calls(@rehearsal([:open]), [copy service]).first().map(call => call - @now)
 }
 
-// What keeps a service from taking another walk-in today.
+// What keeps a service from taking another walk-in, or an added stop, today.
 pub type Obstacle = full(service: Text) | unstaffed(service: Text)
 
 // With these call times, every stop is reached, and ends by closing time.
@@ -120,7 +121,41 @@ pub fn Forecast.obstacle(self, stops: [Text]) -> Obstacle? {
 }
 
 fn Forecast.obstacle_in(self, take rehearsal: Rehearsal, stops: [Text]) -> Obstacle? {
-  calls = @newcomer_calls(rehearsal, stops)
+  @obstacle_at(stops, @newcomer_calls(rehearsal, stops))
+}
+
+// Finds a stop of a new route that there's no room for. On this floor, the visitor already has it.
+pub fn Forecast.route_obstacle(self, ticket: Ticket, route: Route) -> Obstacle? {
+  @obstacle_at(route.added, @added_calls(ticket, route))
+    else @obstacle_at(route.listed, @listed_calls(ticket))
+}
+
+// When the added stops would be called, if they were a new walk-in's and every other stop were in
+// line already.
+fn Forecast.added_calls(self, ticket: Ticket, route: Route) -> List<Duration> {
+  // A call that goes on is for the first kept stop, which its desk already has in hand.
+  owed = if @is_being_called(ticket) { route.kept[1..] } else { route.kept[..] }
+  var rehearsal = @rehearsal([:open, :paused])
+  rehearsal.parties[@party_of(ticket)].stops = @ids(owed)
+  @newcomer_calls(rehearsal.with_all_in_line(@now), route.added)
+}
+
+// When the listed stops would be called, if the day went as expected.
+fn Forecast.listed_calls(self, ticket: Ticket) -> List<Duration> {
+  var calls = @rehearsal([:open, :paused]).call_times(@now)[@party_of(ticket)]
+  if @is_being_called(ticket) { calls.insert(0, @now) }
+  calls
+}
+
+fn Forecast.is_being_called(self, ticket: Ticket) -> Bool {
+  @floor.visitors[ticket].deadline() is not none
+}
+
+fn Forecast.party_of(self, ticket: Ticket) -> Size {
+  @floor.visitors.position(ticket) else panic("only someone who is inside gets a new route")
+}
+
+fn Forecast.obstacle_at(self, stops: [Text], calls: [Duration]) -> Obstacle? {
   ends = List.filled_by(calls.size, at => calls[at] + @pace.expected(stops[at]))
   first_obstacle(stops, ends, @plan.closing_time())
 }
