@@ -6,6 +6,7 @@ import ./forecast { Forecast }
 import ./notices { Board, Intake, Notice, Refusal, Rejection, WaitMinutes, whole_minutes }
 import ./pace { Pace }
 import ./plan { Plan }
+import ./route { Route }
 import ./rules
 
 pub type Day {
@@ -115,6 +116,7 @@ pub fn Day.handle(edit self, line: [u8], now: Duration) -> List<Notice> {
 
   answer = @apply(command, now) catch e {
     rejection: Rejection = match e {
+      NotRouted(refused) => return [:not_routed(refused.ticket, refused.reason)]
       Rejection(reason) => reason
       floor.Mismatch(:unknown_ticket) => :unknown_ticket
       floor.Mismatch(:not_called_here) => :not_called_here
@@ -333,6 +335,7 @@ fn Day.apply(edit self, command: Command, now: Duration) -> List<Notice> {
       [:serving(ticket, counter)]
     }
     :done(counter, ticket) => [@finish_stop(@counter_named(counter), ticket, now)]
+    :route(ticket, stops) => @reroute(@floor, ticket, stops, now)
     :leave(ticket) => {
       @floor.remove(ticket)
       [:left(ticket)]
@@ -417,6 +420,34 @@ fn Day.finish_stop(edit self, id: CounterId, ticket: Ticket, now: Duration) -> N
 
   visitor = @floor.visitors.get(ticket) else return :finished(ticket)
   :next(visitor, @wait_of(ticket, now))
+}
+
+type NotRouted { ticket: Ticket, reason: Refusal }
+
+// The change is made on a copy of the floor, which the day only keeps if there's room for it.
+fn Day.reroute(
+  edit self,
+  take trial: Floor,
+  ticket: Ticket,
+  listed: [Text],
+  now: Duration,
+) -> List<Notice> {
+  visitor = trial.visitors.get(ticket) else fail Rejection.unknown_ticket
+  if @plan.first_unknown(listed) is not none { fail Rejection.unknown_service }
+  route = Route.new(visitor.stops_not_begun(), listed)
+  withdrawn = trial.reroute(ticket, listed)
+  if @route_refusal(trial, ticket, route, now) is some(reason) { fail NotRouted { ticket, reason } }
+
+  @floor = trial
+  var notices: List<Notice> = [:routed(@floor.visitors[ticket], @wait_of(ticket, now))]
+  if withdrawn is some(id) { notices.push(:withdrawn(ticket, @floor.counters[id].name)) }
+  notices
+}
+
+fn Day.route_refusal(self, trial: Floor, ticket: Ticket, route: Route, now: Duration) -> Refusal? {
+  if route.added.is_empty() { return none }
+  if now >= @plan.closing_time() { return :closed }
+  :no_room(try @forecast(now).supposing(trial).route_obstacle(ticket, route))
 }
 
 fn Day.forecast(self, now: Duration) -> Forecast {

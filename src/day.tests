@@ -67,6 +67,10 @@ test "a line that makes no sense is rejected, and changes nothing" {
     ("leave 7", "unknown_ticket"),
     ("here 2 1", "not_called_here"),
     ("done 1 1", "not_served_here"),
+    ("route 7 visa", "unknown_ticket"),
+    ("route 7", "unknown_ticket"),
+    ("route 1 pay visa", "unknown_service"),
+    ("route 1", "no_stops"),
   ] {
     expect day.send(9h, line) == ["rejected reason={reason} line=\"{line}\""]
   }
@@ -287,4 +291,62 @@ test "two appointments for the same time and stops each have room held" {
   plan.appointments["ivan"] = plan.appointments["eva"]
   var day = Day.new(plan)
   expect day.send(14h, "open 1; open 2; walk-in ana pay")[0].ends_with("wait=10m")
+}
+
+test "a new route is answered with the stops that are left, and a wait for one who now waits" {
+  var day = Day.new(sample_plan())
+  _ = day.send(9h, "open 1; pause 2; walk-in ana rfc; walk-in beto rfc")
+  expect day.send(9h, "route 1 rfc pay") == ["routed ticket=1 stops=rfc,pay"]
+  expect day.send(9h, "route 2 rfc rfc") == ["routed ticket=2 stops=rfc,rfc wait=10m"]
+  expect day.send(9h, "route 1 pay") == [
+    "routed ticket=1 stops=pay wait=unknown",
+    "withdrawn ticket=1 counter=1",
+    "call ticket=2 counter=1 service=rfc",
+  ]
+  expect day.send(9h, "here 1 2; route 2 pay") == ["routed ticket=2 stops=rfc,pay"]
+  expect day.send(9h, "route 2; done 1 2") == ["finished ticket=2"]
+}
+
+test "a call that goes on through a new route runs out when it would have" {
+  var day = Day.new(sample_plan())
+  _ = day.send(9h, "open 3; walk-in ana rfc")
+  day.mark_printed(day.handle("route 1 rfc pay", 9h + 50s), 9h + 50s)
+  expect lines_of(day.advance(9h + 1m)) == ["recall ticket=1 counter=3 service=rfc"]
+  day.mark_printed(day.handle("route 1 rfc", 9h + 110s), 9h + 110s)
+  expect lines_of(day.advance(9h + 2m)) == ["absent ticket=1 counter=3"]
+}
+
+test "a route that's refused changes nothing, not even the call that it would have withdrawn" {
+  var day = Day.new(sample_plan())
+  _ = day.send(14h, "open 1; {each("appointment eva; route 1 rfc", "walk-in ana rfc")}")
+  _ = day.send(14h, "open 2")
+  before = copy day
+  expect day.send(15h + 46m, "route 1 pay rfc") == ["not_routed ticket=1 reason=full service=rfc"]
+  expect day.send(16h, "route 1 pay") == ["not_routed ticket=1 reason=closed"]
+  expect day == before
+}
+
+test "a route that adds nothing is taken, even with no clerk or after closing" {
+  var day = Day.new(sample_plan())
+  _ = day.send(9h, "pause 3; walk-in ana rfc pay rfc; close 3")
+  now = each(9h, 15h + 59m, 17h)
+  expect day.send(now, "route 1 pay rfc rfc") == ["routed ticket=1 stops=pay,rfc,rfc wait=unknown"]
+  expect day.send(now, "route 1 rfc") == ["routed ticket=1 stops=rfc wait=unknown"]
+  expect day.send(now, "route 1 pay")[0].starts_with("not_routed")
+}
+
+test "naming the stop in hand again adds a stop" {
+  var day = Day.new(sample_plan())
+  _ = day.send(15h, "open 1; walk-in ana rfc; here 1 1")
+  expect day.send(16h, "route 1 rfc") == ["not_routed ticket=1 reason=closed"]
+}
+
+test "an added stop can't take the time that's held for an appointment" {
+  var plan = sample_plan()
+  at = TimeOfDay.from_ms_since_midnight((15h + 50m).ms())
+  plan.appointments["eva"] = Appointment { at, stops: ["rfc"] }
+  var day = Day.new(plan)
+  _ = day.send(15h, "pause 1; pause 2; walk-in ana pay")
+  expect day.send(15h + 41m, "route 1 rfc") == ["not_routed ticket=1 reason=full service=rfc"]
+  expect day.send(15h + 40m, "route 1 rfc") == ["routed ticket=1 stops=rfc wait=unknown"]
 }

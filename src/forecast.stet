@@ -24,6 +24,9 @@ pub fn Forecast.new(
   Forecast { plan, floor, pace, booked, now }
 }
 
+// The forecast for the same time and appointments, from another floor.
+pub fn Forecast.supposing(self, floor: Floor) -> Forecast { Forecast { ..self, floor } }
+
 // A service that has run over is expected to need this much more.
 const overrun = 1m
 

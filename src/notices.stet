@@ -4,7 +4,7 @@ import printf
 import ./floor { Counter, Ticket, Visitor }
 import ./forecast { Obstacle }
 
-// Why someone got no ticket.
+// Why someone got no ticket, or no added stop.
 pub type Refusal =
   | already_inside(Ticket)
   | closed
@@ -44,6 +44,8 @@ pub type Notice =
   | absent(ticket: Ticket, counter: Text)
   | serving(ticket: Ticket, counter: Text)
   | next(Visitor, WaitMinutes)
+  | routed(Visitor, WaitMinutes)  // The wait is only for one who now waits.
+  | not_routed(Ticket, Refusal)
   | finished(Ticket)
   | left(Ticket)
   | in_line(Visitor, WaitMinutes)
@@ -93,6 +95,11 @@ pub fn Notice.line(self) -> Text {
     :serving(ticket, counter) => "serving ticket={ticket} counter={counter}"
     :next(visitor, wait) =>
       "next ticket={visitor.ticket} service={visitor.next_stop()} {wait_field(wait)}"
+    :routed(visitor, wait) => {
+      line = "routed ticket={visitor.ticket} stops={visitor.stops.join(",")}"
+      if visitor.place is :waiting { "{line} {wait_field(wait)}" } else { line }
+    }
+    :not_routed(ticket, refusal) => "not_routed ticket={ticket} {refusal.fields()}"
     :finished(ticket) => "finished ticket={ticket}"
     :left(ticket) => "left ticket={ticket}"
     :in_line(visitor, wait) => "inside {visitor_fields(visitor)} place=waiting {wait_field(wait)}"
