@@ -336,6 +336,11 @@ fn Day.apply(edit self, command: Command, now: Duration) -> List<Notice> {
     }
     :done(counter, ticket) => [@finish_stop(@counter_named(counter), ticket, now)]
     :route(ticket, stops) => @reroute(@floor, ticket, stops, now)
+    :send(counter, ticket, stops) => {
+      var trial = copy @floor
+      trial.break_off_service(@counter_named(counter), ticket)
+      @reroute(trial, ticket, stops, now)
+    }
     :leave(ticket) => {
       @floor.remove(ticket)
       [:left(ticket)]

@@ -71,6 +71,10 @@ test "a line that makes no sense is rejected, and changes nothing" {
     ("route 7", "unknown_ticket"),
     ("route 1 pay visa", "unknown_service"),
     ("route 1", "no_stops"),
+    ("send 9 7", "bad_command"),
+    ("send 9 7 visa", "unknown_counter"),
+    ("send 1 7 visa", "unknown_ticket"),
+    ("send 1 1 visa", "not_served_here"),
   ] {
     expect day.send(9h, line) == ["rejected reason={reason} line=\"{line}\""]
   }
@@ -349,4 +353,50 @@ test "an added stop can't take the time that's held for an appointment" {
   _ = day.send(15h, "pause 1; pause 2; walk-in ana pay")
   expect day.send(15h + 41m, "route 1 rfc") == ["not_routed ticket=1 reason=full service=rfc"]
   expect day.send(15h + 40m, "route 1 rfc") == ["routed ticket=1 stops=rfc wait=unknown"]
+}
+
+test "a send ends the service without counting its time, and may name the stop again" {
+  var day = Day.new(sample_plan())
+  _ = day.send(9h, "open 1; open 2; walk-in ana rfc; here 1 1; walk-in beto rfc")
+  expect day.send(9h + 25m, "send 1 1 rfc pay")
+    == ["routed ticket=1 stops=rfc,pay wait=0m", "call ticket=1 counter=1 service=rfc"]
+  expect day.pace.expected("rfc") == 10m
+
+  // The next time is counted from its own call.
+  _ = day.send(9h + 45m, "here 1 1; done 1 1")
+  expect day.pace.expected("rfc") == 11m
+}
+
+test "after a send that's refused or rejected, the service goes on" {
+  var day = Day.new(sample_plan())
+  _ = day.send(15h, "open 1; walk-in ana rfc; here 1 1")
+  before = copy day
+  for (line, answer) in [
+    ("send 1 1 pay", "not_routed ticket=1 reason=unstaffed service=pay"),
+    ("send 1 1 rfc rfc", "not_routed ticket=1 reason=full service=rfc"),
+    ("send 1 1 visa", `rejected reason=unknown_service line="send 1 1 visa"`),
+    ("send 3 1 rfc", `rejected reason=not_served_here line="send 3 1 rfc"`),
+  ] {
+    expect day.send(15h + 41m, line) == [answer] and day == before
+  }
+
+  expect day.send(15h + 41m, "done 1 1") == ["finished ticket=1"]
+}
+
+test "a send frees its counter for the forecast, and one that has closed stays so" {
+  var day = Day.new(sample_plan())
+  _ = day.send(15h + 50m, "open 3; walk-in ana rfc; here 3 1")
+  expect day.send(15h + 50m, "send 3 1 pay pay")
+    == ["routed ticket=1 stops=pay,pay wait=0m", "call ticket=1 counter=3 service=pay"]
+  expect day.send(16h, "here 3 1; close 3; send 3 1 pay")
+    == ["routed ticket=1 stops=pay wait=unknown"]
+}
+
+test "a walk-in who is sent on has had her turn" {
+  var plan = Plan { ..sample_plan(), max_appointments_running: 1 }
+  plan.appointments["ivan"] = plan.appointments["eva"]
+  var day = Day.new(plan)
+  _ = day.send(14h, "pause 1; pause 2; walk-in ana pay; appointment eva; appointment ivan")
+  expect day.send(14h, "open 2; leave 2; here 2 1; send 2 1 pay").last()
+    == "call ticket=3 counter=2 service=pay"
 }

@@ -407,6 +407,14 @@ pub fn Floor.end_service(edit self, id: CounterId, ticket: Ticket, now: Duration
   finished
 }
 
+// Ends a service that the clerk can't finish. The visitor waits again, as if it had never begun.
+pub fn Floor.break_off_service(edit self, id: CounterId, ticket: Ticket) {
+  edit visitor = @visitors.get(ticket) else fail Mismatch.unknown_ticket
+  :served(counter, _) = visitor.place else fail Mismatch.not_served_here
+  if counter != id { fail Mismatch.not_served_here }
+  visitor.place = :waiting
+}
+
 // Replaces the stops that a visitor hasn't begun. A call for a stop that's no longer their first is
 // withdrawn, and its counter is returned.
 pub fn Floor.reroute(edit self, ticket: Ticket, listed: [Text]) -> CounterId? {

@@ -17,7 +17,7 @@ import ./worker { HallClock }
 //   walk-in VISITOR SERVICE...   appointment VISITOR   leave TICKET   status
 //   open COUNTER   pause COUNTER   close COUNTER
 //   here COUNTER TICKET   done COUNTER TICKET
-//   route TICKET [SERVICE...]
+//   route TICKET [SERVICE...]   send COUNTER TICKET SERVICE...
 data Options {
   hall: cli.File,    // the day's services, counters and appointments, in JSON
   state: cli.File?,  // keep the day in this folder, and resume it after a restart

@@ -107,6 +107,14 @@ test "a bad hall file or option stops it from starting" with scenarios {
   })
 }
 
+test "the help names the commands that change stops" with scenarios {
+  with_tool(() => {
+    help = run_command("--help").stdout
+    expect help.contains("route TICKET [SERVICE...]")
+    expect help.contains("send COUNTER TICKET SERVICE...")
+  })
+}
+
 test "a board is printed when it changes, even with no input" with scenarios {
   with_tool(() => {
     hall = start_command("hall.json --time 09:00:30")
