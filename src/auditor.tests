@@ -26,6 +26,7 @@ pub type Auditor {
   service_times: Map<Text, List<Duration>> = Map(),
   last_ticket: Int = 0,
   used_appointments: Set<Text> = Set(),
+  due_line: Text? = none,  // One that has to come next.
 }
 
 pub fn Auditor.new(plan: Plan, knows_exact_time: Bool = true) -> Auditor {
@@ -221,6 +222,106 @@ fn Auditor.check_refusal(self, command: Str, line: Str, now: Duration) {
   }
 }
 
+// A `route`, or a `send` from a counter.
+data Change { from: Text?, ticket: Int, listed: List<Text> }
+
+fn change_in(command: Str) -> Change? {
+  words = command.words().map(word => copy word)
+  match command.cut(' ').0 {
+    "route" => Change { from: none, ticket: try words[1].to_int(), listed: copy words[2..] }
+    "send" => Change { from: words[1], ticket: try words[2].to_int(), listed: copy words[3..] }
+    else => none
+  }
+}
+
+// Why this change has to be rejected, if it does.
+fn Auditor.flaw(self, change: Change) -> Text? {
+  if change.from is some(counter) {
+    if change.listed.is_empty() { return "bad_command" }
+    if not @plan.counters.has(counter) { return "unknown_counter" }
+  }
+
+  person = @people.get(change.ticket) else return "unknown_ticket"
+  if change.from is some(counter) and (person.step is not :served or person.counter != counter) {
+    return "not_served_here"
+  }
+
+  if change.listed.any(stop => not @plan.services.has(stop)) { return "unknown_service" }
+  if change.listed.is_empty() and person.step is not :served { return "no_stops" }
+  none
+}
+
+// Makes the change, and returns the stops that it replaced.
+fn Auditor.make(edit self, change: Change) -> List<Text> {
+  edit person = @people[change.ticket]
+  var replaced = replace(edit person.stops, change.listed)
+  if change.from is not none {
+    person.step = :waiting
+  } else if person.step is :served {
+    person.stops.insert(0, replaced.remove(0))
+  } else if person.step is not :waiting and replaced[0] != change.listed[0] {
+    person.step = :waiting
+    if not person.is_appointment { _ = @calls[person.counter].pop() }
+    @due_line = "withdrawn ticket={change.ticket} counter={person.counter}"
+  }
+
+  replaced
+}
+
+// Why a change that has just been made has to be refused, if it does.
+fn Auditor.objection(self, change: Change, replaced: [Text], now: Duration) -> Text? {
+  var kept = List<Text>(), added = List<Text>()
+  for at, stop in change.listed {
+    mentions = change.listed[..at + 1].count(other => other == stop)
+    if mentions > replaced.count(other => other == stop) {
+      added.push(stop)
+    } else {
+      kept.push(stop)
+    }
+  }
+
+  if added.is_empty() { return none }
+  if now >= @closes() { return "closed" }
+
+  at = @people.position(change.ticket) else panic("ticket {change.ticket} isn't inside")
+  person = @people[change.ticket]
+  as_expected = @outlook(["open", "paused"], now)
+  var without_added = copy as_expected, calls = copy as_expected.calls()[at]
+  if person.step is :called | :recalled {
+    _ = kept.remove(0)
+    calls.insert(0, now)
+  }
+
+  without_added.guests[at].stops = kept
+  without_added.with_all_in_line().hindrance(added, @closes())
+    else as_expected.hindrance_at(calls, change.listed, @closes())
+}
+
+fn Auditor.check_routed(edit self, change: Change, line: Str, now: Duration) {
+  replaced = @make(change)
+  objection = @objection(change, replaced, now)
+  expect objection is none or (objection != "closed" and not @knows_exact_time)
+
+  person = copy @people[change.ticket]
+  expect line.cut_text(" wait=").0 == "routed ticket={change.ticket} stops={person.stops.join(",")}"
+  expect line.contains(" wait=") == (person.step is :waiting)
+  if person.step is :waiting { @check_wait(line, change.ticket, now) }
+
+  @seen.increment(if change.from is none { "routed_{person.step.name}" } else { "sent" })
+  if @due_line is not none { @seen.increment("routed_from_call") }
+  if now >= @closes() { @seen.increment("routed_after_closing") }
+}
+
+fn Auditor.check_not_routed(edit self, change: Change, line: Str, now: Duration) {
+  @seen.increment("not_routed_{field(line, "reason")}")
+  expect line.starts_with("not_routed ticket={change.ticket} reason=")
+  if not @knows_exact_time and now < @closes() { return }
+
+  var supposed = copy self
+  replaced = supposed.make(change)
+  expect supposed.objection(change, replaced, now) == line.cut_text(" reason=").1
+}
+
 // Whether a well-formed command fits what's happening in the hall, and so mustn't be rejected.
 fn Auditor.fits(self, command: Str) -> Bool {
   if command.words().first() is not some("here" | "done" | "leave") { return true }
@@ -276,6 +377,11 @@ fn Auditor.hear(edit self, command: Str, line: Str, now: Duration) {
   ticket = field(line, "ticket").to_int() else 0
   counter = field(line, "counter")
   @seen.increment(kind)
+  if @due_line.take() is some(due) {
+    expect line == due
+    return
+  }
+
   match kind {
     "ticket" => @check_ticket(command, line, ticket, now)
     "refused" => @check_refusal(command, line, now)
@@ -319,6 +425,15 @@ fn Auditor.hear(edit self, command: Str, line: Str, now: Duration) {
       expect @people[ticket].stops.first() == field(line, "service")
       @check_wait(line, ticket, now)
     }
+    "routed" | "not_routed" => {
+      change = change_in(command) else panic("{command} changes no stops")
+      expect @flaw(change) is none
+      if kind == "routed" {
+        @check_routed(change, line, now)
+      } else {
+        @check_not_routed(change, line, now)
+      }
+    }
     "finished" => {
       @finish_stop(command, ticket, now)
       expect @people[ticket].stops.is_empty()
@@ -332,6 +447,10 @@ fn Auditor.hear(edit self, command: Str, line: Str, now: Duration) {
     "day_over" =>
       expect now >= @closes() and @people.is_empty() and field(line, "tickets") == "{@last_ticket}"
     "board" => @check_board(line, now)
+    "rejected" if change_in(command) is some(change) => {
+      expect @flaw(change) == field(line, "reason")
+      @seen.increment("change_{field(line, "reason")}")
+    }
     else => expect kind == "rejected" and not @fits(command)
   }
 }
@@ -373,6 +492,8 @@ pub fn Auditor.hear_all(edit self, command: Str, lines: [Text], now: Duration) {
     if at == listing_at { @check_listing(lines, now) }
     if command != "status" or not is_listed(line) { @hear(command, line, now) }
   }
+
+  expect @due_line is none
 
   // No counter stands idle while someone waits for it, and no call outlasts its wait.
   for counter, _ in @plan.counters {

@@ -92,3 +92,30 @@ pub fn next_commands(
 
   lines
 }
+
+// A `route` or a `send`, which is mostly for someone inside, and now and then a bad one.
+pub fn change_of_stops(edit rng: random.Rng, auditor: Auditor) -> Text {
+  tickets = if rng.below(2) == 0 {
+    auditor.people.keys()
+  } else {
+    auditor.people.filter((_, person) => person.step is not :waiting).keys()
+  }
+
+  ticket = rng.choice(tickets) else 0
+  person = auditor.people.get(ticket)
+  stops = match rng.below(12) {
+    0 => List<Text>()
+    1 => some_stops(edit rng) + ["visa"]
+    2..=4 => (person?.stops else []).reversed()
+    else => some_stops(edit rng)
+  }
+
+  if rng.below(3) > 0 { return "route {ticket} {stops.join(" ")}" }
+  counter: Text = if person is some(one) and one.step is :served and rng.below(4) > 0 {
+    one.counter
+  } else {
+    "{1 + rng.below(4)}"
+  }
+
+  "send {counter} {ticket} {stops.join(" ")}"
+}

@@ -3,7 +3,7 @@ import json
 import random
 import server/scenarios { CommandResult, HostProcess, run_command, start_command, wait }
 import ./auditor { Auditor, time_in }
-import ./crowd { booked_plan, next_commands }
+import ./crowd { booked_plan, change_of_stops, next_commands }
 import ./notices { clock_text }
 import ./samples { hall_file, sample_plan }
 
@@ -867,7 +867,8 @@ fn Watched.read_until(edit self, now: Duration) -> List<Text> {
 
 test "the rules hold in the real worker, through power cuts" with scenarios {
   with_tool(() => {
-    var rng = random.new(u64(each(0..3)))
+    (seed, changes_stops) = each((0, false), (1, false), (2, false), (3, true), (4, true))
+    var rng = random.new(u64(seed))
     var auditor = Auditor.new(booked_plan(edit rng), knows_exact_time: false)
     scenarios.write_file("booked.json", json.encode(auditor.plan))
 
@@ -887,6 +888,7 @@ test "the rules hold in the real worker, through power cuts" with scenarios {
       auditor.hear_all("", hall.read_until(now), now)
       if second.seconds() % 30 == 0 {
         to_send += next_commands(edit rng, auditor, second, is_orderly: false)
+        if changes_stops and rng.below(3) == 0 { to_send.push(change_of_stops(edit rng, auditor)) }
       }
 
       command: Text = if to_send.is_empty() or auditor.seen.has("day_over") {
@@ -902,5 +904,6 @@ test "the rules hold in the real worker, through power cuts" with scenarios {
 
     expect hall.process.wait_for_exit(1s) == 0 and auditor.seen["ticket"] >= 10
     expect auditor.seen.has("repeated_call") or auditor.seen.has("repeated_recall")
+    expect auditor.seen.has("routed") == changes_stops
   })
 }

@@ -70,7 +70,11 @@ pub fn Outlook.newcomer_calls(self, stops: [Text]) -> List<Duration> {
 
 // Why that walk-in wouldn't be done by `closes`, in the words of a refusal.
 pub fn Outlook.hindrance(self, stops: [Text], closes: Duration) -> Text? {
-  calls = @newcomer_calls(stops)
+  @hindrance_at(@newcomer_calls(stops), stops, closes)
+}
+
+// The same, for anyone who would be called to their stops at these times.
+pub fn Outlook.hindrance_at(self, calls: [Duration], stops: [Text], closes: Duration) -> Text? {
   for at, stop in stops {
     if at == calls.size { return "unstaffed service={stop}" }
     if calls[at] + @expected[stop] > closes { return "full service={stop}" }

@@ -2,7 +2,7 @@
 import bytes
 import random
 import ./auditor { Auditor }
-import ./crowd { booked_plan, next_commands, odd_plan }
+import ./crowd { booked_plan, change_of_stops, next_commands, odd_plan }
 import ./day { Day }
 import ./notices { Notice }
 import ./plan { since_midnight }
@@ -36,7 +36,12 @@ fn Hall.restart(edit self, now: Duration) {
 }
 
 // Returns the time at which the day ended, and how many notices of each kind it had.
-fn play(seed: u64, is_orderly: Bool, is_odd_hall: Bool = false) -> (Duration, Map<Text, Int>) {
+fn play(
+  seed: u64,
+  is_orderly: Bool,
+  is_odd_hall: Bool = false,
+  changes_stops: Bool = false,
+) -> (Duration, Map<Text, Int>) {
   var rng = random.new(seed)
   plan = if is_odd_hall { odd_plan(edit rng) } else { booked_plan(edit rng) }
   var hall = Hall { day: Day.new(plan), saved: Day.new(plan), auditor: Auditor.new(plan) }
@@ -51,6 +56,10 @@ fn play(seed: u64, is_orderly: Bool, is_odd_hall: Bool = false) -> (Duration, Ma
     }
 
     for line in next_commands(edit rng, hall.auditor, now, is_orderly) { hall.send(line, now) }
+    if changes_stops and rng.below(3) == 0 {
+      hall.send(change_of_stops(edit rng, hall.auditor), now)
+    }
+
     hall.advance(now)
     if not hall.day.is_over() { now += 30s }
   }
@@ -73,6 +82,40 @@ test "the rules hold with other skills, service times and settings" (seed: u64, 
   ended = ["finished", "absent", "left"].sum(kind => seen.get(kind) else 0)
   expect ended == (seen.get("ticket") else 0)
   if is_orderly { expect seen["finished"] == ended }
+}
+
+test "the rules hold while clerks change stops, and each kind of answer comes up" {
+  var seen = Set<Text>()
+  for seed in 0..60 {
+    (_, counts) = play(u64(seed), is_orderly: seed % 2 == 0, changes_stops: true)
+    seen.extend(counts.keys())
+  }
+
+  for step in ["waiting", "called", "recalled", "served", "from_call", "after_closing"] {
+    expect seen.has("routed_{step}")
+  }
+
+  expect seen.has("sent")
+  for reason in ["closed", "full", "unstaffed"] { expect seen.has("not_routed_{reason}") }
+  for reason in [
+    "bad_command",
+    "unknown_counter",
+    "unknown_ticket",
+    "not_served_here",
+    "unknown_service",
+    "no_stops",
+  ] {
+    expect seen.has("change_{reason}")
+  }
+}
+
+test "changes of stops keep the rules in other halls, and lose no ticket" (
+  seed: u64,
+  is_orderly: Bool,
+) {
+  (_, seen) = play(seed, is_orderly, is_odd_hall: true, changes_stops: true)
+  ended = ["finished", "absent", "left"].sum(kind => seen.get(kind) else 0)
+  expect ended == (seen.get("ticket") else 0)
 }
 
 test "waits and refusals are right after a late done" {
