@@ -6,7 +6,7 @@ import ./forecast { Forecast }
 import ./notices { Board, Intake, Notice, Refusal, Rejection, WaitMinutes, whole_minutes }
 import ./pace { Pace }
 import ./plan { Plan }
-import ./route { Route }
+import ./route { Route, adds_a_stop }
 import ./rules
 
 pub type Day {
@@ -94,21 +94,28 @@ pub fn Day.resume(edit self, now: Duration) -> List<Notice> {
 pub fn Day.handle(edit self, line: [u8], now: Duration) -> List<Notice> {
   spec before = old @floor
   spec asked = commands.parse_bytes(line)
+  spec is_routed = result is [:routed(_, _), ..]
+  spec taken = rules.in_effect(asked, is_routed)
   claim every ticket, was in before.visitors {
-    rules.stands_as(@floor, ticket, rules.after_command(before, was, asked, now), now)
+    rules.stands_as(@floor, ticket, rules.after_command(before, was, taken, now), now)
   }
 
+  claim rules.takes_change(old @plan, before, asked, is_routed, now)
   claim rules.sets_duties(before, @floor, asked)
   claim issues_due_ticket(old self, self, asked, now)
   claim if not rules.are_doors_open(@plan, now) { rules.admits_nobody(before, @floor) }
-  claim rules.calls_fairly(before, @floor, result, now)
-  claim rules.keeps_runs(before, @floor, asked, result)
+  claim rules.calls_fairly(before, @floor, taken, result, now)
+  claim rules.keeps_runs(before, @floor, taken, result)
   claim if rules.leaves_no_counter_idle(before) { rules.leaves_no_counter_idle(@floor) }
   claim rules.announces_calls(before, @floor, result) and rules.reports_no_miss(result)
   claim announces_due_ticket(old self, asked, result, now)
 
-  // The worker only saves the day when there's a notice. A rejected line changes nothing either.
-  claim if result is [] | [:rejected(_, _), ..] { identical(self, old self) }
+  // The worker only saves the day when there's a notice. A rejected line changes nothing either,
+  // and nor does a change of stops that isn't taken.
+  claim if taken is none { identical(self, old self) }
+  claim if result is [] | [:rejected(_, _), ..] | [:not_routed(_, _), ..] {
+    identical(self, old self)
+  }
 
   command = commands.parse_bytes(line) else {
     return if line.trim().is_empty() { [] } else { [:rejected(:bad_command, line.utf8_lossy())] }
@@ -182,7 +189,8 @@ pub fn Day.advance(edit self, now: Duration) -> List<Notice> {
     rules.stands_as(@floor, ticket, rules.after_time(old @floor, was, now), now)
   }
 
-  claim rules.calls_fairly(old @floor, @floor, result, now) and rules.leaves_no_counter_idle(@floor)
+  claim rules.calls_fairly(old @floor, @floor, none, result, now)
+    and rules.leaves_no_counter_idle(@floor)
   claim rules.keeps_runs(old @floor, @floor, none, result)
   claim rules.announces_calls(old @floor, @floor, result)
   claim rules.announces_misses(old @floor, result, now)
@@ -274,7 +282,8 @@ fn Day.make_calls(edit self, now: Duration) -> List<Notice> {
   claim rules.admits_nobody(old @floor, @floor)
     and identical(self, Day { ..old self, floor: @floor })
   claim every ticket, was in (old @floor).visitors { rules.stands_as(@floor, ticket, was, now) }
-  claim rules.calls_fairly(old @floor, @floor, result, now) and rules.leaves_no_counter_idle(@floor)
+  claim rules.calls_fairly(old @floor, @floor, none, result, now)
+    and rules.leaves_no_counter_idle(@floor)
   claim rules.keeps_runs(old @floor, @floor, none, result)
   claim rules.announces_calls(old @floor, @floor, result)
   claim rules.sets_duties(old @floor, @floor, none)
@@ -283,7 +292,7 @@ fn Day.make_calls(edit self, now: Duration) -> List<Notice> {
 
   var notices = List<Notice>()
   for id in 0..@floor.counters.size {
-    invariant rules.calls_fairly(old @floor, @floor, notices, now)
+    invariant rules.calls_fairly(old @floor, @floor, none, notices, now)
     invariant rules.keeps_runs(old @floor, @floor, none, notices)
     invariant every later in id..@floor.counters.size {
       @floor.counters[later] == (old @floor).counters[later]
@@ -309,18 +318,31 @@ fn Day.make_calls(edit self, now: Duration) -> List<Notice> {
 }
 
 fn Day.apply(edit self, command: Command, now: Duration) -> List<Notice> {
+  spec is_routed = succeeds and rules.is_change(command)
+  spec taken = rules.in_effect(command, is_routed)
   claim if fails { identical(self, old self) }
   claim if succeeds { rules.calls_nobody(result) }
-  claim rules.keeps_runs(old @floor, @floor, command, [])
+  claim rules.keeps_runs(old @floor, @floor, taken, [])
   claim if succeeds { announces_due_ticket(old self, command, result, now) }
-  claim if succeeds { result is not [:rejected(_, _), ..] }
+  claim if succeeds {
+    result is not ([:rejected(_, _), ..] | [:not_routed(_, _), ..])
+  }
+
   claim if succeeds and result.is_empty() { identical(self, old self) }
 
   claim if succeeds { rules.reports_no_miss(result) }
   claim rules.sets_duties(old @floor, @floor, command)
   claim issues_due_ticket(old self, self, command, now)
   claim every ticket, was in (old @floor).visitors {
-    @floor.visitors.get(ticket) == rules.after_command(old @floor, was, command, now)
+    @floor.visitors.get(ticket) == rules.after_command(old @floor, was, taken, now)
+  }
+
+  claim if succeeds { (result is [:routed(_, _), ..]) == is_routed }
+  claim rules.takes_change(old @plan, old @floor, command, is_routed, now)
+
+  // Nobody gains a stop unless their whole visit is then expected to end by closing.
+  claim if succeeds and rules.gains_a_stop(old @floor, command) is some(ticket) {
+    @forecast(now).visit_ends_by_closing(ticket)
   }
 
   match command {
@@ -335,12 +357,8 @@ fn Day.apply(edit self, command: Command, now: Duration) -> List<Notice> {
       [:serving(ticket, counter)]
     }
     :done(counter, ticket) => [@finish_stop(@counter_named(counter), ticket, now)]
-    :route(ticket, stops) => @reroute(@floor, ticket, stops, now)
-    :send(counter, ticket, stops) => {
-      var trial = copy @floor
-      trial.break_off_service(@counter_named(counter), ticket)
-      @reroute(trial, ticket, stops, now)
-    }
+    :route(ticket, stops) => @reroute(none, ticket, stops, now)
+    :send(counter, ticket, stops) => @reroute(@counter_named(counter), ticket, stops, now)
     :leave(ticket) => {
       @floor.remove(ticket)
       [:left(ticket)]
@@ -429,14 +447,22 @@ fn Day.finish_stop(edit self, id: CounterId, ticket: Ticket, now: Duration) -> N
 
 type NotRouted { ticket: Ticket, reason: Refusal }
 
-// The change is made on a copy of the floor, which the day only keeps if there's room for it.
+// Carries out a `route`, or a `send` from a counter. The change is made on a copy of the floor,
+// which the day only keeps if there's room for it.
 fn Day.reroute(
   edit self,
-  take trial: Floor,
+  sent_from: CounterId?,
   ticket: Ticket,
   listed: [Text],
   now: Duration,
 ) -> List<Notice> {
+  claim if succeeds and (old @floor).visitors.get(ticket) is some(was) {
+    replaced = if sent_from is none { was.stops_not_begun() } else { was.stops[..] }
+    if adds_a_stop(replaced, listed) { @forecast(now).visit_ends_by_closing(ticket) }
+  }
+
+  var trial = copy @floor
+  if sent_from is some(id) { trial.break_off_service(id, ticket) }
   visitor = trial.visitors.get(ticket) else fail Rejection.unknown_ticket
   if @plan.first_unknown(listed) is not none { fail Rejection.unknown_service }
   route = Route.new(visitor.stops_not_begun(), listed)

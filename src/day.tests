@@ -400,3 +400,17 @@ test "a walk-in who is sent on has had her turn" {
   expect day.send(14h, "open 2; leave 2; here 2 1; send 2 1 pay").last()
     == "call ticket=3 counter=2 service=pay"
 }
+
+test "a counter that withdraws a walk-in's call and calls again at once goes on with its run" {
+  var plan = Plan { ..sample_plan(), max_appointments_running: 1 }
+  plan.appointments["ivan"] = plan.appointments["eva"]
+  var day = Day.new(plan)
+  _ = day.send(14h, "pause 3; walk-in ana pay; appointment eva; appointment ivan; open 3; leave 2")
+  for stop in ["rfc", "pay"] {
+    expect day.send(14h, "route 1 {stop}") == [
+      "routed ticket=1 stops={stop} wait=0m",
+      "withdrawn ticket=1 counter=3",
+      "call ticket=1 counter=3 service={stop}",
+    ]
+  }
+}

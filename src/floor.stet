@@ -409,6 +409,13 @@ pub fn Floor.end_service(edit self, id: CounterId, ticket: Ticket, now: Duration
 
 // Ends a service that the clerk can't finish. The visitor waits again, as if it had never begun.
 pub fn Floor.break_off_service(edit self, id: CounterId, ticket: Ticket) {
+  claim succeeds == ((old @visitors).get(ticket)?.place is some(:served(at, _)) and at == id)
+  claim only_changes(ticket, old self, self) and @counters == old @counters
+  claim if succeeds {
+    (old @visitors).get(ticket) is some(was)
+      and @visitors.get(ticket) == Visitor { ..was, place: :waiting }
+  }
+
   edit visitor = @visitors.get(ticket) else fail Mismatch.unknown_ticket
   :served(counter, _) = visitor.place else fail Mismatch.not_served_here
   if counter != id { fail Mismatch.not_served_here }
@@ -418,6 +425,34 @@ pub fn Floor.break_off_service(edit self, id: CounterId, ticket: Ticket) {
 // Replaces the stops that a visitor hasn't begun. A call for a stop that's no longer their first is
 // withdrawn, and its counter is returned.
 pub fn Floor.reroute(edit self, ticket: Ticket, listed: [Text]) -> CounterId? {
+  spec before = old self
+  claim succeeds
+    == (before.visitors.get(ticket) is some(was)
+      and (was.place is :served(_, _) or listed.size > 0))
+  claim only_changes(ticket, before, self)
+  claim if succeeds and before.visitors.get(ticket) is some(was) {
+    @visitors.get(ticket) is some(moved)
+      and moved.stops_not_begun() == listed
+      and if was.place is :served(_, _) {
+        moved.stops == was.stops[..1] + listed and moved.place == was.place and result is none
+      } else if listed[0] == was.stops[0] {
+        moved.place == was.place and result is none
+      } else {
+        moved.place is :waiting and result == was.counter()
+      }
+  }
+
+  claim if succeeds {
+    every id, counter in before.counters {
+      @counters[id]
+        == if result == id and before.is_calling_walk_in(id) {
+          Counter { ..counter, appointments_running: counter.run_before_call }
+        } else {
+          counter
+        }
+    }
+  }
+
   visitor = @visitors.get(ticket) else fail Mismatch.unknown_ticket
   if visitor.place is :served(_, _) {
     @visitors[ticket].stops = visitor.stops[..1] + listed

@@ -127,8 +127,18 @@ fn Forecast.obstacle_in(self, take rehearsal: Rehearsal, stops: [Text]) -> Obsta
   @obstacle_at(stops, @newcomer_calls(rehearsal, stops))
 }
 
+// If the day goes as expected, this visitor has done all their stops by closing time.
+pub spec fn Forecast.visit_ends_by_closing(self, ticket: Ticket) -> Bool {
+  @floor.visitors.get(ticket) is some(visitor)
+    and @ends_by_closing(visitor.stops_not_begun(), @listed_calls(ticket))
+}
+
 // Finds a stop of a new route that there's no room for. On this floor, the visitor already has it.
 pub fn Forecast.route_obstacle(self, ticket: Ticket, route: Route) -> Obstacle? {
+  claim (result is none)
+    == (@ends_by_closing(route.added, @added_calls(ticket, route))
+      and @ends_by_closing(route.listed, @listed_calls(ticket)))
+
   @obstacle_at(route.added, @added_calls(ticket, route))
     else @obstacle_at(route.listed, @listed_calls(ticket))
 }

@@ -2,10 +2,11 @@
 // command, or the passing of time, with the floor after it.
 import time { TimeOfDay }
 import ./commands { Command }
-import ./floor { Floor, Kind, Ticket, Visitor, is_eligible }
+import ./floor { CounterId, Floor, Kind, Ticket, Visitor, is_eligible }
 import ./notices { Notice }
 import ./pace { Pace }
 import ./plan { Name, Plan }
+import ./route { adds_a_stop }
 
 // A ticket keeps its holder, its kind and its arrival time, and its number isn't used again.
 pub spec fn keeps_holders(before: Floor, after: Floor) -> Bool {
@@ -58,6 +59,14 @@ pub spec fn after_command(
   now: Duration,
 ) -> Visitor? {
   if command == :leave(was.ticket) { return none }
+  if command is some(:route(ticket, listed)) and ticket == was.ticket {
+    return after_route(was, listed)
+  }
+
+  if command is some(:send(_, ticket, listed)) and ticket == was.ticket {
+    return Visitor { ..was, stops: listed, place: :waiting }
+  }
+
   id = was.counter() else return was
   counter = floor.counters.get(id) else return was
 
@@ -75,8 +84,78 @@ pub spec fn after_command(
   was
 }
 
+// A service goes on, and so does a call for a stop that's still the first.
+spec fn after_route(was: Visitor, listed: [Text]) -> Visitor {
+  if was.place is :served(_, _) { return Visitor { ..was, stops: was.stops[..1] + listed } }
+  if listed.is_empty() { return was }
+  Visitor {
+    ..was,
+    stops: listed,
+    place: if listed[0] == was.stops[0] { was.place } else { :waiting },
+  }
+}
+
 spec fn steps_away(command: Command?, counter: Text) -> Bool {
   command is some(:set_duty(name, :paused | :closed)) and name == counter
+}
+
+// The command gives the visitor at this counter another first stop.
+spec fn routes_away(floor: Floor, command: Command?, id: CounterId) -> Bool {
+  command is some(:route(ticket, listed))
+    and floor.visitors.get(ticket) is some(was)
+    and was.counter() == id
+    and listed.first() != was.stops[0]
+}
+
+pub spec fn is_change(command: Command?) -> Bool { command is some(:route(_, _) | :send(_, _, _)) }
+
+// A change of stops only takes effect if it's answered with `routed`.
+pub spec fn in_effect(command: Command?, is_routed: Bool) -> Command? {
+  if is_change(command) and not is_routed { none } else { command }
+}
+
+// A change of stops that mustn't be rejected.
+pub spec fn is_valid_change(plan: Plan, floor: Floor, command: Command?) -> Bool {
+  match command {
+    some(:route(ticket, listed)) => floor.visitors.get(ticket) is some(was)
+      and (was.place is :served(_, _) or not listed.is_empty())
+      and listed.all(stop => plan.services.has(stop))
+    some(:send(counter, ticket, listed)) => floor.visitors.get(ticket) is some(was)
+      and was.place is :served(id, _)
+      and floor.counters.get(id)?.name == counter
+      and listed.all(stop => plan.services.has(stop))
+    else => false
+  }
+}
+
+// The ticket to which a command would add a stop, if there is one.
+pub spec fn gains_a_stop(floor: Floor, command: Command?) -> Ticket? {
+  match command {
+    some(:route(ticket, listed)) => {
+      was = try floor.visitors.get(ticket)
+      replaced = if was.place is :served(_, _) { was.stops[1..] } else { was.stops[..] }
+      if adds_a_stop(replaced, listed) { ticket } else { none }
+    }
+    some(:send(_, ticket, listed)) => {
+      was = try floor.visitors.get(ticket)
+      if adds_a_stop(was.stops, listed) { ticket } else { none }
+    }
+    else => none
+  }
+}
+
+// A valid change that adds nothing is always taken. One that adds a stop is only taken while the
+// doors are open, and nothing else is ever answered with `routed`.
+pub spec fn takes_change(
+  plan: Plan,
+  floor: Floor,
+  command: Command?,
+  is_routed: Bool,
+  now: Duration,
+) -> Bool {
+  if not is_valid_change(plan, floor, command) { return not is_routed }
+  if gains_a_stop(floor, command) is none { return is_routed }
+  are_doors_open(plan, now) or not is_routed
 }
 
 // A counter only opens, pauses or closes at its own clerk's command.
@@ -145,12 +224,25 @@ pub spec fn is_expected(
     and newcomer(plan, used_appointments, :appointment(name), 0, comes)?.kind == :appointment
 }
 
+// A counter's run of appointments after a command, and before any new call. If it withdraws a
+// walk-in's call, it has the run that it had before that call.
+spec fn run_after(floor: Floor, command: Command?, id: CounterId) -> Int? {
+  was = try floor.counters.get(id)
+  withdraws = steps_away(command, was.name) or routes_away(floor, command, id)
+  if withdraws and floor.is_calling_walk_in(id) {
+    was.run_before_call
+  } else {
+    was.appointments_running
+  }
+}
+
 // The visitor has just been called to this counter, for their next stop. An appointment adds to the
 // counter's run, which only passes the limit if no walk-in is left waiting for it. Nobody who still
 // waits for it is of the same kind and came earlier.
 pub spec fn is_fair_call(
   before: Floor,
   after: Floor,
+  command: Command?,
   ticket: Ticket,
   counter: Text,
   service: Text,
@@ -160,13 +252,12 @@ pub spec fn is_fair_call(
     and visitor.place is :called(id, until)
     and until == now + after.call_wait
     and visitor.stops[0] == service
-    and before.counters.get(id) is some(was)
+    and run_after(before, command, id) is some(run)
     and after.counters.get(id) is some(at)
     and at.name == counter
     and at.duty is :open
-    and at.run_before_call == was.appointments_running
-    and at.appointments_running
-      == (if visitor.kind is :appointment { was.appointments_running + 1 } else { 0 })
+    and at.run_before_call == run
+    and at.appointments_running == (if visitor.kind is :appointment { run + 1 } else { 0 })
     and every _, other in after.visitors {
       if is_eligible(other, at) {
         if other.kind == visitor.kind {
@@ -179,27 +270,27 @@ pub spec fn is_fair_call(
 }
 
 // Each call that's announced is fair.
-pub spec fn calls_fairly(before: Floor, after: Floor, notices: [Notice], now: Duration) -> Bool {
+pub spec fn calls_fairly(
+  before: Floor,
+  after: Floor,
+  command: Command?,
+  notices: [Notice],
+  now: Duration,
+) -> Bool {
   every notice in notices {
     if notice is :call(ticket, counter, service) {
-      is_fair_call(before, after, ticket, counter, service, now)
+      is_fair_call(before, after, command, ticket, counter, service, now)
     }
   }
 }
 
-// A counter that makes no call keeps its run of appointments. If it withdraws a walk-in's call, it
-// has the run that it had before that call.
+// A counter that makes no call has the run of appointments that the command left it.
 pub spec fn keeps_runs(before: Floor, after: Floor, command: Command?, notices: [Notice]) -> Bool {
   every id, counter in after.counters {
     (any notice in notices { notice is :call(_, name, _) and name == counter.name })
       or (before.counters.get(id) is some(was)
         and counter.run_before_call == was.run_before_call
-        and counter.appointments_running
-          == if steps_away(command, was.name) and before.is_calling_walk_in(id) {
-            was.run_before_call
-          } else {
-            was.appointments_running
-          })
+        and counter.appointments_running == run_after(before, command, id))
   }
 }
 
@@ -217,7 +308,10 @@ pub spec fn calls_nobody(notices: [Notice]) -> Bool {
 // Nobody's wait for a counter begins without a notice that calls them to it.
 pub spec fn announces_calls(before: Floor, after: Floor, notices: [Notice]) -> Bool {
   every ticket, visitor in after.visitors {
-    if visitor.place is :called(id, _) and before.visitors.get(ticket) != visitor {
+    is_same_call = before.visitors.get(ticket) is some(was)
+      and was.place == visitor.place
+      and was.stops[0] == visitor.stops[0]
+    if visitor.place is :called(id, _) and not is_same_call {
       after.counters.get(id) is some(counter)
         and notices.has(:call(ticket, counter.name, visitor.stops[0]))
     }
