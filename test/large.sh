@@ -44,3 +44,20 @@ test "$(awk '$2 == "inside" { print $3 }' second | sort -u | wc -l)" = "$tickets
 yes status | head -n 9000 > backlog
 timeout -s KILL 20 "$PROGRAM" hall.json --state state --time 09:00 < backlog | head -n 20000 > third
 test "$(wc -l < third)" = 20000
+
+# In that full hall, every ticket's list is replaced. Each gets an answer, and a restart finds just
+# the changes that were taken.
+awk -v n="$tickets" 'BEGIN { for (t = 1; t <= n; t++) print "route " t " s" t % 11 " s" t % 5 }' > routes
+run < routes > fourth
+routed=$(grep -c '^[^ ]* routed ' fourth)
+refused=$(grep -c ' not_routed .* reason=full ' fourth)
+test $((routed + refused)) = "$tickets" && test "$routed" -gt 0 && test "$refused" -gt 0 || exit 1
+
+# A list has no limit, so one of 200,000 stops has to be judged too.
+awk 'BEGIN { printf "route 1"; for (s = 0; s < 200000; s++) printf " s" s % 12; print "" }' > long
+run < long > fifth
+grep -q ' not_routed ticket=1 reason=full ' fifth
+
+stops() { awk '$2 == "inside" { s[$3] = $7 } $2 == "routed" { s[$3] = $4 } END { for (t in s) print t, s[t] }' | sort; }
+{ cat second; grep '^[^ ]* routed ' fourth; } | stops > expected
+stops < fifth | cmp - expected
