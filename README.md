@@ -55,13 +55,20 @@ See hall.example.json. Times are local, and each name is one word.
 | `open COUNTER`, `pause COUNTER`, `close COUNTER` | The clerk is working, on a break, or gone | `counter`, and `withdrawn` if that ends a call |
 | `here COUNTER TICKET` | The person has come | `serving` |
 | `done COUNTER TICKET` | The stop is finished | `next` or `finished` |
+| `route TICKET [SERVICE...]` | Replace the stops that haven't begun with these, in order | `routed` or `not_routed`, and `withdrawn` if that ends a call |
+| `send COUNTER TICKET SERVICE...` | The clerk can't finish, so end the service and replace all the stops | `routed` or `not_routed` |
 | `leave TICKET` | The person has given up | `left` |
 | `status` | Say how things stand | `counter`, `board` and `inside` lines |
 
 A line that doesn't fit gets `rejected`, and changes nothing. Unasked, the worker prints `call`,
 `recall`, `absent`, `doors_closed`, `day_over`, and a service's `board` whenever it changes. A
 refusal's reason is `full`, `unstaffed`, `closed`, `already_inside`, `no_appointment`,
-`appointment_used` or `too_early`. NOTES.md has the finer rules.
+`appointment_used` or `too_early`.
+
+A visitor whose stops change keeps their ticket and their place in line. `routed` gives every stop
+that's left, and a wait if they now wait. A list that adds no stop is always taken. One that adds a
+stop needs room before closing, or it gets `not_routed`, with `full`, `unstaffed` or `closed`, and
+nothing changes. NOTES.md has the finer rules.
 
 ## What's proved
 These hold for every command and every passing of time. src/rules.stet has the exact terms.
@@ -71,7 +78,13 @@ These hold for every command and every passing of time. src/rules.stet has the e
 - A visitor is only ever at a counter that handles their next stop, and at one at a time. No counter
   has two visitors, and no name has two tickets.
 - A ticket's arrival time is the time of its check-in, and stays so through all its stops. No stop is
-  skipped, and nobody is passed over for a later arrival of their own kind.
+  skipped except by `route` or `send`, and nobody is passed over for a later arrival of their own kind.
+- A `route` or `send` that's taken gives its visitor just the listed stops, after any service that a
+  `route` lets go on. It keeps their ticket, kind and arrival time, and changes nobody else's stops. A
+  call goes on with its deadline if the first stop stays the same, and otherwise is withdrawn.
+- A change that adds no stop is always taken, unless it's a bad line. One that adds a stop is only
+  taken before closing time, and only if each listed stop then ends by closing in the forecast of the
+  day as it's expected to go. A change that isn't taken changes nothing.
 - A counter that has reached the limit on appointments running calls a walk-in, if one waits for it.
   Withdrawing that call doesn't end the run. No free counter is left idle while someone waits for it.
 - A missed call brings one recall. A ticket only ends at its last `done`, at its own `leave` or at a
@@ -98,7 +111,10 @@ service time rises. They're about calls that return, so they don't rule out a pa
 
 **Only tested:**
 - the forecast's times, and so the estimated waits, the boards and whether a walk-in really fits
-- which times enter a service's last ten, and so that a service that has slowed down is followed
+- that an added stop also has to fit behind every other stop, that it's taken whenever it has room, and
+  the reason that a refused or rejected change is given
+- which times enter a service's last ten, and so that a service that has slowed down is followed, and
+  that one that ends in a `send` isn't counted
 - reading the hall file and the commands, and the text of each line
 - the clock and the timers, and which counter calls first
 - that the worker wakes at midnight, lists those inside and exits with 1
@@ -106,10 +122,10 @@ service time rises. They're about calls that return, so they don't rule out a pa
 - that a drill and the real day are kept apart
 
 An auditor, who sees only the hall file, the commands and the printed lines, checks whole afternoons
-with absences, breaks and restarts. It holds each wait and each walk-in's ticket or refusal to a slow,
-plain forecast of its own. It also audits the real worker through power cuts, without the forecast.
-Other tests fail or slow the disk, and run a hall of 60 counters with 3,000 visitors and a backlog of
-commands.
+with absences, breaks, changes of stops and restarts. It holds each wait, each walk-in's ticket or
+refusal and each answer to a change to a slow, plain forecast of its own. It also audits the real worker
+through power cuts, without the forecast. Other tests fail or slow the disk, and run a hall of 60
+counters with 3,000 visitors and a backlog of commands.
 
 **Checked at run time:** a saved day's checksum, and that its counters, limit and visitors' places
 keep the rules above. The worker won't start on one that fails.
