@@ -1,7 +1,10 @@
 # Notes
 
 ## Open questions
-None.
+- Should a marked appointment pass a waiting walk-in at a counter that has reached its limit on
+  appointments running? The `priority` ticket puts marked visitors at the front of the line, but SPEC.md
+  and rule 4 forbid that call, and the ticket doesn't name them. So the limit holds: that counter calls
+  one walk-in first.
 
 ## Rules that must always hold
 1. I'm only called to a counter that handles my next step.
@@ -20,10 +23,18 @@ None.
 12. No stop is added to my visit unless the whole visit is then expected to end by closing. A refused
     change changes nothing.
 13. However my stops change, I'm only ever called to, or served at, a counter that handles my next one.
+14. Being marked keeps my ticket, my kind, my arrival time and my stops, and takes no call or service
+    away from anyone.
+15. Once I'm marked, I stay marked until my ticket ends.
+16. Of two visitors of the same kind who wait for a counter, it calls a marked one before an unmarked
+    one, and otherwise the one who came first.
 
 ## Other rules
 **Calling**
-- Under the limit, appointments go first. Within each kind it's by arrival, and a tie goes by ticket.
+- Under the limit, a counter calls marked appointments, marked walk-ins, other appointments and other
+  walk-ins, in that order. At the limit it's marked walk-ins, other walk-ins, marked appointments and
+  other appointments. Within each group it's by arrival, and a tie goes by ticket.
+- A marked visitor's call counts in a run as any other of their kind does. So a marked walk-in ends one.
 - An appointment counts as one at all its stops.
 - "Appointments running" are all that a counter has called since its last walk-in, even one called
   while no walk-in was waiting. A recall isn't another call, and a break doesn't reset the count. An
@@ -72,6 +83,15 @@ None.
 - Only that visitor's stops are judged. They keep their place, so a change may lengthen others' waits.
 - A bad line gets the first of these that applies: `bad_command`, `unknown_counter`, `unknown_ticket`,
   `not_served_here`, `unknown_service`, and `no_stops` for an empty `route` when they aren't being served.
+
+**Marking**
+- `priority` marks anyone who is inside, with no need for room, and after closing too. It may lengthen
+  others' waits, even past closing. Nothing takes a mark back, but a new ticket starts unmarked.
+- Every forecast calls marked visitors first, even the one in which all that's owed is in line already.
+  Newcomers and appointments to come count as unmarked.
+- A stop that's added to a marked visit still has to fit behind every other stop that's owed. The mark
+  only gives that visitor their own place in the day as it's expected to go.
+- A day that was saved before there were marks resumes with nobody marked.
 
 **Estimates**
 - A service's expected time is the mean of its last ten, from the call to `done`. The hall file's time
