@@ -26,6 +26,7 @@ pub data Visitor {
   arrived: Duration,
   stops: Stops,  // Only those that aren't done.
   place: Place = :waiting,
+  is_marked: Bool = false,  // By the front desk, to go first.
 }
 
 pub fn Visitor.next_stop(self) -> Str { @stops[0] }
@@ -190,6 +191,12 @@ pub fn Floor.admit(edit self, name: Str, kind: Kind, take stops: Stops, now: Dur
   @last_ticket
 }
 
+// Puts a visitor at the front of the line at each of their stops.
+pub fn Floor.mark(edit self, ticket: Ticket) {
+  edit visitor = @visitors.get(ticket) else fail Mismatch.unknown_ticket
+  visitor.is_marked = true
+}
+
 // A clerk who steps away finishes with whomever they're serving. But someone who has only been
 // called goes back to their place in line, and their ticket is returned.
 pub fn Floor.set_duty(edit self, id: CounterId, duty: Duty) -> Ticket? {
@@ -254,12 +261,13 @@ pub spec fn Floor.is_free(self, id: CounterId) -> Bool {
   @counters[id].duty is :open and every _, visitor in @visitors { visitor.counter() != id }
 }
 
-// Tickets break ties between visitors who came in at the same instant.
-fn Visitor.came_before(self, other: Visitor) -> Bool {
+// The order within a kind. Tickets break ties between visitors who came in at the same instant.
+fn Visitor.goes_before(self, other: Visitor) -> Bool {
+  if @is_marked != other.is_marked { return @is_marked }
   @arrived < other.arrived or (@arrived == other.arrived and @ticket < other.ticket)
 }
 
-// Of the visitors of one kind who wait for this counter's services, finds the one who came first.
+// Of the visitors of one kind who wait for this counter's services, finds the one who goes first.
 fn Floor.first_in_line(self, id: CounterId, kind: Kind) -> Ticket? {
   require id < @counters.size
   claim (result is not none) == @has_eligible(id, kind)
@@ -290,7 +298,7 @@ fn Floor.first_in_line(self, id: CounterId, kind: Kind) -> Ticket? {
 
     if visitor.place is not :waiting or visitor.kind != kind { continue }
     if not @counters[id].skills.has(visitor.next_stop()) { continue }
-    if first is some(ahead) and not visitor.came_before(@visitors[ahead]) { continue }
+    if first is some(ahead) and not visitor.goes_before(@visitors[ahead]) { continue }
     first = ticket
   }
 
@@ -300,11 +308,14 @@ fn Floor.first_in_line(self, id: CounterId, kind: Kind) -> Ticket? {
 fn Floor.choose(self, id: CounterId) -> Ticket? {
   require id < @counters.size
 
-  if @counters[id].appointments_running < @max_appointments_running {
-    @first_in_line(id, :appointment) else @first_in_line(id, :walk_in)
-  } else {
-    @first_in_line(id, :walk_in) else @first_in_line(id, :appointment)
-  }
+  walk_in = @first_in_line(id, :walk_in) else return @first_in_line(id, :appointment)
+
+  // Not even a marked appointment takes a counter past its limit while a walk-in waits.
+  if @counters[id].appointments_running >= @max_appointments_running { return walk_in }
+
+  appointment = @first_in_line(id, :appointment) else return walk_in
+  if @visitors[walk_in].is_marked and not @visitors[appointment].is_marked { return walk_in }
+  appointment
 }
 
 // Has the counter call its next visitor, if it's free and has one.

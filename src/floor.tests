@@ -201,3 +201,49 @@ test "a call that a new route withdraws adds to a run if it was an appointment's
     expect floor.reroute(ticket, ["pay"]) == rfc
   }
 }
+
+// Serves everyone who waits for this counter, and returns their names in that order.
+fn Floor.serve_all(edit self, id: CounterId) -> Text {
+  var order = List<Text>()
+  while not @visitors.is_empty() { order.push(@serve_next(id)) }
+  order.join(" ")
+}
+
+test "marked visitors go first, and among themselves in the usual order" {
+  var floor = open_floor()
+  for n in 1..=3 { _ = floor.admit("w{n}", :walk_in, ["rfc"], 9h) }
+  for n in 1..=2 { _ = floor.admit("a{n}", :appointment, ["rfc"], 10h) }
+  for ticket in [3, 5, 2, 3] { floor.mark(ticket) }
+  expect floor.serve_all(rfc) == "a2 w2 w3 a1 w1"
+  expect floor.mark(3) fails :unknown_ticket
+}
+
+test "marked appointments don't take a counter past its limit while a walk-in waits" {
+  var floor = open_floor()
+  for n in 1..=2 { _ = floor.admit("w{n}", :walk_in, ["rfc"], 9h) }
+  _ = floor.admit("a0", :appointment, ["rfc"], 9h)
+  for n in 1..=7 { floor.mark(floor.admit("a{n}", :appointment, ["rfc"], 10h)) }
+  expect floor.serve_all(rfc) == "a1 a2 w1 a3 a4 w2 a5 a6 a7 a0"
+}
+
+test "at the limit, a marked walk-in has the walk-ins' turn" {
+  var floor = open_floor()
+  _ = floor.admit("w1", :walk_in, ["rfc"], 9h)
+  floor.mark(floor.admit("w2", :walk_in, ["rfc"], 10h))
+  for n in 1..=5 { floor.mark(floor.admit("a{n}", :appointment, ["rfc"], 10h)) }
+  expect floor.serve_all(rfc) == "a1 a2 w2 a3 a4 w1 a5"
+}
+
+test "a mark takes nobody's call away, and holds at each stop" {
+  var floor = open_floor()
+  ana = floor.admit("ana", :walk_in, ["rfc"], 9h)
+  _ = floor.admit("beto", :walk_in, ["rfc"], 9h)
+  caro = floor.admit("caro", :walk_in, ["rfc", "pay"], 10h)
+  expect floor.call_next(general, 10h) == ana
+  floor.mark(caro)
+  expect floor.call_next(general, 10h) is none
+
+  floor.begin_service(general, ana, 10h)
+  _ = floor.end_service(general, ana, 10h)
+  expect floor.serve_all(general) == "caro caro beto"
+}
