@@ -63,7 +63,7 @@ fn Forecast.rehearsal(self, working: [Duty]) -> Rehearsal {
       _ = stops.remove(0)
     }
 
-    parties.push(Party { kind: visitor.kind, stops, ready })
+    parties.push(Party { kind: visitor.kind, stops, ready, is_marked: visitor.is_marked })
   }
 
   for appointment in @booked {

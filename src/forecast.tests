@@ -72,3 +72,32 @@ test "an added or a kept stop needs a counter that's open or paused" {
   expect obstacle_to(floor, ana, ["rfc", "pay"], 9h)
     == if duty is :closed { some(Obstacle.unstaffed("pay")) } else { none }
 }
+
+test "a mark moves a listed stop to the front, but gives an added one no room" {
+  var floor = two_counters()
+  _ = floor.admit("ana", :walk_in, ["rfc"], 9h)
+  beto = floor.admit("beto", :walk_in, ["rfc"], 10h)
+  expect obstacle_to(floor, beto, ["rfc", "pay"], 15h + 40m) == :full("pay")
+
+  floor.mark(beto)
+  expect obstacle_to(floor, beto, ["rfc", "pay"], 15h + 40m) is none
+  expect obstacle_to(floor, beto, ["rfc", "rfc"], 15h + 40m) == :full("rfc")
+}
+
+test "a walk-in's room follows a mark in both forecasts" {
+  plan = sample_plan()
+  pace = Pace.new(plan)
+  var floor =
+    Floor.new(["1", "2"].map(name => Counter { name, skills: ["rfc", "pay"], duty: :open }), 2, 1m)
+  for name in ["ana", "beto"] { _ = floor.admit(name, :walk_in, ["pay"], 9h) }
+  caro = floor.admit("caro", :walk_in, ["rfc"], 10h)
+
+  // After the two short stops, one counter is free in five minutes. Beside the long one, neither
+  // is.
+  expect Forecast.new(plan, floor, pace, [], 15h + 45m).obstacle(["rfc"]) is none
+  floor.mark(caro)
+  marked = Forecast.new(plan, floor, pace, [], 15h + 45m)
+  expect marked.obstacle(["rfc"]) == :full("rfc")
+  expect marked.obstacle_in(marked.rehearsal([:open]).with_all_in_line(marked.now), ["rfc"])
+    == :full("rfc")
+}

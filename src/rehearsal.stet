@@ -9,7 +9,7 @@ pub type ServiceId = Size
 pub data Desk { skills: List<ServiceId>, free_at: Duration, appointments_running: Int }
 
 // Someone who will join the line for their first stop at `ready`.
-pub data Party { kind: Kind, stops: List<ServiceId>, ready: Duration }
+pub data Party { kind: Kind, stops: List<ServiceId>, ready: Duration, is_marked: Bool = false }
 
 pub data Rehearsal {
   durations: List<Duration>,
@@ -18,17 +18,22 @@ pub data Rehearsal {
   parties: List<Party>,  // In order of arrival, within each kind.
 }
 
-// The same work, as if each stop were a walk-in who is in line by `now`.
+// The same work, as if each stop were a walk-in who is in line by `now`. Marks still count.
 pub fn Rehearsal.with_all_in_line(self, now: Duration) -> Rehearsal {
   parties = @parties.flat_map(party => {
-    party.stops.map(stop => Party { kind: :walk_in, stops: [stop], ready: now })
+    party.stops.map(stop => Party {
+      kind: :walk_in,
+      stops: [stop],
+      ready: now,
+      is_marked: party.is_marked,
+    })
   })
 
   Rehearsal { ..self, parties }
 }
 
-// The parties of one kind that wait for each service, by their positions in `Rehearsal.parties`.
-type Lines { by_service: List<Heap<Int>> }
+// The parties of one group that wait for each service, by their positions in `Rehearsal.parties`.
+type Lines { by_service: List<Heap<Int>>, waiting: Int = 0 }
 
 fn Lines.new(services: Size) -> Lines {
   Lines { by_service: List.filled_by(services, _ => Heap<Int>()) }
@@ -36,48 +41,84 @@ fn Lines.new(services: Size) -> Lines {
 
 fn Lines.join(edit self, service: ServiceId, party: Int) {
   @by_service[service].push(party, (a, b) => a < b)
+  @waiting += 1
 }
 
 // Removes the earliest party that waits for any of these services.
 fn Lines.take_first(edit self, skills: [ServiceId]) -> Int? {
+  if @waiting == 0 { return none }  // The marked groups are mostly empty.
   service = try skills.min_by(skill => @by_service[skill].peek() else Int.max_value())
-  @by_service[service].pop((a, b) => a < b)
+  party = try @by_service[service].pop((a, b) => a < b)
+  @waiting -= 1
+  party
+}
+
+// Everyone who waits, in the groups that a desk chooses among.
+type WaitingRoom {
+  marked_appointments: Lines,
+  marked_walk_ins: Lines,
+  appointments: Lines,
+  walk_ins: Lines,
+}
+
+fn WaitingRoom.new(services: Size) -> WaitingRoom {
+  WaitingRoom {
+    marked_appointments: Lines.new(services),
+    marked_walk_ins: Lines.new(services),
+    appointments: Lines.new(services),
+    walk_ins: Lines.new(services),
+  }
+}
+
+fn WaitingRoom.lines_of(self, party: Party) -> edit Lines {
+  match party.kind {
+    :appointment => if party.is_marked { @marked_appointments } else { @appointments }
+    :walk_in => if party.is_marked { @marked_walk_ins } else { @walk_ins }
+  }
+}
+
+// Removes the party that a desk with these skills calls next.
+fn WaitingRoom.take_next(edit self, skills: [ServiceId], is_under_limit: Bool) -> Int? {
+  if is_under_limit {
+    @marked_appointments.take_first(skills)
+      else @marked_walk_ins.take_first(skills)
+      else @appointments.take_first(skills)
+      else @walk_ins.take_first(skills)
+  } else {
+    @marked_walk_ins.take_first(skills)
+      else @walk_ins.take_first(skills)
+      else @marked_appointments.take_first(skills)
+      else @appointments.take_first(skills)
+  }
 }
 
 // For each party, when they're called to each stop. A list ends early at a stop that no desk
 // handles.
 pub fn Rehearsal.call_times(self, start: Duration) -> List<List<Duration>> {
   var calls = @parties.map(_ => List<Duration>()), desks = copy @desks
-  var appointments = Lines.new(@durations.size), walk_ins = Lines.new(@durations.size)
+  var room = WaitingRoom.new(@durations.size)
   var on_the_way = Heap<(Duration, Int)>()
   for id, party in @parties {
     service = party.stops.first() else continue
     if party.ready > start {
       on_the_way.push((party.ready, id), (a, b) => a < b)
     } else {
-      edit lines = if party.kind is :appointment { appointments } else { walk_ins }
-      lines.join(service, id)
+      room.lines_of(party).join(service, id)
     }
   }
 
   var now = start
   loop {
     while on_the_way.peek() is some((ready, id)) and ready <= now {
-      edit lines = if @parties[id].kind is :appointment { appointments } else { walk_ins }
-      lines.join(@parties[id].stops[calls[id].size], id)
+      room.lines_of(@parties[id]).join(@parties[id].stops[calls[id].size], id)
       on_the_way.pop((a, b) => a < b)
     }
 
     var is_any_free_again = false
     for edit desk in desks {
       if desk.free_at > now { continue }
-      chosen = if desk.appointments_running < @max_appointments_running {
-        appointments.take_first(desk.skills) else walk_ins.take_first(desk.skills)
-      } else {
-        walk_ins.take_first(desk.skills) else appointments.take_first(desk.skills)
-      }
-
-      id = chosen else continue
+      is_under_limit = desk.appointments_running < @max_appointments_running
+      id = room.take_next(desk.skills, is_under_limit) else continue
       party = @parties[id]
       desk.appointments_running = if party.kind is :appointment {
         desk.appointments_running + 1

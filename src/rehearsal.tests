@@ -26,7 +26,7 @@ fn names(skills: [Skill]) -> List<Text> { skills.map(skill => "{skill}") }
 
 test "it foresees what the real floor does" (
   desks: List<Skills>,
-  parties: List<(Kind, Skills)>,
+  parties: List<(Kind, Skills, Bool)>,  // The last says whether they're marked.
   limit: Limit,
 ) {
   durations: List<Duration> = [1m, 2m, 3m]
@@ -48,8 +48,9 @@ test "it foresees what the real floor does" (
       }
     }
 
-    if parties.get(minute) is some((kind, stops)) {
-      _ = hall.admit("{minute}", kind, names(stops), now)
+    if parties.get(minute) is some((kind, stops, is_marked)) {
+      ticket = hall.admit("{minute}", kind, names(stops), now)
+      if is_marked { hall.mark(ticket) }
     }
 
     for id in 0..desks.size {
@@ -68,7 +69,8 @@ test "it foresees what the real floor does" (
       appointments_running: 0,
     }),
     parties: List.filled_by(parties.size, at => {
-      Party { kind: parties[at].0, stops: parties[at].1.map(s => s), ready: 1m * at }
+      (kind, stops, is_marked) = parties[at]
+      Party { kind, stops: stops.map(s => s), ready: 1m * at, is_marked }
     }),
   }
 
@@ -80,7 +82,7 @@ type WholeMinutes = Int where 0 <= it <= 2
 test "everyone is called to each stop, as far as the first that no desk handles" (
   minutes: [WholeMinutes; 3],
   desks: List<(Skills, WholeMinutes)>,
-  parties: List<(Kind, Skills, WholeMinutes)>,
+  parties: List<(Kind, Skills, WholeMinutes, Bool)>,
   limit: Limit,
 ) {
   rehearsal = Rehearsal {
@@ -91,10 +93,11 @@ test "everyone is called to each stop, as far as the first that no desk handles"
       free_at: 1m * free_at,
       appointments_running: 0,
     }),
-    parties: parties.map(((kind, stops, ready)) => Party {
+    parties: parties.map(((kind, stops, ready, is_marked)) => Party {
       kind,
       stops: stops.map(s => s),
       ready: 1m * ready,
+      is_marked,
     }),
   }
 
