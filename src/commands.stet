@@ -10,6 +10,7 @@ pub type Command =
   | done(counter: Text, ticket: Ticket)
   | route(ticket: Ticket, stops: List<Text>)
   | send(counter: Text, ticket: Ticket, stops: Stops)
+  | priority(ticket: Ticket)
   | leave(ticket: Ticket)
   | status
 
@@ -28,6 +29,7 @@ fn parse(line: Str) -> Command? {
     ["route", ticket, ..] => :route(try ticket.to_int(), words[2..].map(word => copy word))
     ["send", counter, ticket, _, ..] =>
       :send(counter, try ticket.to_int(), words[3..].map(word => copy word))
+    ["priority", ticket] => :priority(try ticket.to_int())
     ["leave", ticket] => :leave(try ticket.to_int())
     ["status"] => :status
     else => none
@@ -37,6 +39,7 @@ fn parse(line: Str) -> Command? {
 expect parse(" walk-in  ana rfc pay ") == :walk_in("ana", ["rfc", "pay"])
 expect parse("pause 2") == :set_duty("2", :paused)
 expect parse("done 2 17") == :done("2", 17)
+expect parse("priority 17") == :priority(17)
 expect parse("send 2 17 rfc pay") == :send("2", 17, ["rfc", "pay"])
 
 expect parse("route 17 rfc pay") == :route(17, ["rfc", "pay"])
@@ -46,5 +49,6 @@ test "a line with a missing, extra or malformed part is no command" {
   expect parse(each("walk-in ana", "walk-in a=b rfc", "open", "open 1 2", "here 1 x", "dance"))
     is none
   expect parse(each("route", "route rfc", "send 2 17", "send 2 rfc pay")) is none
+  expect parse(each("priority", "priority one", "priority 1 2")) is none
   expect parse("leave 99999999999999999999") is none
 }

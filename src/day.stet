@@ -359,6 +359,10 @@ fn Day.apply(edit self, command: Command, now: Duration) -> List<Notice> {
     :done(counter, ticket) => [@finish_stop(@counter_named(counter), ticket, now)]
     :route(ticket, stops) => @reroute(none, ticket, stops, now)
     :send(counter, ticket, stops) => @reroute(@counter_named(counter), ticket, stops, now)
+    :priority(ticket) => {
+      @floor.mark(ticket)
+      [:priority(@floor.visitors[ticket], @wait_of(ticket, now))]
+    }
     :leave(ticket) => {
       @floor.remove(ticket)
       [:left(ticket)]

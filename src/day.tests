@@ -414,3 +414,63 @@ test "a counter that withdraws a walk-in's call and calls again at once goes on 
     ]
   }
 }
+
+test "a mark is answered with a wait for one who waits, and a second changes nothing" {
+  var day = Day.new(sample_plan())
+  _ = day.send(9h, "open 1; walk-in ana rfc; walk-in beto rfc; walk-in caro rfc")
+  for (ticket, answer) in [(3, "priority ticket=3 wait=10m"), (1, "priority ticket=1")] {
+    expect day.send(9h, "priority {ticket}") == [answer]
+    before = copy day
+    expect day.send(9h, "priority {ticket}") == [answer] and day == before
+  }
+}
+
+test "a marked visitor's call runs out when it would have, and she comes back unmarked" {
+  var day = Day.new(sample_plan())
+  _ = day.send(9h, "open 1; walk-in ana rfc")
+  _ = day.send(9h + 30s, "priority 1")
+  expect lines_of(day.advance(9h + 1m)) == ["recall ticket=1 counter=1 service=rfc"]
+  expect lines_of(day.advance(9h + 2m)) == ["absent ticket=1 counter=1"]
+  expect day.send(9h + 2m, "walk-in ana rfc; status").last()
+    == "inside ticket=2 visitor=ana kind=walk_in arrived=09:02:00 stops=rfc place=called counter=1"
+}
+
+test "a mark lasts through a send" {
+  var day = Day.new(sample_plan())
+  _ = day.send(9h, "open 1; open 2; walk-in ana pay; walk-in beto pay; walk-in caro rfc; here 1 3")
+  expect day.send(9h, "priority 3; send 1 3 pay") == ["routed ticket=3 stops=pay wait=5m"]
+  expect day.send(9h, "leave 1") == ["left ticket=1", "call ticket=3 counter=2 service=pay"]
+}
+
+test "a mark needs no room, and takes no ticket from those whom it puts past closing" {
+  var day = Day.new(sample_plan())
+  _ = day.send(15h, "pause 1; walk-in ana rfc; walk-in beto rfc; walk-in caro rfc; open 1")
+  now = each(15h + 55m, 17h)
+  expect day.send(now, "priority 3") == ["priority ticket=3 wait=10m"]
+  expect day.send(now, "status").last_items(2) == [
+    "inside ticket=2 visitor=beto kind=walk_in arrived=15:00:00 stops=rfc place=waiting wait=20m",
+    "inside ticket=3 visitor=caro kind=walk_in arrived=15:00:00 stops=rfc place=waiting wait=10m"
+      + " priority=yes",
+  ]
+}
+
+test "a marked appointment waits for one walk-in at a counter's limit, and its wait says so" {
+  var plan = Plan { ..sample_plan(), max_appointments_running: 1 }
+  plan.appointments["ivan"] = plan.appointments["eva"]
+  var day = Day.new(plan)
+  _ = day.send(14h, "open 2; appointment eva; walk-in ana pay; walk-in beto pay; appointment ivan")
+  expect day.send(14h, "priority 4") == ["priority ticket=4 wait=10m"]
+  expect day.send(14h, "leave 1").last() == "call ticket=2 counter=2 service=pay"
+  expect day.send(14h, "leave 2").last() == "call ticket=4 counter=2 service=pay"
+}
+
+test "a marked walk-in whose call is withdrawn doesn't end the run for those who still wait" {
+  var plan = sample_plan()
+  for name in ["ivan", "luz"] { plan.appointments[name] = plan.appointments["eva"] }
+  var day = Day.new(plan)
+  _ = day.send(14h, "open 2; appointment eva; appointment ivan; appointment luz")
+  _ = day.send(14h, "walk-in ana pay; walk-in beto pay; priority 5")
+  expect day.send(14h, "leave 1").last() == "call ticket=5 counter=2 service=pay"
+  expect day.send(14h, "pause 2; leave 5; open 2").last() == "call ticket=2 counter=2 service=pay"
+  expect day.send(14h, "leave 2").last() == "call ticket=4 counter=2 service=pay"
+}

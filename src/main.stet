@@ -14,7 +14,7 @@ import ./saving { DayFile }
 import ./worker { HallClock }
 
 // Calls a service hall's visitors to its counters. It reads these commands, one on each line:
-//   walk-in VISITOR SERVICE...   appointment VISITOR   leave TICKET   status
+//   walk-in VISITOR SERVICE...   appointment VISITOR   priority TICKET   leave TICKET   status
 //   open COUNTER   pause COUNTER   close COUNTER
 //   here COUNTER TICKET   done COUNTER TICKET
 //   route TICKET [SERVICE...]   send COUNTER TICKET SERVICE...

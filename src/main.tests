@@ -115,6 +115,12 @@ test "the help names the commands that change stops" with scenarios {
   })
 }
 
+test "the help names the command that marks a visitor" with scenarios {
+  with_tool(() => {
+    expect run_command("--help").stdout.contains("priority TICKET")
+  })
+}
+
 test "a board is printed when it changes, even with no input" with scenarios {
   with_tool(() => {
     hall = start_command("hall.json --time 09:00:30")

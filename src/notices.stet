@@ -46,6 +46,7 @@ pub type Notice =
   | next(Visitor, WaitMinutes)
   | routed(Visitor, WaitMinutes)  // The wait is only for one who now waits.
   | not_routed(Ticket, Refusal)
+  | priority(Visitor, WaitMinutes)  // The wait is only for one who waits.
   | finished(Ticket)
   | left(Ticket)
   | in_line(Visitor, WaitMinutes)
@@ -82,6 +83,15 @@ fn wait_field(wait: WaitMinutes) -> Text {
   if wait is some(minutes) { "wait={minutes}m" } else { "wait=unknown" }
 }
 
+fn with_wait_if_waiting(line: Str, visitor: Visitor, wait: WaitMinutes) -> Text {
+  if visitor.place is :waiting { "{line} {wait_field(wait)}" } else { line }
+}
+
+fn inside_line(visitor: Visitor, detail: Str) -> Text {
+  line = "inside {visitor_fields(visitor)} place={visitor.place.name} {detail}"
+  if visitor.is_marked { "{line} priority=yes" } else { line }
+}
+
 pub fn Notice.line(self) -> Text {
   match self {
     :ticket(visitor, wait) => "ticket {visitor_fields(visitor)} {wait_field(wait)}"
@@ -97,14 +107,15 @@ pub fn Notice.line(self) -> Text {
       "next ticket={visitor.ticket} service={visitor.next_stop()} {wait_field(wait)}"
     :routed(visitor, wait) => {
       line = "routed ticket={visitor.ticket} stops={visitor.stops.join(",")}"
-      if visitor.place is :waiting { "{line} {wait_field(wait)}" } else { line }
+      with_wait_if_waiting(line, visitor, wait)
     }
     :not_routed(ticket, refusal) => "not_routed ticket={ticket} {refusal.fields()}"
+    :priority(visitor, wait) =>
+      with_wait_if_waiting("priority ticket={visitor.ticket}", visitor, wait)
     :finished(ticket) => "finished ticket={ticket}"
     :left(ticket) => "left ticket={ticket}"
-    :in_line(visitor, wait) => "inside {visitor_fields(visitor)} place=waiting {wait_field(wait)}"
-    :at_counter(visitor, counter) =>
-      "inside {visitor_fields(visitor)} place={visitor.place.name} counter={counter}"
+    :in_line(visitor, wait) => inside_line(visitor, wait_field(wait))
+    :at_counter(visitor, counter) => inside_line(visitor, "counter={counter}")
     :board(board) =>
       "board service={board.service} waiting={board.waiting} {wait_field(board.wait)}"
         + " walk_ins={board.walk_ins.name}"
