@@ -10,6 +10,7 @@ pub data Person {
   is_appointment: Bool,
   arrived: Duration,
   stops: List<Text>,
+  is_marked: Bool = false,
   step: Step = :waiting,
   counter: Text = "",
   since: Duration = 0s,
@@ -111,6 +112,7 @@ fn Auditor.outlook(self, duties: [Str], now: Duration) -> Outlook {
     is_appointment: person.is_appointment,
     stops: if person.step is :waiting { person.stops } else { copy person.stops[1..] },
     ready: @free_at(person, now),
+    is_marked: person.is_marked,
   })
 
   for name in @plan.appointments.keys()
@@ -179,6 +181,7 @@ fn expect_describes(line: Str, person: Person) {
   expect time_in(field(line, "arrived")) == person.arrived.round_down(1s)
   expect field(line, "kind") == if person.is_appointment { "appointment" } else { "walk_in" }
   expect stops_in(line) == person.stops
+  expect line.cut_text(" priority=").1 == if person.is_marked { some("yes") } else { none }
 }
 
 fn Auditor.check_ticket(edit self, command: Str, line: Str, ticket: Int, now: Duration) {
@@ -322,15 +325,28 @@ fn Auditor.check_not_routed(edit self, change: Change, line: Str, now: Duration)
   expect supposed.objection(change, replaced, now) == line.cut_text(" reason=").1
 }
 
+fn Auditor.check_priority(edit self, command: Str, line: Str, ticket: Int, now: Duration) {
+  person = copy @people[ticket]
+  expect command == "priority {ticket}" and line.cut_text(" wait=").0 == "priority ticket={ticket}"
+  expect line.contains(" wait=") == (person.step is :waiting)
+  @people[ticket].is_marked = true
+  if person.step is :waiting { @check_wait(line, ticket, now) }
+
+  @seen.increment(if person.is_marked { "marked_again" } else { "marked_{person.step.name}" })
+  if now >= @closes() { @seen.increment("marked_after_closing") }
+}
+
 // Whether a well-formed command fits what's happening in the hall, and so mustn't be rejected.
 fn Auditor.fits(self, command: Str) -> Bool {
-  if command.words().first() is not some("here" | "done" | "leave") { return true }
+  if command.words().first() is not some("here" | "done" | "leave" | "priority") { return true }
   @people.any(
-    (ticket, person) => command == "leave {ticket}" or match person.step {
-      :waiting => false
-      :called | :recalled => command == "here {person.counter} {ticket}"
-      :served => command == "done {person.counter} {ticket}"
-    }
+    (ticket, person) => command == "leave {ticket}"
+      or command == "priority {ticket}"
+      or match person.step {
+        :waiting => false
+        :called | :recalled => command == "here {person.counter} {ticket}"
+        :served => command == "done {person.counter} {ticket}"
+      }
   )
 }
 
@@ -340,9 +356,24 @@ fn Auditor.check_call(edit self, ticket: Int, counter: Str) {
     == counter
 
   others = @people.filter((other, rival) => other != ticket and @waits_for(rival, counter))
-  expect others.all(
-    (other, rival) => rival.is_appointment != person.is_appointment or other > ticket
-  )
+  turns = (@calls.get(counter) else []).last_items(@plan.max_appointments_running)
+  is_walk_ins_turn = turns.size == @plan.max_appointments_running and not turns.has(false)
+  for other, rival in others {
+    if is_walk_ins_turn and rival.is_appointment and not person.is_appointment {
+      if rival.is_marked and not person.is_marked { @seen.increment("mark_held_by_limit") }
+    } else if rival.is_marked != person.is_marked {
+      expect person.is_marked
+      if rival.is_appointment and not person.is_appointment {
+        @seen.increment("mark_passed_appointment")
+      }
+
+      if other < ticket { @seen.increment("mark_passed_earlier") }
+    } else if rival.is_appointment != person.is_appointment {
+      expect person.is_appointment
+    } else {
+      expect other > ticket
+    }
+  }
 
   edit calls = @calls.get_or_insert(counter, [])
   calls.push(person.is_appointment)
@@ -434,6 +465,7 @@ fn Auditor.hear(edit self, command: Str, line: Str, now: Duration) {
         @check_not_routed(change, line, now)
       }
     }
+    "priority" => @check_priority(command, line, ticket, now)
     "finished" => {
       @finish_stop(command, ticket, now)
       expect @people[ticket].stops.is_empty()

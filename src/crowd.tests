@@ -119,3 +119,9 @@ pub fn change_of_stops(edit rng: random.Rng, auditor: Auditor) -> Text {
 
   "send {counter} {ticket} {stops.join(" ")}"
 }
+
+// A `priority`, which is mostly for someone inside.
+pub fn marking(edit rng: random.Rng, auditor: Auditor) -> Text {
+  inside = rng.choice(auditor.people.keys()) else 0
+  "priority {if rng.below(8) == 0 { rng.below(30) } else { inside }}"
+}

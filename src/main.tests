@@ -3,7 +3,7 @@ import json
 import random
 import server/scenarios { CommandResult, HostProcess, run_command, start_command, wait }
 import ./auditor { Auditor, time_in }
-import ./crowd { booked_plan, change_of_stops, next_commands }
+import ./crowd { booked_plan, change_of_stops, marking, next_commands }
 import ./notices { clock_text }
 import ./samples { hall_file, sample_plan }
 
@@ -1080,7 +1080,9 @@ fn Watched.read_until(edit self, now: Duration) -> List<Text> {
 
 test "the rules hold in the real worker, through power cuts" with scenarios {
   with_tool(() => {
-    (seed, changes_stops) = each((0, false), (1, false), (2, false), (3, true), (4, true))
+    seed = each(0..7)
+    changes_stops = seed >= 3
+    marks = seed >= 5
     var rng = random.new(u64(seed))
     var auditor = Auditor.new(booked_plan(edit rng), knows_exact_time: false)
     scenarios.write_file("booked.json", json.encode(auditor.plan))
@@ -1102,6 +1104,7 @@ test "the rules hold in the real worker, through power cuts" with scenarios {
       if second.seconds() % 30 == 0 {
         to_send += next_commands(edit rng, auditor, second, is_orderly: false)
         if changes_stops and rng.below(3) == 0 { to_send.push(change_of_stops(edit rng, auditor)) }
+        if marks and rng.below(6) == 0 { to_send.push(marking(edit rng, auditor)) }
       }
 
       command: Text = if to_send.is_empty() or auditor.seen.has("day_over") {
@@ -1117,6 +1120,6 @@ test "the rules hold in the real worker, through power cuts" with scenarios {
 
     expect hall.process.wait_for_exit(1s) == 0 and auditor.seen["ticket"] >= 10
     expect auditor.seen.has("repeated_call") or auditor.seen.has("repeated_recall")
-    expect auditor.seen.has("routed") == changes_stops
+    expect auditor.seen.has("routed") == changes_stops and auditor.seen.has("priority") == marks
   })
 }

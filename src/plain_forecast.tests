@@ -2,7 +2,7 @@
 // program's forecast to it, so it mustn't use forecast.stet or rehearsal.stet.
 pub data Post { skills: List<Text>, free_at: Duration, appointments_running: Int }
 
-pub data Guest { is_appointment: Bool, stops: List<Text>, ready: Duration }
+pub data Guest { is_appointment: Bool, stops: List<Text>, ready: Duration, is_marked: Bool = false }
 
 pub data Outlook {
   now: Duration,
@@ -20,12 +20,10 @@ pub fn Outlook.calls(self) -> List<List<Duration>> {
     var has_called = false
     for edit post in posts {
       if post.free_at > now { continue }
-      is_appointments_turn = post.appointments_running < @max_appointments_running
-      at = guests.find_where(
-        g => waits_for(g, post, now) and g.is_appointment == is_appointments_turn
-      )
-        else guests.find_where(guest => waits_for(guest, post, now))
+      is_at_limit = post.appointments_running >= @max_appointments_running
+      at = guests.find_min_by(guest => (not waits_for(guest, post, now), rank(guest, is_at_limit)))
         else continue
+      if not waits_for(guests[at], post, now) { continue }
 
       edit guest = guests[at]
       post.appointments_running = if guest.is_appointment {
@@ -46,6 +44,12 @@ pub fn Outlook.calls(self) -> List<List<Duration>> {
   }
 }
 
+// The lowest is called first. The limit counts for more than a mark, and a mark for more than a
+// kind.
+fn rank(guest: Guest, is_at_limit: Bool) -> (Bool, Bool, Bool) {
+  (is_at_limit and guest.is_appointment, not guest.is_marked, not guest.is_appointment)
+}
+
 fn waits_for(guest: Guest, post: Post, now: Duration) -> Bool {
   guest.ready <= now and guest.stops.first() is some(stop) and post.skills.has(stop)
 }
@@ -55,7 +59,12 @@ pub fn Outlook.with_all_in_line(self) -> Outlook {
   var guests = List<Guest>()
   for guest in @guests {
     for stop in guest.stops {
-      guests.push(Guest { is_appointment: false, stops: [stop], ready: @now })
+      guests.push(Guest {
+        is_appointment: false,
+        stops: [stop],
+        ready: @now,
+        is_marked: guest.is_marked,
+      })
     }
   }
 

@@ -2,7 +2,7 @@
 import bytes
 import random
 import ./auditor { Auditor }
-import ./crowd { booked_plan, change_of_stops, next_commands, odd_plan }
+import ./crowd { booked_plan, change_of_stops, marking, next_commands, odd_plan }
 import ./day { Day }
 import ./notices { Notice }
 import ./plan { since_midnight }
@@ -41,6 +41,7 @@ fn play(
   is_orderly: Bool,
   is_odd_hall: Bool = false,
   changes_stops: Bool = false,
+  marks: Bool = false,
 ) -> (Duration, Map<Text, Int>) {
   var rng = random.new(seed)
   plan = if is_odd_hall { odd_plan(edit rng) } else { booked_plan(edit rng) }
@@ -60,6 +61,7 @@ fn play(
       hall.send(change_of_stops(edit rng, hall.auditor), now)
     }
 
+    if marks and rng.below(10) == 0 { hall.send(marking(edit rng, hall.auditor), now) }
     hall.advance(now)
     if not hall.day.is_over() { now += 30s }
   }
@@ -114,6 +116,33 @@ test "changes of stops keep the rules in other halls, and lose no ticket" (
   is_orderly: Bool,
 ) {
   (_, seen) = play(seed, is_orderly, is_odd_hall: true, changes_stops: true)
+  ended = ["finished", "absent", "left"].sum(kind => seen.get(kind) else 0)
+  expect ended == (seen.get("ticket") else 0)
+}
+
+test "the rules hold while the front desk marks visitors, and each case comes up" {
+  var seen = Set<Text>()
+  for seed in 0..60 {
+    (_, counts) =
+      play(u64(seed), is_orderly: seed % 2 == 0, changes_stops: seed % 3 == 0, marks: true)
+    seen.extend(counts.keys())
+  }
+
+  for step in ["waiting", "called", "recalled", "served", "again", "after_closing"] {
+    expect seen.has("marked_{step}")
+  }
+
+  for order in ["passed_earlier", "passed_appointment", "held_by_limit"] {
+    expect seen.has("mark_{order}")
+  }
+}
+
+test "marks keep the rules in other halls, and lose no ticket" (
+  seed: u64,
+  is_orderly: Bool,
+  changes_stops: Bool,
+) {
+  (_, seen) = play(seed, is_orderly, is_odd_hall: true, changes_stops: changes_stops, marks: true)
   ended = ["finished", "absent", "left"].sum(kind => seen.get(kind) else 0)
   expect ended == (seen.get("ticket") else 0)
 }
