@@ -109,6 +109,7 @@ pub fn Day.handle(edit self, line: [u8], now: Duration) -> List<Notice> {
   claim if rules.leaves_no_counter_idle(before) { rules.leaves_no_counter_idle(@floor) }
   claim rules.announces_calls(before, @floor, result) and rules.reports_no_miss(result)
   claim announces_due_ticket(old self, asked, result, now)
+  claim if asked is some(:priority(_)) { rules.takes_nothing_away(before, @floor) }
 
   // The worker only saves the day when there's a notice. A rejected line changes nothing either,
   // and nor does a change of stops that isn't taken.

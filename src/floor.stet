@@ -101,6 +101,13 @@ pub type Floor {
     }
   }
 
+  // Only `mark` changes a mark, and it takes none away.
+  claim every method except [mark] {
+    every ticket, was in (old self).visitors {
+      if @visitors.get(ticket) is some(now) { now.is_marked == was.is_marked }
+    }
+  }
+
   // Only finishing a stop, or a new route, changes what a visitor has left to do.
   claim every method except [end_service, reroute] {
     every ticket, was in (old self).visitors {
@@ -193,6 +200,13 @@ pub fn Floor.admit(edit self, name: Str, kind: Kind, take stops: Stops, now: Dur
 
 // Puts a visitor at the front of the line at each of their stops.
 pub fn Floor.mark(edit self, ticket: Ticket) {
+  claim succeeds == (old @visitors).has(ticket)
+  claim if fails { identical(self, old self) }
+  claim only_changes(ticket, old self, self) and @counters == old @counters
+  claim if (old @visitors).get(ticket) is some(was) {
+    @visitors.get(ticket) == Visitor { ..was, is_marked: true }
+  }
+
   edit visitor = @visitors.get(ticket) else fail Mismatch.unknown_ticket
   visitor.is_marked = true
 }
@@ -261,6 +275,26 @@ pub spec fn Floor.is_free(self, id: CounterId) -> Bool {
   @counters[id].duty is :open and every _, visitor in @visitors { visitor.counter() != id }
 }
 
+// Within a kind, a marked visitor is ahead of an unmarked one, and otherwise whoever came first is.
+pub spec fn is_not_behind(one: Visitor, other: Visitor) -> Bool {
+  (one.is_marked and not other.is_marked)
+    or (one.is_marked == other.is_marked
+      and one.arrived <= other.arrived
+      and (one.arrived < other.arrived or one.ticket <= other.ticket))
+}
+
+// Between the kinds, it's a walk-in's turn at the limit, or if only the walk-in is marked.
+pub spec fn is_walk_ins_turn(walk_in: Visitor, appointment: Visitor, run: Int, limit: Int) -> Bool {
+  run >= limit or (walk_in.is_marked and not appointment.is_marked)
+}
+
+// A counter with this run of appointments may call `one` while `other` waits for it.
+pub spec fn may_go_first(one: Visitor, other: Visitor, run: Int, limit: Int) -> Bool {
+  if one.kind == other.kind { return is_not_behind(one, other) }
+  if one.kind is :walk_in { return is_walk_ins_turn(one, other, run, limit) }
+  not is_walk_ins_turn(other, one, run, limit)
+}
+
 // The order within a kind. Tickets break ties between visitors who came in at the same instant.
 fn Visitor.goes_before(self, other: Visitor) -> Bool {
   if @is_marked != other.is_marked { return @is_marked }
@@ -276,9 +310,7 @@ fn Floor.first_in_line(self, id: CounterId, kind: Kind) -> Ticket? {
       and found.kind == kind
       and is_eligible(found, @counters[id])
       and every _, other in @visitors {
-        if other.kind == kind and is_eligible(other, @counters[id]) {
-          found.arrived <= other.arrived
-        }
+        if other.kind == kind and is_eligible(other, @counters[id]) { is_not_behind(found, other) }
       }
   }
 
@@ -292,7 +324,7 @@ fn Floor.first_in_line(self, id: CounterId, kind: Kind) -> Ticket? {
 
     invariant every seen, other in @visitors {
       if not _rest.has(seen) and other.kind == kind and is_eligible(other, @counters[id]) {
-        first is some(ahead) and @visitors[ahead].arrived <= other.arrived
+        first is some(ahead) and is_not_behind(@visitors[ahead], other)
       }
     }
 
@@ -338,9 +370,9 @@ pub fn Floor.call_next(edit self, id: CounterId, now: Duration) -> Ticket? {
       and only_changes(ticket, before, self)
   }
 
-  // When both kinds wait, it calls an appointment only if it's under the limit.
-  claim if result is some(ticket) and is_walk_in_waiting and is_appointment_waiting {
-    (@visitors[ticket].kind is :appointment) == (running < @max_appointments_running)
+  // Whoever is marked, it never passes the limit while a walk-in waits.
+  claim if result is some(ticket) and is_walk_in_waiting and running >= @max_appointments_running {
+    @visitors[ticket].kind is :walk_in
   }
 
   claim if result is some(ticket) {
@@ -353,11 +385,11 @@ pub fn Floor.call_next(edit self, id: CounterId, now: Duration) -> Ticket? {
     other == id or @counters[other] == before.counters[other]
   }
 
-  // Nobody is passed over for a later arrival of their own kind.
+  // Nobody who waits for it is passed over out of turn.
   claim if result is some(ticket) {
     every _, other in before.visitors {
-      if is_eligible(other, before.counters[id]) and other.kind == @visitors[ticket].kind {
-        @visitors[ticket].arrived <= other.arrived
+      if is_eligible(other, before.counters[id]) {
+        may_go_first(@visitors[ticket], other, running, @max_appointments_running)
       }
     }
   }

@@ -2,19 +2,22 @@
 // command, or the passing of time, with the floor after it.
 import time { TimeOfDay }
 import ./commands { Command }
-import ./floor { CounterId, Floor, Kind, Ticket, Visitor, is_eligible }
+import ./floor { CounterId, Floor, Kind, Ticket, Visitor, is_eligible, may_go_first }
 import ./notices { Notice }
 import ./pace { Pace }
 import ./plan { Name, Plan }
 import ./route { adds_a_stop }
 
-// A ticket keeps its holder, its kind and its arrival time, and its number isn't used again.
+// A ticket keeps its holder, its kind, its arrival time and any mark, and its number isn't used
+// again.
 pub spec fn keeps_holders(before: Floor, after: Floor) -> Bool {
   after.last_ticket >= before.last_ticket and every ticket, visitor in after.visitors {
     match before.visitors.get(ticket) {
       none => ticket > before.last_ticket
-      some(was) =>
-        visitor.name == was.name and visitor.kind == was.kind and visitor.arrived == was.arrived
+      some(was) => visitor.name == was.name
+        and visitor.kind == was.kind
+        and visitor.arrived == was.arrived
+        and (visitor.is_marked or not was.is_marked)
     }
   }
 }
@@ -24,17 +27,27 @@ pub spec fn admits_nobody(before: Floor, after: Floor) -> Bool {
     and every ticket, _ in after.visitors { before.visitors.has(ticket) }
 }
 
-// Nobody has moved, though a call may have a new deadline.
+// Nobody has moved or been marked, though a call may have a new deadline.
 pub spec fn moves_nobody(before: Floor, after: Floor) -> Bool {
   after.counters == before.counters and every ticket, was in before.visitors {
     after.visitors.get(ticket) is some(visitor)
       and visitor.stops == was.stops
+      and visitor.is_marked == was.is_marked
       and visitor.counter() == was.counter()
       and match was.place {
         :called(_, _) => visitor.place is :called(_, _)
         :recalled(_, _) => visitor.place is :recalled(_, _)
         :waiting | :served(_, _) => visitor.place == was.place
       }
+  }
+}
+
+// Everyone still has their ticket and their stops, and any call or service that they had.
+pub spec fn takes_nothing_away(before: Floor, after: Floor) -> Bool {
+  every ticket, was in before.visitors {
+    after.visitors.get(ticket) is some(visitor)
+      and visitor.stops == was.stops
+      and (was.place is :waiting or visitor.place == was.place)
   }
 }
 
@@ -59,6 +72,7 @@ pub spec fn after_command(
   now: Duration,
 ) -> Visitor? {
   if command == :leave(was.ticket) { return none }
+  if command == :priority(was.ticket) { return Visitor { ..was, is_marked: true } }
   if command is some(:route(ticket, listed)) and ticket == was.ticket {
     return after_route(was, listed)
   }
@@ -238,7 +252,7 @@ spec fn run_after(floor: Floor, command: Command?, id: CounterId) -> Int? {
 
 // The visitor has just been called to this counter, for their next stop. An appointment adds to the
 // counter's run, which only passes the limit if no walk-in is left waiting for it. Nobody who still
-// waits for it is of the same kind and came earlier.
+// waits for it should have gone first.
 pub spec fn is_fair_call(
   before: Floor,
   after: Floor,
@@ -260,11 +274,10 @@ pub spec fn is_fair_call(
     and at.appointments_running == (if visitor.kind is :appointment { run + 1 } else { 0 })
     and every _, other in after.visitors {
       if is_eligible(other, at) {
-        if other.kind == visitor.kind {
-          visitor.arrived <= other.arrived
-        } else {
-          visitor.kind is :walk_in or at.appointments_running <= after.max_appointments_running
-        }
+        may_go_first(visitor, other, run, after.max_appointments_running)
+          and (other.kind is :appointment
+            or visitor.kind is :walk_in
+            or at.appointments_running <= after.max_appointments_running)
       }
     }
 }
