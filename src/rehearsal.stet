@@ -44,8 +44,8 @@ fn Lines.join(edit self, service: ServiceId, party: Int) {
   @waiting += 1
 }
 
-// Removes the earliest party that waits for any of these services.
-fn Lines.take_first(edit self, skills: [ServiceId]) -> Int? {
+// Removes the earliest party that waits for any of these services. It's inline for speed.
+inline fn Lines.take_first(edit self, skills: [ServiceId]) -> Int? {
   if @waiting == 0 { return none }  // The marked groups are mostly empty.
   service = try skills.min_by(skill => @by_service[skill].peek() else Int.max_value())
   party = try @by_service[service].pop((a, b) => a < b)
