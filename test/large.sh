@@ -61,3 +61,11 @@ grep -q ' not_routed ticket=1 reason=full ' fifth
 stops() { awk '$2 == "inside" { s[$3] = $7 } $2 == "routed" { s[$3] = $4 } END { for (t in s) print t, s[t] }' | sort; }
 { cat second; grep '^[^ ]* routed ' fourth; } | stops > expected
 stops < fifth | cmp - expected
+
+# Everyone is marked, from the last ticket to the first. The next restart finds all the marks.
+seq "$tickets" -1 1 | sed 's/^/priority /' > marks
+run < marks > sixth
+test "$(grep -c '^[^ ]* priority ticket=' sixth)" = "$tickets"
+run < /dev/null > seventh
+test "$(awk '$2 == "inside" && $NF == "priority=yes" { print $3 }' seventh | sort -u | wc -l)" = "$tickets"
+stops < seventh | cmp - expected
