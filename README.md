@@ -57,6 +57,7 @@ See hall.example.json. Times are local, and each name is one word.
 | `done COUNTER TICKET` | The stop is finished | `next` or `finished` |
 | `route TICKET [SERVICE...]` | Replace the stops that haven't begun with these, in order | `routed` or `not_routed`, and `withdrawn` if that ends a call |
 | `send COUNTER TICKET SERVICE...` | The clerk can't finish, so end the service and replace all the stops | `routed` or `not_routed` |
+| `priority TICKET` | Mark an elderly, disabled or pregnant visitor, to go first | `priority` |
 | `leave TICKET` | The person has given up | `left` |
 | `status` | Say how things stand | `counter`, `board` and `inside` lines |
 
@@ -68,7 +69,13 @@ refusal's reason is `full`, `unstaffed`, `closed`, `already_inside`, `no_appoint
 A visitor whose stops change keeps their ticket and their place in line. `routed` gives every stop
 that's left, and a wait if they now wait. A list that adds no stop is always taken. One that adds a
 stop needs room before closing, or it gets `not_routed`, with `full`, `unstaffed` or `closed`, and
-nothing changes. NOTES.md has the finer rules.
+nothing changes.
+
+A marked visitor goes to the front of the line at each of their stops, from a counter's next call on,
+until their ticket ends. Marked visitors go among themselves in the usual order. The limit on
+appointments running still holds, so a counter that has reached it calls a waiting walk-in before a
+marked appointment. `priority` gives a wait if the visitor is waiting, and a marked visitor's `inside`
+line ends with `priority=yes`. NOTES.md has the finer rules.
 
 ## What's proved
 These hold for every command and every passing of time. src/rules.stet has the exact terms.
@@ -78,15 +85,22 @@ These hold for every command and every passing of time. src/rules.stet has the e
 - A visitor is only ever at a counter that handles their next stop, and at one at a time. No counter
   has two visitors, and no name has two tickets.
 - A ticket's arrival time is the time of its check-in, and stays so through all its stops. No stop is
-  skipped except by `route` or `send`, and nobody is passed over for a later arrival of their own kind.
+  skipped except by `route` or `send`.
+- Of two visitors of the same kind who wait for a counter, it calls a marked one before an unmarked one,
+  and otherwise the one who came first. Under its limit it calls an appointment before a walk-in, unless
+  only the walk-in is marked.
+- `priority` marks anyone who is inside, at any time, and nothing else marks anyone. It keeps their
+  ticket, kind, arrival time and stops, and takes no call or service from anyone. A mark lasts until the
+  ticket ends, and a new ticket starts unmarked.
 - A `route` or `send` that's taken gives its visitor just the listed stops, after any service that a
   `route` lets go on. It keeps their ticket, kind and arrival time, and changes nobody else's stops. A
   call goes on with its deadline if the first stop stays the same, and otherwise is withdrawn.
 - A change that adds no stop is always taken, unless it's a bad line. One that adds a stop is only
   taken before closing time, and only if each listed stop then ends by closing in the forecast of the
   day as it's expected to go. A change that isn't taken changes nothing.
-- A counter that has reached the limit on appointments running calls a walk-in, if one waits for it.
-  Withdrawing that call doesn't end the run. No free counter is left idle while someone waits for it.
+- A counter that has reached the limit on appointments running calls a walk-in, if one waits for it,
+  whoever is marked. Withdrawing that call doesn't end the run. No free counter is left idle while
+  someone waits for it.
 - A missed call brings one recall. A ticket only ends at its last `done`, at its own `leave` or at a
   missed recall. So closing time ends none. The day is over just when that time has come and the hall
   is empty.
@@ -110,7 +124,8 @@ those become text. They take the forecast's call times as given, and only limit 
 service time rises. They're about calls that return, so they don't rule out a panic.
 
 **Only tested:**
-- the forecast's times, and so the estimated waits, the boards and whether a walk-in really fits
+- the forecast's times, and so the estimated waits, the boards and whether a walk-in really fits,
+  and that these follow a mark
 - that an added stop also has to fit behind every other stop, that it's taken whenever it has room, and
   the reason that a refused or rejected change is given
 - which times enter a service's last ten, and so that a service that has slowed down is followed, and
@@ -120,9 +135,10 @@ service time rises. They're about calls that return, so they don't rule out a pa
 - that the worker wakes at midnight, lists those inside and exits with 1
 - that a change is on disk before it's printed, and that a restart picks up that file
 - that a drill and the real day are kept apart
+- that a day that was saved before there were marks reads back, with nobody marked
 
 An auditor, who sees only the hall file, the commands and the printed lines, checks whole afternoons
-with absences, breaks, changes of stops and restarts. It holds each wait, each walk-in's ticket or
+with absences, breaks, changes of stops, marks and restarts. It holds each wait, each walk-in's ticket or
 refusal and each answer to a change to a slow, plain forecast of its own. It also audits the real worker
 through power cuts, without the forecast. Other tests fail or slow the disk, and run a hall of 60
 counters with 3,000 visitors and a backlog of commands.
