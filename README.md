@@ -79,53 +79,62 @@ line ends with `priority=yes`. NOTES.md has the finer rules.
 
 ## What's proved
 These hold for every command and every passing of time. src/rules.stet has the exact terms.
-- The limit on appointments running, the wait for a call and each counter's services are those of the
+
+**Tickets**
+- No ticket is issued from closing time on. Before that, someone who isn't inside gets one just when
+  they're on time for an unused appointment, or when they come as a walk-in and the forecast has each
+  of their stops end by closing.
+- The forecast is given every appointment that could still be let in on time, and no other.
+- No name has two tickets. A ticket's arrival time is the time of its check-in, through all its stops.
+  No stop is skipped except by `route` or `send`.
+- A ticket only ends at its last `done`, at its own `leave` or at a missed recall, so closing time ends
+  none. The day is over just when that time has come and the hall is empty.
+
+**Calls**
+- The limit on appointments running, the wait for a call and each counter's services come from the
   hall file that the day began with. A counter begins closed, and only opens, pauses or closes at its
   own command.
 - A visitor is only ever at a counter that handles their next stop, and at one at a time. No counter
-  has two visitors, and no name has two tickets.
-- A ticket's arrival time is the time of its check-in, and stays so through all its stops. No stop is
-  skipped except by `route` or `send`.
+  has two visitors, and no free counter is left idle while someone waits for it.
 - Of two visitors of the same kind who wait for a counter, it calls a marked one before an unmarked one,
-  and otherwise the one who came first. Under its limit it calls an appointment before a walk-in, unless
-  only the walk-in is marked.
-- `priority` marks anyone who is inside, at any time, and nothing else marks anyone. It keeps their
+  and otherwise the one who came first.
+- Under its limit on appointments running, a counter calls an appointment before a walk-in, unless only
+  the walk-in is marked. At the limit it calls a waiting walk-in, even before a marked appointment. If
+  that call is withdrawn, the counter is still at its limit.
+- A missed call brings one recall.
+
+**Marks and changes of stops**
+- `priority` marks anyone who is inside, even after closing, and nothing else marks anyone. It keeps their
   ticket, kind, arrival time and stops, and takes no call or service from anyone. A mark lasts until the
   ticket ends, and a new ticket starts unmarked.
-- A `route` or `send` that's taken gives its visitor just the listed stops, after any service that a
-  `route` lets go on. It keeps their ticket, kind and arrival time, and changes nobody else's stops. A
-  call goes on with its deadline if the first stop stays the same, and otherwise is withdrawn.
+- A `route` or `send` that's taken leaves its visitor just the listed stops. After a `route`, a service
+  that has begun goes on first. The visitor keeps their ticket, kind and arrival time, and nobody else's
+  stops change. A call goes on with its deadline if the first stop stays the same, and otherwise is
+  withdrawn.
 - A change that adds no stop is always taken, unless it's a bad line. One that adds a stop is only
-  taken before closing time, and only if each listed stop then ends by closing in the forecast of the
-  day as it's expected to go. A change that isn't taken changes nothing.
-- A counter that has reached the limit on appointments running calls a walk-in, if one waits for it,
-  whoever is marked. Withdrawing that call doesn't end the run. No free counter is left idle while
-  someone waits for it.
-- A missed call brings one recall. A ticket only ends at its last `done`, at its own `leave` or at a
-  missed recall. So closing time ends none. The day is over just when that time has come and the hall
-  is empty.
-- No ticket is issued from closing time on. Before that, someone who isn't inside gets one just when
-  they have an unused appointment and are on time, or when the forecast has room for them as a walk-in.
-  That's the forecast for their own stops, at that time, and each stop has to end by closing in it.
-- The forecast is given every appointment that could still be let in on time, and no other. That two
-  with the same time and stops count as two is only tested.
+  taken before closing time, and only if the forecast then has each listed stop end by closing. A change
+  that isn't taken changes nothing.
+
+**Notices, time and saving**
 - Each ticket, call, recall and absence has a notice, and a restart repeats each open call. A
   rejected line changes nothing.
-- Each line, and each passing of time, is judged as of the clock's reading when the worker's turn
-  began, which is made after the wait for that turn's input.
-- No line is begun once the clock reads 24:00:00, and the worker waits for no input after a turn that
-  began then or later.
+- The worker takes the lines that have come as one batch. It reads the clock after they've come, and
+  judges the whole batch by that time. So a batch that's begun before closing can issue tickets after it.
+- No line is begun once the clock reads 24:00:00. After a batch that began then or later, the worker
+  waits for no more input.
 - A `done` adds at most three tenths of the greater of a service's usual and expected times to its
-  expected time, rounded up to a microsecond.
+  expected time, rounded up to a microsecond. Nothing limits how fast that time falls.
 - The bytes of a saved day read back as that day.
 
 **Where the proofs stop.** They begin once a line has been parsed, and end at the notices, before
-those become text. They take the forecast's call times as given, and only limit how fast an expected
-service time rises. They're about calls that return, so they don't rule out a panic.
+those become text. They show that the worker obeys its forecast, and not that the forecast is right. So
+no printed wait is proved, and nor is it proved that a visit really ends by closing. They don't rule out
+a crash. REVIEWS.md lists the bugs that have been found in what's only tested.
 
 **Only tested:**
 - the forecast's times, and so the estimated waits, the boards and whether a walk-in really fits,
   and that these follow a mark
+- that two appointments with the same time and stops each have room held
 - that an added stop also has to fit behind every other stop, that it's taken whenever it has room, and
   the reason that a refused or rejected change is given
 - which times enter a service's last ten, and so that a service that has slowed down is followed, and
@@ -134,7 +143,7 @@ service time rises. They're about calls that return, so they don't rule out a pa
 - the clock and the timers, and which counter calls first
 - that the worker wakes at midnight, lists those inside and exits with 1
 - that a change is on disk before it's printed, and that a restart picks up that file
-- that a drill and the real day are kept apart
+- that a drill and the real day are kept apart, and that a folder takes one worker at a time
 - that a day that was saved before there were marks reads back, with nobody marked
 
 An auditor, who sees only the hall file, the commands and the printed lines, checks whole afternoons
