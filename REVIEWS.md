@@ -76,3 +76,78 @@ These follow README.md or NOTES.md, or fall in a gap that they name. Each was se
   the largest numbers).
 - Size: a command takes 0.03 s with 60 counters and 3,000 visitors, and 0.4 s with 150 counters, 60 services
   and 8,000. A list of 200,000 stops takes 0.3 s and 4 s.
+
+## 2027-01-07, second review, at e7f0649
+The code is the same as above, so those three bugs stand. This one looked elsewhere, and found one more.
+
+### Bug
+**4. Walk-ins are given time that's held for appointments, and the day ends up to two hours late.**
+With this hall.json, which has the counters of hall.example.json:
+
+    {"closes": "16:00", "max_appointments_running": 2,
+     "services": {"rfc": {"minutes": 10}, "efirma": {"minutes": 20}},
+     "counters": {"1": ["rfc"], "2": ["rfc", "efirma"]},
+     "appointments": {"eva": {"at": "15:20", "stops": ["efirma"]},
+                      "leo": {"at": "15:40", "stops": ["efirma"]}}}
+
+run `tmp/main hall.json --time 15:19` on `open 1`, `open 2`, `walk-in ana rfc`, `walk-in beto rfc`,
+`appointment eva` and `appointment leo`. Among its lines are:
+
+    15:19:00 ticket ticket=2 visitor=beto kind=walk_in arrived=15:19:00 stops=rfc wait=0m
+    15:19:00 call ticket=2 counter=2 service=rfc
+    15:19:00 ticket ticket=4 visitor=leo kind=appointment arrived=15:19:00 stops=efirma wait=30m
+
+So leo ends at 16:09, as he does if both come on the dot. Without beto, he ends by 16:00.
+
+It adds up over a day. In that hall, book an `efirma` every 20 minutes from 09:00 to 15:40, and have an `rfc`
+walk-in come every 10 minutes from 09:00. Everyone is on time, and each service takes just its usual minutes.
+Of 42 walk-ins, 41 get tickets, and counter 2 serves eight of them. Four appointments end after closing, the
+last at **17:20**, though counter 1 is idle from 15:50. With no walk-ins that day ends at 16:00.
+
+| A day like that one | Ends | With no walk-ins |
+|-|-|-|
+| A limit of 1, and a walk-in every 5 minutes | 18:10 | 16:00 |
+| 12 counters, 4 with `efirma`, a booking every 5 minutes, a walk-in every minute | 17:20 | 16:00 |
+| The same, with a booking every 6 minutes | 16:18 | 15:56 |
+| Two counters, a booking every 25 minutes, a walk-in every 5 | 16:00 | 16:00 |
+
+The right answer is a day that ends by about 16:00, with fewer walk-ins if need be. SPEC.md says that tickets
+stop when the day is full, and NOTES.md that appointments' time "is held back from walk-ins". NOTES.md gives
+two reasons for running late, a wrong forecast and one person's several stops, and neither applies here. Each
+of these walk-ins does pass the two forecasts as NOTES.md words them, so that rule is in question too.
+
+### For the owner to decide
+These follow README.md or NOTES.md, or fall in a gap that they leave. Each was seen.
+- **A later walk-in can push an earlier one past closing.** With one counter each for `rfc` (10 minutes),
+  `efirma` (20) and `pay` (9), `walk-in a rfc efirma pay` at 15:19 ends at 15:58. If `walk-in b efirma` follows,
+  b gets a ticket, and a ends at 16:08. Of 100 crowded afternoons with only walk-ins, of up to three stops and
+  exact service times, 57 ran late, 11 by over 15 minutes, and the worst by 48.
+- **A forgotten `done` blocks a counter all day, while the hall says `wait=1m`.** Someone is served from 09:00
+  at the only counter. At 13:00 a new clerk sends `close` and `open`, and a walk-in is told `wait=1m`. At 15:00
+  she's still told `wait=1m`, and the board said `walk_ins=open`. Only `done`, `send` or `leave` for the old
+  ticket frees the counter, and nothing warns of it. NOTES.md doesn't give this one-minute rule.
+- **A start just after midnight can fix yesterday's hall file for the whole day.** The file has no date, and
+  one `status` at 00:01 saves the day with it. After today's file is put in and the worker is restarted, it
+  warns, and today's appointments get `no_appointment`. The only way to add a booking or a counter is to remove
+  the day's file, and every ticket with it.
+- **A broken hall file keeps a saved day from resuming,** with exit 2, though that day wouldn't use the file.
+- **Someone's own appointment counts against them at the walk-in kiosk.** In hall.example.json at 15:30, with
+  counter 2 open and idle, `walk-in eva efirma` is refused as `full`, for the room that's held for eva. If she's
+  too early and takes a walk-in ticket, her `appointment` later gets `already_inside`, and she stays a walk-in.
+- **A last line that's cut short is obeyed.** If the input ends in the middle of `leave 12`, ticket 1 is ended.
+- **The last late minute isn't a whole one.** With `late_minutes` 10, a 10:00 appointment is printed as
+  `kind=walk_in arrived=10:10:00`. With 0, so is one who comes at 10:00:00.
+
+### Tried, with nothing found
+- What the first review's model left out: 7,500 random commands on real timers, with 1,085 absences. Each call,
+  recall and absence was in order, each board's count was right, and 1,890 boards agreed with the next
+  walk-in's answer. A wait after real service times, a `send` and a `leave` matched a sum by hand.
+- A worker frozen past a recall's deadline, with a `here` sent in time, 40 times. Nobody lost a ticket.
+- Input from a terminal, a socket and a non-blocking pipe, closed input and output, a full output, and `nohup`.
+- A signal during a backlog in a large hall. Behind 3,000 check-ins it listed everyone in 4 s. Behind 400
+  `status` lines its 5 s of grace ran out first.
+- A save that runs out of room in mid-day, which exits with 3 and keeps every printed ticket. A real day that
+  was saved at 44f5fe9, before `route` and marks, which resumes and takes both.
+- State folders with spaces, accents, quotes and bytes that aren't UTF-8. Hall files with a BOM, through a link
+  or a pipe, and with odd closing times. Accented names, and invisible characters in names.
+- A line of 160 MB (1.3 s), and 60,000 commands with no growth in memory or open files.
