@@ -474,3 +474,14 @@ test "a marked walk-in whose call is withdrawn doesn't end the run for those who
   expect day.send(14h, "pause 2; leave 5; open 2").last() == "call ticket=2 counter=2 service=pay"
   expect day.send(14h, "leave 2").last() == "call ticket=4 counter=2 service=pay"
 }
+
+test "a next stop or a new route at a free counter has no wait, though an appointment is due" {
+  var day = Day.new(sample_plan())
+  _ = day.send(14h + 5m, "open 1; open 2; walk-in ana rfc pay; here 1 1")
+  (line, answer) = each(
+    ("done 1 1", "next ticket=1 service=pay wait=0m"),
+    ("send 1 1 pay", "routed ticket=1 stops=pay wait=0m"),
+  )
+
+  expect day.send(14h + 5m, line) == [answer, "call ticket=1 counter=2 service=pay"]
+}

@@ -1060,6 +1060,27 @@ test "a mark lasts through a route, a restart and a withdrawn call" with scenari
   })
 }
 
+test "a walk-in at a free counter is told no wait, though an appointment is due" with scenarios {
+  with_tool(() => {
+    write_small_hall(
+      minutes: 20,
+      appointments: `"eva": {"at": "10:00", "stops": ["rfc"]}, `
+        + `"leo": {"at": "10:20", "stops": ["rfc"]}, "paz": {"at": "10:40", "stops": ["rfc"]}`,
+      limit: 3,
+    )
+    expect_run("hall.json --time 10:05", "open 1; status; walk-in ana rfc", 1, [
+      "10:05:00 board service=rfc waiting=0 wait=unknown walk_ins=unstaffed",
+      "10:05:00 counter counter=1 duty=open",
+      "10:05:00 counter counter=1 duty=open",
+      "10:05:00 board service=rfc waiting=0 wait=0m walk_ins=open",
+      "10:05:00 ticket ticket=1 visitor=ana kind=walk_in arrived=10:05:00 stops=rfc wait=0m",
+      "10:05:00 call ticket=1 counter=1 service=rfc",
+      "10:05:00 board service=rfc waiting=0 wait=80m walk_ins=open",
+      "10:05:00 inside ticket=1 visitor=ana kind=walk_in arrived=10:05:00 stops=rfc place=called counter=1",
+    ])
+  })
+}
+
 // A worker that began with the hall's clock at `start`, and how much of its output has been read.
 type Watched { process: HostProcess, start: Duration, started: MonotonicTime, bytes_read: Size = 0 }
 
