@@ -516,9 +516,23 @@ fn Auditor.check_listing(edit self, lines: [Text], now: Duration) {
 
 fn is_listed(line: Str) -> Bool { line.starts_with("counter ") or line.starts_with("inside ") }
 
+// Whatever any forecast says, an answer that calls someone can't also tell them to wait.
+fn Auditor.check_called_at_once(edit self, lines: [Text]) {
+  // An absence is no part of the answer, and nor is the call that it makes way for.
+  answer = lines[..lines.find_where(line => line.starts_with("absent ")) else lines.size]
+  for at, line in answer {
+    if not line.contains(" wait=") { continue }
+    if answer[at..].any(later => later.starts_with("call ticket={field(line, "ticket")} ")) {
+      expect field(line, "wait") == "0m"
+      @seen.increment("called_with_{line.cut(' ').0}")
+    }
+  }
+}
+
 // Checks the lines that followed a command, or with "" those that came unasked.
 pub fn Auditor.hear_all(edit self, command: Str, lines: [Text], now: Duration) {
   expect command == "" or not lines.is_empty()
+  @check_called_at_once(lines)
   listing_at = if command == "status" { lines.find_where(is_listed) } else { none }
   for at, line in lines {
     if at == listing_at { @check_listing(lines, now) }

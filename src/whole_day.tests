@@ -147,6 +147,36 @@ test "marks keep the rules in other halls, and lose no ticket" (
   expect ended == (seen.get("ticket") else 0)
 }
 
+// Sends a backlog, all at one instant. Its services take no time, so in the end a counter that's
+// busy is expected to be free at once.
+fn play_backlog(seed: u64) -> Map<Text, Int> {
+  var rng = random.new(seed)
+  plan = odd_plan(edit rng)
+  var hall = Hall { day: Day.new(plan), saved: Day.new(plan), auditor: Auditor.new(plan) }
+  now = 14h + 1m * rng.below(80)
+  for counter in 1..=3 { hall.send("open {counter}", now) }
+
+  for _ in 0..200 {
+    for line in next_commands(edit rng, hall.auditor, now, is_orderly: false) {
+      hall.send(line, now)
+    }
+
+    if rng.below(8) == 0 { hall.send(change_of_stops(edit rng, hall.auditor), now) }
+    if rng.below(20) == 0 { hall.send(marking(edit rng, hall.auditor), now) }
+    ticket = rng.choice(hall.auditor.people.keys()) else continue
+    person = copy hall.auditor.people[ticket]
+    if person.step is :served { hall.send("done {person.counter} {ticket}", now) }
+  }
+
+  hall.auditor.seen
+}
+
+test "whoever is called at once is told no wait, even when services take no time" {
+  var seen = Set<Text>()
+  for seed in 0..60 { seen.extend(play_backlog(u64(seed)).keys()) }
+  for answer in ["ticket", "next", "routed"] { expect seen.has("called_with_{answer}") }
+}
+
 test "waits and refusals are right after a late done" {
   var late = 0
   for seed in 0..100 {
