@@ -28,6 +28,7 @@
 15. Once I'm marked, I stay marked until my ticket ends.
 16. Of two visitors of the same kind who wait for a counter, it calls a marked one before an unmarked
     one, and otherwise the one who came first.
+17. If the answer that gives my wait also calls me, that wait is `0m`.
 
 ## Other rules
 **Calling**
@@ -101,6 +102,9 @@
 - A wait is rounded up to minutes, counts only open counters, and allows for appointments to come,
   until the doors close. A board's is for a walk-in who arrives now, and is refreshed at least once
   a minute.
+- In a wait, and in the day as it's expected to go, counters that are free now go first to those who
+  wait here, a newcomer included. Otherwise an appointment who hasn't come keeps their time, and one who
+  is a little late is expected at once.
 - A wait errs long by about one walk to the counter. A service's expected time includes the walk, and
   starts again at `here`.
 

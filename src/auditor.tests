@@ -105,6 +105,7 @@ fn Auditor.outlook(self, duties: [Str], now: Duration) -> Outlook {
       skills: @plan.counters[counter],
       free_at: at_it.first().map(person => @free_at(person, now)) else now,
       appointments_running: calls.reversed().find(false) else calls.size,
+      is_free: at_it.is_empty(),
     })
   }
 
@@ -113,6 +114,7 @@ fn Auditor.outlook(self, duties: [Str], now: Duration) -> Outlook {
     stops: if person.step is :waiting { person.stops } else { copy person.stops[1..] },
     ready: @free_at(person, now),
     is_marked: person.is_marked,
+    is_waiting: person.step is :waiting,
   })
 
   for name in @plan.appointments.keys()

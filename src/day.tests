@@ -294,7 +294,10 @@ test "two appointments for the same time and stops each have room held" {
   var plan = sample_plan()
   plan.appointments["ivan"] = plan.appointments["eva"]
   var day = Day.new(plan)
-  expect day.send(14h, "open 1; open 2; walk-in ana pay")[0].ends_with("wait=10m")
+  _ = day.send(14h, "open 1; open 2; walk-in ana pay")
+
+  // That's five minutes each for ana, eva and ivan.
+  expect day.send(14h, "walk-in beto pay")[0].ends_with("wait=15m")
 }
 
 test "a new route is answered with the stops that are left, and a wait for one who now waits" {

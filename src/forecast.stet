@@ -52,6 +52,7 @@ fn Forecast.rehearsal(self, working: [Duty]) -> Rehearsal {
     skills: if working.has(counter.duty) { @ids(counter.skills) } else { [] },
     free_at: @now,
     appointments_running: counter.appointments_running,
+    is_idle: true,
   })
 
   var parties = List<Party>()
@@ -60,10 +61,17 @@ fn Forecast.rehearsal(self, working: [Duty]) -> Rehearsal {
     var stops = @ids(visitor.stops)
     if visitor.counter() is some(id) {
       desks[id].free_at = ready
+      desks[id].is_idle = false
       _ = stops.remove(0)
     }
 
-    parties.push(Party { kind: visitor.kind, stops, ready, is_marked: visitor.is_marked })
+    parties.push(Party {
+      kind: visitor.kind,
+      stops,
+      ready,
+      is_marked: visitor.is_marked,
+      is_in_line: visitor.place is :waiting,
+    })
   }
 
   for appointment in @booked {
@@ -90,7 +98,13 @@ pub fn Forecast.waits(self) -> Map<Ticket, Duration> {
 
 // When a walk-in who came in now would be called to each of their stops.
 fn Forecast.newcomer_calls(self, take rehearsal: Rehearsal, stops: [Text]) -> List<Duration> {
-  rehearsal.parties.push(Party { kind: :walk_in, stops: @ids(stops), ready: @now })
+  rehearsal.parties.push(Party {
+    kind: :walk_in,
+    stops: @ids(stops),
+    ready: @now,
+    is_in_line: true,
+  })
+
   rehearsal.call_times(@now).last() else panic("the newcomer was just added")
 }
 

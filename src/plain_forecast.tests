@@ -1,8 +1,14 @@
 // A slow, plain way to play out the rest of the day, written from NOTES.md. The auditor holds the
 // program's forecast to it, so it mustn't use forecast.stet or rehearsal.stet.
-pub data Post { skills: List<Text>, free_at: Duration, appointments_running: Int }
+pub data Post { skills: List<Text>, free_at: Duration, appointments_running: Int, is_free: Bool }
 
-pub data Guest { is_appointment: Bool, stops: List<Text>, ready: Duration, is_marked: Bool = false }
+pub data Guest {
+  is_appointment: Bool,
+  stops: List<Text>,
+  ready: Duration,
+  is_marked: Bool = false,
+  is_waiting: Bool = false,
+}
 
 pub data Outlook {
   now: Duration,
@@ -10,22 +16,31 @@ pub data Outlook {
   max_appointments_running: Int,
   posts: List<Post>,    // In the order in which they call.
   guests: List<Guest>,  // In order of arrival.
+  is_as_expected: Bool = true,
 }
 
 // For each guest, when they're called to each stop that they reach.
 pub fn Outlook.calls(self) -> List<List<Duration>> {
   var posts = copy @posts, guests = copy @guests, now = @now
   var calls = @guests.map(_ => List<Duration>())
+
+  // As the day is expected to go, counters that are free now go first to those who wait here.
+  var only_those_here = @is_as_expected
   loop {
+    if not only_those_here {
+      for edit guest in guests { guest.is_waiting = guest.ready <= now }
+    }
+
     var has_called = false
     for edit post in posts {
-      if post.free_at > now { continue }
+      if post.free_at > now or (only_those_here and not post.is_free) { continue }
       is_at_limit = post.appointments_running >= @max_appointments_running
-      at = guests.find_min_by(guest => (not waits_for(guest, post, now), rank(guest, is_at_limit)))
+      at = guests.find_min_by(guest => (not waits_for(guest, post), rank(guest, is_at_limit)))
         else continue
-      if not waits_for(guests[at], post, now) { continue }
+      if not waits_for(guests[at], post) { continue }
 
       edit guest = guests[at]
+      guest.is_waiting = false
       post.appointments_running = if guest.is_appointment {
         post.appointments_running + 1
       } else {
@@ -38,7 +53,11 @@ pub fn Outlook.calls(self) -> List<List<Duration>> {
       has_called = true
     }
 
-    if has_called { continue }
+    if has_called or only_those_here {
+      only_those_here = false
+      continue
+    }
+
     times = posts.map(post => post.free_at) + guests.map(guest => guest.ready)
     now = times.filter(time => time > now).min() else return calls
   }
@@ -50,8 +69,8 @@ fn rank(guest: Guest, is_at_limit: Bool) -> (Bool, Bool, Bool) {
   (is_at_limit and guest.is_appointment, not guest.is_marked, not guest.is_appointment)
 }
 
-fn waits_for(guest: Guest, post: Post, now: Duration) -> Bool {
-  guest.ready <= now and guest.stops.first() is some(stop) and post.skills.has(stop)
+fn waits_for(guest: Guest, post: Post) -> Bool {
+  guest.is_waiting and guest.stops.first() is some(stop) and post.skills.has(stop)
 }
 
 // The same hall, with every stop that's owed to anyone in line already.
@@ -68,12 +87,12 @@ pub fn Outlook.with_all_in_line(self) -> Outlook {
     }
   }
 
-  Outlook { ..self, guests }
+  Outlook { ..self, guests, is_as_expected: false }
 }
 
 // When a walk-in who came in now would be called to each of these stops.
 pub fn Outlook.newcomer_calls(self, stops: [Text]) -> List<Duration> {
-  newcomer = Guest { is_appointment: false, stops: copy stops, ready: @now }
+  newcomer = Guest { is_appointment: false, stops: copy stops, ready: @now, is_waiting: true }
   Outlook { ..self, guests: @guests + [newcomer] }.calls()[@guests.size]
 }
 

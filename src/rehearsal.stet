@@ -6,10 +6,21 @@ import ./floor { Kind }
 // A service's position in `Rehearsal.durations`.
 pub type ServiceId = Size
 
-pub data Desk { skills: List<ServiceId>, free_at: Duration, appointments_running: Int }
+pub data Desk {
+  skills: List<ServiceId>,
+  free_at: Duration,
+  appointments_running: Int,
+  is_idle: Bool = false,  // Nobody is at it as the rehearsal starts.
+}
 
 // Someone who will join the line for their first stop at `ready`.
-pub data Party { kind: Kind, stops: List<ServiceId>, ready: Duration, is_marked: Bool = false }
+pub data Party {
+  kind: Kind,
+  stops: List<ServiceId>,
+  ready: Duration,
+  is_marked: Bool = false,
+  is_in_line: Bool = false,  // They're here and waiting as the rehearsal starts, and not just due.
+}
 
 pub data Rehearsal {
   durations: List<Duration>,
@@ -26,10 +37,12 @@ pub fn Rehearsal.with_all_in_line(self, now: Duration) -> Rehearsal {
       stops: [stop],
       ready: now,
       is_marked: party.is_marked,
+      is_in_line: true,
     })
   })
 
-  Rehearsal { ..self, parties }
+  desks = @desks.map(desk => Desk { ..desk, is_idle: desk.free_at <= now })
+  Rehearsal { ..self, desks, parties }
 }
 
 // The parties of one group that wait for each service, by their positions in `Rehearsal.parties`.
@@ -100,23 +113,24 @@ pub fn Rehearsal.call_times(self, start: Duration) -> List<List<Duration>> {
   var on_the_way = Heap<(Duration, Int)>()
   for id, party in @parties {
     service = party.stops.first() else continue
-    if party.ready > start {
-      on_the_way.push((party.ready, id), (a, b) => a < b)
-    } else {
+    if party.is_in_line {
       room.lines_of(party).join(service, id)
+    } else {
+      on_the_way.push((party.ready, id), (a, b) => a < b)
     }
   }
 
-  var now = start
+  // The first round is the floor's own: idle desks call those in line, before anyone else joins.
+  var now = start, is_first_round = true
   loop {
-    while on_the_way.peek() is some((ready, id)) and ready <= now {
+    while not is_first_round and on_the_way.peek() is some((ready, id)) and ready <= now {
       room.lines_of(@parties[id]).join(@parties[id].stops[calls[id].size], id)
       on_the_way.pop((a, b) => a < b)
     }
 
     var is_any_free_again = false
     for edit desk in desks {
-      if desk.free_at > now { continue }
+      if desk.free_at > now or (is_first_round and not desk.is_idle) { continue }
       is_under_limit = desk.appointments_running < @max_appointments_running
       id = room.take_next(desk.skills, is_under_limit) else continue
       party = @parties[id]
@@ -132,7 +146,7 @@ pub fn Rehearsal.call_times(self, start: Duration) -> List<List<Duration>> {
       if calls[id].size < party.stops.size { on_the_way.push((desk.free_at, id), (a, b) => a < b) }
     }
 
-    if is_any_free_again { continue }
+    if replace(edit is_first_round, false) or is_any_free_again { continue }
     var next = on_the_way.peek()?.0
     for desk in desks {
       if desk.free_at > now { next = min(desk.free_at, next else desk.free_at) }
