@@ -1081,6 +1081,111 @@ test "a walk-in at a free counter is told no wait, though an appointment is due"
   })
 }
 
+// The example hall, whose second counter is the only one for efirma.
+fn write_example_hall(appointments: Str) {
+  scenarios.write_file(
+    "hall.json",
+    """
+      \{
+        "closes": "16:00",
+        "max_appointments_running": 2,
+        "services": \{"rfc": \{"minutes": 10}, "efirma": \{"minutes": 20}},
+        "counters": \{"1": ["rfc"], "2": ["rfc", "efirma"]},
+        "appointments": \{{appointments}}
+      }
+      """,
+  )
+}
+
+test "a walk-in who would push an appointment past closing is refused" with scenarios {
+  with_tool(() => {
+    write_example_hall(
+      `"eva": {"at": "15:20", "stops": ["efirma"]}, "leo": {"at": "15:40", "stops": ["efirma"]}`
+    )
+    expect_run(
+      "hall.json --time 15:19",
+      "open 1; open 2; walk-in ana rfc; walk-in beto rfc; appointment eva; appointment leo",
+      1,
+      [
+        "15:19:00 board service=rfc waiting=0 wait=unknown walk_ins=unstaffed",
+        "15:19:00 board service=efirma waiting=0 wait=unknown walk_ins=unstaffed",
+        "15:19:00 counter counter=1 duty=open",
+        "15:19:00 counter counter=2 duty=open",
+        "15:19:00 ticket ticket=1 visitor=ana kind=walk_in arrived=15:19:00 stops=rfc wait=0m",
+        "15:19:00 call ticket=1 counter=1 service=rfc",
+        "15:19:00 refused visitor=beto reason=full service=rfc",
+        "15:19:00 ticket ticket=2 visitor=eva kind=appointment arrived=15:19:00 stops=efirma wait=0m",
+        "15:19:00 call ticket=2 counter=2 service=efirma",
+        "15:19:00 ticket ticket=3 visitor=leo kind=appointment arrived=15:19:00 stops=efirma wait=20m",
+        "15:19:00 board service=rfc waiting=0 wait=10m walk_ins=open",
+        "15:19:00 board service=efirma waiting=1 wait=40m walk_ins=full",
+        "15:19:00 inside ticket=1 visitor=ana kind=walk_in arrived=15:19:00 stops=rfc place=called counter=1",
+        "15:19:00 inside ticket=2 visitor=eva kind=appointment arrived=15:19:00 stops=efirma place=called counter=2",
+        "15:19:00 inside ticket=3 visitor=leo kind=appointment arrived=15:19:00 stops=efirma place=waiting wait=20m",
+      ],
+    )
+  })
+}
+
+test "an appointment who ends late anyway, and no later, keeps no walk-in out" with scenarios {
+  with_tool(() => {
+    write_example_hall(`"leo": {"at": "15:50", "stops": ["efirma"]}`)
+    expect_run("hall.json --time 15:19", "open 1; open 2; walk-in ana rfc; walk-in beto rfc", 1, [
+      "15:19:00 board service=rfc waiting=0 wait=unknown walk_ins=unstaffed",
+      "15:19:00 board service=efirma waiting=0 wait=unknown walk_ins=unstaffed",
+      "15:19:00 counter counter=1 duty=open",
+      "15:19:00 counter counter=2 duty=open",
+      "15:19:00 ticket ticket=1 visitor=ana kind=walk_in arrived=15:19:00 stops=rfc wait=0m",
+      "15:19:00 call ticket=1 counter=1 service=rfc",
+      "15:19:00 ticket ticket=2 visitor=beto kind=walk_in arrived=15:19:00 stops=rfc wait=0m",
+      "15:19:00 call ticket=2 counter=2 service=rfc",
+      "15:19:00 board service=rfc waiting=0 wait=10m walk_ins=open",
+      "15:19:00 board service=efirma waiting=0 wait=10m walk_ins=full",
+      "15:19:00 inside ticket=1 visitor=ana kind=walk_in arrived=15:19:00 stops=rfc place=called counter=1",
+      "15:19:00 inside ticket=2 visitor=beto kind=walk_in arrived=15:19:00 stops=rfc place=called counter=2",
+    ])
+  })
+}
+
+test "a walk-in who would push an earlier one past closing is refused at that stop" with scenarios {
+  with_tool(() => {
+    scenarios.write_file(
+      "hall.json",
+      """
+        \{
+          "closes": "16:00",
+          "max_appointments_running": 2,
+          "services": \{"rfc": \{"minutes": 10}, "efirma": \{"minutes": 20}, "pay": \{"minutes": 9}},
+          "counters": \{"1": ["rfc"], "2": ["efirma"], "3": ["pay"]}
+        }
+        """,
+    )
+    expect_run(
+      "hall.json --time 15:19",
+      "open 1; open 2; open 3; walk-in a rfc efirma pay; walk-in b pay efirma; walk-in c pay",
+      1,
+      [
+        "15:19:00 board service=rfc waiting=0 wait=unknown walk_ins=unstaffed",
+        "15:19:00 board service=efirma waiting=0 wait=unknown walk_ins=unstaffed",
+        "15:19:00 board service=pay waiting=0 wait=unknown walk_ins=unstaffed",
+        "15:19:00 counter counter=1 duty=open",
+        "15:19:00 counter counter=2 duty=open",
+        "15:19:00 counter counter=3 duty=open",
+        "15:19:00 ticket ticket=1 visitor=a kind=walk_in arrived=15:19:00 stops=rfc,efirma,pay wait=0m",
+        "15:19:00 call ticket=1 counter=1 service=rfc",
+        "15:19:00 refused visitor=b reason=full service=efirma",
+        "15:19:00 ticket ticket=2 visitor=c kind=walk_in arrived=15:19:00 stops=pay wait=0m",
+        "15:19:00 call ticket=2 counter=3 service=pay",
+        "15:19:00 board service=rfc waiting=0 wait=10m walk_ins=open",
+        "15:19:00 board service=efirma waiting=0 wait=0m walk_ins=full",
+        "15:19:00 board service=pay waiting=0 wait=9m walk_ins=open",
+        "15:19:00 inside ticket=1 visitor=a kind=walk_in arrived=15:19:00 stops=rfc,efirma,pay place=called counter=1",
+        "15:19:00 inside ticket=2 visitor=c kind=walk_in arrived=15:19:00 stops=pay place=called counter=3",
+      ],
+    )
+  })
+}
+
 // A worker that began with the hall's clock at `start`, and how much of its output has been read.
 type Watched { process: HostProcess, start: Duration, started: MonotonicTime, bytes_read: Size = 0 }
 
