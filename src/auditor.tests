@@ -140,7 +140,9 @@ fn Auditor.outlook(self, duties: [Str], now: Duration) -> Outlook {
 // Why a walk-in for these stops has to be refused before closing, if they do.
 fn Auditor.hindrance(self, stops: [Text], now: Duration) -> Text? {
   outlook = @outlook(["open", "paused"], now)
-  outlook.with_all_in_line().hindrance(stops, @closes()) else outlook.hindrance(stops, @closes())
+  outlook.with_all_in_line().hindrance(stops, @closes())
+    else outlook.hindrance(stops, @closes())
+    else outlook.harm_to_others(stops, @closes())
 }
 
 fn wait_text(calls: [Duration], now: Duration) -> Text {

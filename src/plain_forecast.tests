@@ -90,10 +90,14 @@ pub fn Outlook.with_all_in_line(self) -> Outlook {
   Outlook { ..self, guests, is_as_expected: false }
 }
 
+fn Outlook.with_newcomer(self, stops: [Text]) -> Outlook {
+  newcomer = Guest { is_appointment: false, stops: copy stops, ready: @now, is_waiting: true }
+  Outlook { ..self, guests: @guests + [newcomer] }
+}
+
 // When a walk-in who came in now would be called to each of these stops.
 pub fn Outlook.newcomer_calls(self, stops: [Text]) -> List<Duration> {
-  newcomer = Guest { is_appointment: false, stops: copy stops, ready: @now, is_waiting: true }
-  Outlook { ..self, guests: @guests + [newcomer] }.calls()[@guests.size]
+  @with_newcomer(stops).calls()[@guests.size]
 }
 
 // Why that walk-in wouldn't be done by `closes`, in the words of a refusal.
@@ -109,4 +113,38 @@ pub fn Outlook.hindrance_at(self, calls: [Duration], stops: [Text], closes: Dura
   }
 
   none
+}
+
+// When each guest is done, if they get through all their stops.
+fn Outlook.finishes(self) -> List<Duration?> {
+  calls = @calls()
+  List.filled_by(@guests.size, at => {
+    stops = @guests[at].stops
+    if calls[at].size < stops.size { return none }
+    if stops.is_empty() { return @guests[at].ready }
+    calls[at][stops.size - 1] + @expected[stops[stops.size - 1]]
+  })
+}
+
+// Whether that walk-in would make anyone else finish both after `closes` and later than without
+// them.
+fn Outlook.pushes_anyone_late(self, stops: [Text], closes: Duration) -> Bool {
+  with_them = @with_newcomer(stops).finishes()
+  for at, without_them in @finishes() {
+    if without_them is some(was) and with_them[at] is some(end) and end > closes and end > was {
+      return true
+    }
+  }
+
+  false
+}
+
+// If so, the refusal names the first stop at which their visit so far does that.
+pub fn Outlook.harm_to_others(self, stops: [Text], closes: Duration) -> Text? {
+  if not @pushes_anyone_late(stops, closes) { return none }
+  for at, stop in stops {
+    if @pushes_anyone_late(stops[..at + 1], closes) { return "full service={stop}" }
+  }
+
+  panic("the whole visit does")
 }

@@ -1,11 +1,12 @@
 // Plays busy afternoons with many visitors and clerks acting at once, and has them audited.
 import bytes
 import random
+import time { TimeOfDay }
 import ./auditor { Auditor }
 import ./crowd { booked_plan, change_of_stops, marking, next_commands, odd_plan }
 import ./day { Day }
 import ./notices { Notice }
-import ./plan { since_midnight }
+import ./plan { Appointment, Plan, since_midnight }
 
 fn lines_of(notices: [Notice]) -> List<Text> { notices.map(notice => notice.line()) }
 
@@ -205,4 +206,58 @@ test "a crowded day that goes as expected fills up, and still ends close to clos
   }
 
   expect overtime / 100 <= 7m
+}
+
+data Arrival { at: Duration, line: Text }
+
+// When each visitor really finishes, if all come when called and each service takes its usual time.
+// It's for visits of one stop.
+fn real_finishes(plan: Plan, arrivals: [Arrival]) -> Map<Text, Duration> {
+  var day = Day.new(plan), finishes = Map<Text, Duration>()
+  var due = plan.counters.map((counter, _) => Arrival { at: 0s, line: "open {counter}" }) + arrivals
+  while due.find_min_by(one => one.at) is some(first) {
+    next = due.remove(first)
+    for notice in day.handle(next.line, next.at) {
+      :call(ticket, counter, service) = notice else continue
+      end = next.at + 1m * plan.services[service].minutes
+      finishes[day.floor.visitors[ticket].name] = end
+      due.push(Arrival { at: next.at, line: "here {counter} {ticket}" })
+      due.push(Arrival { at: end, line: "done {counter} {ticket}" })
+    }
+  }
+
+  finishes
+}
+
+// This uses no forecast. Everyone comes at a millisecond of their own, since the order of two lines
+// in one instant can't be foreseen.
+test "on a punctual day, no walk-in makes anyone finish after closing, or later still" (seed: u64) {
+  var rng = random.new(seed)
+  var plan = Plan { ..odd_plan(edit rng), appointments: Map() }
+  var booked = List<Arrival>(), walk_ins = List<Arrival>()
+  for n in 0..40 {
+    at = plan.closing_time() - 1m * (1 + rng.below(60)) + 1ms * n
+    service = if rng.below(2) == 0 { "rfc" } else { "pay" }
+    if rng.below(3) == 0 {
+      plan.appointments["a{n}"] = Appointment {
+        at: TimeOfDay.from_ms_since_midnight(at.ms()),
+        stops: [service],
+      }
+
+      booked.push(Arrival { at, line: "appointment a{n}" })
+    } else {
+      walk_ins.push(Arrival { at, line: "walk-in w{n} {service}" })
+    }
+  }
+
+  walk_ins.sort_by(one => one.at)
+  var without = real_finishes(plan, booked)
+  for count in 1..=walk_ins.size {
+    finishes = real_finishes(plan, booked + walk_ins[..count])
+    for name, end in finishes {
+      expect end <= plan.closing_time() or (without.get(name) is some(was) and end <= was)
+    }
+
+    without = finishes
+  }
 }
