@@ -29,6 +29,8 @@
 16. Of two visitors of the same kind who wait for a counter, it calls a marked one before an unmarked
     one, and otherwise the one who came first.
 17. If the answer that gives my wait also calls me, that wait is `0m`.
+18. No walk-in gets a ticket that's expected to make me finish after closing, or later still if I
+    already would.
 
 ## Other rules
 **Calling**
@@ -58,8 +60,15 @@
   which every stop that's owed to those inside, and to appointments that aren't yet late, goes ahead
   of them. Open and paused counters count, and closed ones don't. So pause a counter whose clerk is
   due later, to have it counted.
-- For rule 6, a clerk on a break counts as back at once. So during a break, a ticket's printed wait,
-  which counts only open counters, may run past closing.
+- After those two comes rule 18, which compares the day as it's expected to go with and without the
+  newcomer, at the same counters. It covers everyone inside and every appointment that's still expected.
+  The whole visit decides it, and the `full` names the first stop at which the visit so far breaks it.
+- Someone with a stop that no open or paused counter handles finishes in neither of those days, and so
+  keeps nobody out.
+- Boards follow all three tests, and so does someone who is too late for their appointment. An
+  appointment on time, `route`, `send` and `priority` don't look at when others would finish.
+- For rules 6 and 18, a clerk on a break counts as back at once. So during a break, a ticket's printed
+  wait, which counts only open counters, may run past closing.
 - A full day turns no appointment away. Their time is held back from walk-ins, so one who comes on
   time gets a ticket until the doors close.
 - A full service issues tickets again if room appears before closing, as when another counter opens

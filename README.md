@@ -66,6 +66,11 @@ A line that doesn't fit gets `rejected`, and changes nothing. Unasked, the worke
 refusal's reason is `full`, `unstaffed`, `closed`, `already_inside`, `no_appointment`,
 `appointment_used` or `too_early`.
 
+A walk-in is refused as `full` if their visit isn't expected to end by closing, or if it's expected to
+make anyone else finish after closing, or later still. That's a forecast, so a fully booked counter that
+also serves walk-ins can still run late. When it's free it calls any walk-in who waits for it, and it has
+no spare time to catch up in.
+
 A visitor whose stops change keeps their ticket and their place in line. `routed` gives every stop
 that's left, and a wait if they now wait. A list that adds no stop is always taken. One that adds a
 stop needs room before closing, or it gets `not_routed`, with `full`, `unstaffed` or `closed`, and

@@ -245,7 +245,11 @@ test "a walk-in isn't let in if an appointment will hold their last stop up past
   // Ana would reach counter 1 at 15:48, and eva has it until 15:55.
   expect day.send(15h + 38m, "open 1; open 2; walk-in ana pay pay rfc")
     == ["refused visitor=ana reason=full service=rfc"]
-  expect day.send(15h + 38m, "walk-in ana pay rfc")[0].starts_with("ticket")
+
+  // With one stop fewer she'd be there first, and eva would end at 16:03.
+  expect day.send(15h + 38m, "walk-in ana pay rfc")
+    == ["refused visitor=ana reason=full service=rfc"]
+  expect day.send(15h + 38m, "walk-in ana rfc")[0].starts_with("ticket")
 }
 
 test "a break between two visitors doesn't cost a walk-in her turn" {
@@ -487,4 +491,56 @@ test "a next stop or a new route at a free counter has no wait, though an appoin
   )
 
   expect day.send(14h + 5m, line) == [answer, "call ticket=1 counter=2 service=pay"]
+}
+
+// The sample hall, where eva's appointment is for rfc and pay, and ends just at closing time.
+fn last_appointment_day() -> Day {
+  var plan = sample_plan()
+  at = TimeOfDay.from_ms_since_midnight((15h + 45m).ms())
+  plan.appointments["eva"] = Appointment { at, stops: ["rfc", "pay"] }
+  Day.new(plan)
+}
+
+test "a walk-in may make someone finish at closing time, but not after, even at a paused counter" {
+  var day = last_appointment_day()
+  _ = day.send(15h, "{each("open", "pause")} 1; open 2")
+  expect day.send(15h + 35m + 1ms, "walk-in ana rfc")
+    == ["refused visitor=ana reason=full service=rfc"]
+  expect day.send(15h + 35m, "walk-in ana rfc")[0].starts_with("ticket")
+}
+
+test "an appointment only needs room for others if it's too late, and so a walk-in" {
+  var plan = last_appointment_day().plan
+  at = TimeOfDay.from_ms_since_midnight((15h + 26m).ms())
+  plan.appointments["ivan"] = Appointment { at, stops: ["rfc"] }
+  var day = Day.new(plan)
+  expect day.send(15h + 36m + 1ms, "open 1; open 2; appointment ivan")
+    == ["refused visitor=ivan reason=full service=rfc"]
+  expect day.send(15h + 36m, "appointment ivan")[0].starts_with("ticket")
+}
+
+test "a stop that's added needs no room for others" {
+  var day = last_appointment_day()
+  _ = day.send(15h + 36m, "open 1; open 2; walk-in ana pay")
+  expect day.send(15h + 36m, "route 1 rfc")[0] == "routed ticket=1 stops=rfc wait=0m"
+}
+
+test "someone whom no clerk will finish keeps no walk-in out" {
+  var day = last_appointment_day()
+  expect day.send(15h + 36m, "open 1; walk-in ana rfc")[0].starts_with("ticket")
+}
+
+test "a visit is judged whole, though its first stop alone would make someone late" {
+  var plan = sample_plan()
+  eva = TimeOfDay.from_ms_since_midnight((15h + 24m).ms())
+  ivan = TimeOfDay.from_ms_since_midnight((15h + 41m).ms())
+  plan.appointments["eva"] = Appointment { at: eva, stops: ["pay", "rfc", "pay"] }
+  plan.appointments["ivan"] = Appointment { at: ivan, stops: ["pay", "rfc"] }
+  var day = Day.new(plan)
+
+  // Eva would be back at counter 2 just as ivan comes, and he'd end at 16:01. If ana has a second
+  // stop, eva is later still, so he goes first.
+  expect day.send(15h + 21m, "open 1; open 2; walk-in ana pay")
+    == ["refused visitor=ana reason=full service=pay"]
+  expect day.send(15h + 21m, "walk-in ana pay rfc")[0].starts_with("ticket")
 }

@@ -96,16 +96,16 @@ pub fn Forecast.waits(self) -> Map<Ticket, Duration> {
   waits
 }
 
+// The same rehearsal, with a walk-in who comes in now as its last party.
+fn Forecast.with_newcomer(self, take rehearsal: Rehearsal, stops: [Text]) -> Rehearsal {
+  newcomer = Party { kind: :walk_in, stops: @ids(stops), ready: @now, is_in_line: true }
+  rehearsal.parties.push(newcomer)
+  rehearsal
+}
+
 // When a walk-in who came in now would be called to each of their stops.
 fn Forecast.newcomer_calls(self, take rehearsal: Rehearsal, stops: [Text]) -> List<Duration> {
-  rehearsal.parties.push(Party {
-    kind: :walk_in,
-    stops: @ids(stops),
-    ready: @now,
-    is_in_line: true,
-  })
-
-  rehearsal.call_times(@now).last() else panic("the newcomer was just added")
+  @with_newcomer(rehearsal, stops).call_times(@now).last() else panic("the newcomer was just added")
 }
 
 // How long a walk-in who came in now would wait, if any open counter handles the service.
@@ -122,19 +122,75 @@ spec fn Forecast.ends_by_closing(self, stops: [Text], calls: [Duration]) -> Bool
     and every at, service in stops { calls[at] + @pace.expected(service) <= @plan.closing_time() }
 }
 
+// With this walk-in, whoever else finishes after closing would have finished no sooner without
+// them.
+spec fn Forecast.spares_others(self, day: Rehearsal, stops: [Text]) -> Bool {
+  is_nobody_pushed_late(
+    day.finish_times(day.call_times(@now)),
+    day.finish_times(@with_newcomer(day, stops).call_times(@now)),
+    @plan.closing_time(),
+  )
+}
+
+spec fn is_nobody_pushed_late(before: [Duration?], after: [Duration?], closes: Duration) -> Bool {
+  every id, finish in after {
+    if finish is some(end) and end > closes { before.get(id) is some(some(was)) and end <= was }
+  }
+}
+
 // Finds a new walk-in's stop that there's no room for. Clerks on a break count as working.
 pub fn Forecast.obstacle(self, stops: [Text]) -> Obstacle? {
   spec day = @rehearsal([:open, :paused])
   claim (result is none)
     == (@ends_by_closing(stops, @newcomer_calls(day, stops))
-      and @ends_by_closing(stops, @newcomer_calls(day.with_all_in_line(@now), stops)))
+      and @ends_by_closing(stops, @newcomer_calls(day.with_all_in_line(@now), stops))
+      and @spares_others(day, stops))
 
   // The visit has to fit both ways. With everyone's stops in line already, the newcomer can't be
   // let in for a gap between them, which a slip of a minute would close. But that does some work
   // sooner than it can be done, and so misses an appointment that will hold up the newcomer's later
   // stop.
   as_expected = @rehearsal([:open, :paused])
-  @obstacle_in(as_expected.with_all_in_line(@now), stops) else @obstacle_in(as_expected, stops)
+  if @obstacle_in(as_expected.with_all_in_line(@now), stops) is some(obstacle) { return obstacle }
+  calls = @with_newcomer(as_expected, stops).call_times(@now)
+  @obstacle_at(stops, calls[calls.size - 1]) else @obstacle_for_others(as_expected, stops, calls)
+}
+
+// If a walk-in's visit, which leads to these calls, would push anyone else past closing or further
+// past it, finds the first stop at which the visit so far does.
+fn Forecast.obstacle_for_others(
+  self,
+  day: Rehearsal,
+  stops: [Text],
+  calls: [List<Duration>],
+) -> Obstacle? {
+  closes = @plan.closing_time()
+  finishes = day.finish_times(calls)
+  if not finishes.any(finish => finish is some(end) and end > closes) { return none }
+
+  // A part of the visit may do harm that the whole doesn't, so the whole is judged first.
+  without = day.finish_times(day.call_times(@now))
+  if not pushes_anyone_late(without, finishes, closes) { return none }
+  var so_far = @with_newcomer(day, [])
+  for at, service in @ids(stops[..stops.size - 1]) {
+    so_far.parties[day.parties.size].stops.push(service)
+    if pushes_anyone_late(without, day.finish_times(so_far.call_times(@now)), closes) {
+      return :full(stops[at])
+    }
+  }
+
+  :full(stops[stops.size - 1])
+}
+
+fn pushes_anyone_late(before: [Duration?], after: [Duration?], closes: Duration) -> Bool {
+  claim result == not is_nobody_pushed_late(before, after, closes)
+
+  for id, finish in after {
+    end = finish else continue
+    if end > closes and not (before[id] is some(was) and end <= was) { return true }
+  }
+
+  false
 }
 
 fn Forecast.obstacle_in(self, take rehearsal: Rehearsal, stops: [Text]) -> Obstacle? {

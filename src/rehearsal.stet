@@ -155,3 +155,13 @@ pub fn Rehearsal.call_times(self, start: Duration) -> List<List<Duration>> {
     now = next else return calls
   }
 }
+
+// When each party is done, if they're called at these times. One who is left at a stop that no desk
+// handles never is.
+pub fn Rehearsal.finish_times(self, calls: [List<Duration>]) -> List<Duration?> {
+  List.filled_by(@parties.size, id => {
+    party = @parties[id]
+    last_stop = party.stops.last() else return party.ready
+    calls[id].get(party.stops.size - 1).map(call => call + @durations[last_stop])
+  })
+}
