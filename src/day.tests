@@ -544,3 +544,12 @@ test "a visit is judged whole, though its first stop alone would make someone la
     == ["refused visitor=ana reason=full service=pay"]
   expect day.send(15h + 21m, "walk-in ana pay rfc")[0].starts_with("ticket")
 }
+
+test "of two calls in the instant of a restart, only the one after it is timed" {
+  var day = Day.new(sample_plan())
+  _ = day.send(9h, "open 1; open 2; walk-in ana rfc; here 1 1")
+  _ = day.resume(9h)
+  _ = day.send(9h, "walk-in beto pay; here 2 2")
+  _ = day.send(9h + 15m, "done 1 1; done 2 2")
+  expect day.pace.expected("rfc") == 10m and day.pace.expected("pay") == 6m
+}

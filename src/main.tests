@@ -1186,6 +1186,19 @@ test "a walk-in who would push an earlier one past closing is refused at that st
   })
 }
 
+test "a service that spans a restart isn't counted, even if the clock hasn't moved" with scenarios {
+  with_tool(() => {
+    write_small_hall()
+    _ = run_command(
+      "hall.json --state state --time 09:00:30",
+      input: "open 1\nwalk-in a rfc\nhere 1 1\n",
+    )
+    resumed =
+      run_command(with_state, input: "done 1 1\nwalk-in b rfc\nwalk-in c rfc\nwalk-in d rfc\n")
+    expect resumed.stdout.contains("visitor=d kind=walk_in arrived=09:00:30 stops=rfc wait=20m")
+  })
+}
+
 // A worker that began with the hall's clock at `start`, and how much of its output has been read.
 type Watched { process: HostProcess, start: Duration, started: MonotonicTime, bytes_read: Size = 0 }
 
