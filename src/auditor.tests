@@ -400,6 +400,7 @@ fn Auditor.finish_stop(edit self, command: Str, ticket: Int, now: Duration) {
   expect person.step is :served and command == "done {person.counter} {ticket}"
   service = person.stops.remove(0)
   person.step = :waiting
+  @seen.increment(if person.first_called is none { "untimed_done" } else { "timed_done" })
   if person.first_called is some(called) {
     longest = max(1m * @plan.services[service].minutes, @expected(service)) * 3
     if now - called > longest { @seen.increment("late_done") }
@@ -558,7 +559,7 @@ pub fn Auditor.hear_restart(edit self, lines: [Text], now: Duration) {
   @check_listing(lines, now)
   var open_calls = List<Text>()
   for ticket, edit person in @people {
-    if person.first_called != now { person.first_called = none }
+    person.first_called = none
     if person.step is :waiting | :served { continue }
     kind = if person.step is :called { "call" } else { "recall" }
     open_calls.push("{kind} ticket={ticket} counter={person.counter} service={person.stops[0]}")

@@ -150,7 +150,7 @@ test "marks keep the rules in other halls, and lose no ticket" (
 
 // Sends a backlog, all at one instant. Its services take no time, so in the end a counter that's
 // busy is expected to be free at once.
-fn play_backlog(seed: u64) -> Map<Text, Int> {
+fn play_backlog(seed: u64, restarts: Bool = false) -> Map<Text, Int> {
   var rng = random.new(seed)
   plan = odd_plan(edit rng)
   var hall = Hall { day: Day.new(plan), saved: Day.new(plan), auditor: Auditor.new(plan) }
@@ -158,6 +158,7 @@ fn play_backlog(seed: u64) -> Map<Text, Int> {
   for counter in 1..=3 { hall.send("open {counter}", now) }
 
   for _ in 0..200 {
+    if restarts and rng.below(10) == 0 { hall.restart(now) }
     for line in next_commands(edit rng, hall.auditor, now, is_orderly: false) {
       hall.send(line, now)
     }
@@ -176,6 +177,12 @@ test "whoever is called at once is told no wait, even when services take no time
   var seen = Set<Text>()
   for seed in 0..60 { seen.extend(play_backlog(u64(seed)).keys()) }
   for answer in ["ticket", "next", "routed"] { expect seen.has("called_with_{answer}") }
+}
+
+test "just the services that span no restart are counted, though the clock stands still" {
+  var seen = Set<Text>()
+  for seed in 0..40 { seen.extend(play_backlog(u64(seed), restarts: true).keys()) }
+  expect seen.has("timed_done") and seen.has("untimed_done")
 }
 
 test "waits and refusals are right after a late done" {
