@@ -13,7 +13,6 @@ pub type Day {
   pub readonly plan: Plan,
   pub readonly floor: Floor,
   pace: Pace,
-  resumed_at: Duration = 0s,
   are_doors_closed: Bool = false,  // Whether that has been announced.
   used_appointments: Set<Text> = Set(),
 }
@@ -40,6 +39,9 @@ pub type Day {
   }
 
   claim every pub method except [handle, advance] { rules.moves_nobody((old self).floor, @floor) }
+  claim every pub method except [handle, advance, resume] {
+    @floor.counters == (old self).floor.counters
+  }
 
   // However late a `done` is, it can't make a service seem much slower.
   claim every method { rules.limits_each_rise(@plan, (old self).pace, @pace) }
@@ -47,7 +49,7 @@ pub type Day {
   // Only the time closes the doors.
   claim every method except [advance] { @are_doors_closed == (old self).are_doors_closed }
 
-pub Day is Bytes
+pub Day is Bytes { removed = ["resumed_at"] }
 
 pub fn Day.new(plan: Plan) -> Day {
   claim identical(result.plan, plan) and result.floor.visitors.is_empty()
@@ -71,7 +73,12 @@ pub fn Day.new(plan: Plan) -> Day {
 // Picks up a saved day. Its last notices may never have been printed, so this says how things stand
 // and repeats the calls that are open.
 pub fn Day.resume(edit self, now: Duration) -> List<Notice> {
-  claim identical(@floor, old @floor)
+  // All that changes is that no call from before it can be timed.
+  claim identical(@floor.visitors, (old @floor).visitors)
+  claim every id, was in (old @floor).counters {
+    @floor.counters.get(id) == Counter { ..was, last_call: none }
+  }
+
   claim every ticket, visitor in @floor.visitors {
     match visitor.place {
       :called(id, _) => result.has(:call(ticket, @floor.counters[id].name, visitor.stops[0]))
@@ -80,7 +87,7 @@ pub fn Day.resume(edit self, now: Duration) -> List<Notice> {
     }
   }
 
-  @resumed_at = now
+  @floor.forget_call_times()
   open_calls = @floor.visitors.filter_map((ticket, visitor) => match visitor.place {
     :called(id, _) => Notice.call(ticket, @floor.counters[id].name, visitor.next_stop())
     :recalled(id, _) => Notice.recall(ticket, @floor.counters[id].name, visitor.next_stop())
@@ -438,12 +445,14 @@ fn Day.set_duty(edit self, id: CounterId, duty: Duty) -> List<Notice> {
 }
 
 fn Day.finish_stop(edit self, id: CounterId, ticket: Ticket, now: Duration) -> Notice {
-  finished = @floor.end_service(id, ticket, now)
+  claim if (old @floor).counters.get(id) is some(counter) and counter.last_call is none {
+    identical(@pace, old @pace)
+  }
 
-  // A service that spans a restart would count the time that the worker was down.
-  if now - finished.took >= @resumed_at {
+  finished = @floor.end_service(id, ticket, now)
+  if finished.took is some(took) {
     usual = 1m * @plan.services[finished.service].minutes
-    @pace.record(finished.service, finished.took, usual)
+    @pace.record(finished.service, took, usual)
   }
 
   visitor = @floor.visitors.get(ticket) else return :finished(ticket)

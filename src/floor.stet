@@ -60,7 +60,7 @@ pub data Counter {
   duty: Duty = :closed,
   appointments_running: Int = 0,  // How many it has called since its last walk-in.
   run_before_call: Int = 0,       // What that was before its last call.
-  last_call: Duration = 0s,
+  last_call: Duration? = 0s,      // When that was, unless the worker has been restarted since.
 }
 
 pub type Floor {
@@ -422,7 +422,8 @@ pub fn Floor.begin_service(edit self, id: CounterId, ticket: Ticket, now: Durati
 }
 
 // The time runs from the call, since the counter can do nothing else while the visitor walks up.
-pub data Finished { service: Text, took: Duration }
+// One that spans a restart has no time.
+pub data Finished { service: Text, took: Duration? }
 
 // Ends a stop. The visitor then waits for their next one, or leaves if it was their last.
 pub fn Floor.end_service(edit self, id: CounterId, ticket: Ticket, now: Duration) -> Finished {
@@ -440,7 +441,8 @@ pub fn Floor.end_service(edit self, id: CounterId, ticket: Ticket, now: Duration
   :served(counter, _) = visitor.place else fail Mismatch.not_served_here
   if counter != id { fail Mismatch.not_served_here }
 
-  finished = Finished { service: visitor.next_stop(), took: now - @counters[id].last_call }
+  took = @counters[id].last_call.map(called => now - called)
+  finished = Finished { service: visitor.next_stop(), took }
   if visitor.stops.size == 1 {
     @remove(ticket)
   } else {
@@ -554,6 +556,15 @@ pub fn Floor.restart_wait(edit self, ticket: Ticket, now: Duration) {
     :recalled(id, _) => visitor.place = :recalled(id, now + @call_wait)
     :waiting | :served(_, _) => {}
   }
+}
+
+// A service that spans a restart can't be timed. The worker may have been down for long, and the
+// clock may not show it.
+pub fn Floor.forget_call_times(edit self) {
+  claim identical(self, Floor { ..old self, counters: @counters })
+  claim every id, was in old @counters { @counters.get(id) == Counter { ..was, last_call: none } }
+
+  for edit counter in @counters { counter.last_call = none }
 }
 
 pub fn Floor.next_deadline(self) -> Duration? {

@@ -29,7 +29,7 @@ pub spec fn admits_nobody(before: Floor, after: Floor) -> Bool {
 
 // Nobody has moved or been marked, though a call may have a new deadline.
 pub spec fn moves_nobody(before: Floor, after: Floor) -> Bool {
-  after.counters == before.counters and every ticket, was in before.visitors {
+  every ticket, was in before.visitors {
     after.visitors.get(ticket) is some(visitor)
       and visitor.stops == was.stops
       and visitor.is_marked == was.is_marked
