@@ -344,9 +344,10 @@ fn write_small_hall(
   )
 }
 
-fn expect_run(arguments: Str, script: Str, exit_code: Int, lines: [Str]) {
+fn expect_run(arguments: Str, script: Str, exit_code: Int, lines: [Str], warning: Str = "") {
   result = run_command(arguments, input: script.replace("; ", "\n") + "\n")
   expect result.exit_code == exit_code and result.stdout == lines.join("\n") + "\n"
+  expect result.stderr.contains(warning)
 }
 
 test "a drill is resumed, and its clock doesn't go back" with scenarios {
@@ -1196,6 +1197,68 @@ test "a service that spans a restart isn't counted, even if the clock hasn't mov
     resumed =
       run_command(with_state, input: "done 1 1\nwalk-in b rfc\nwalk-in c rfc\nwalk-in d rfc\n")
     expect resumed.stdout.contains("visitor=d kind=walk_in arrived=09:00:30 stops=rfc wait=20m")
+  })
+}
+
+test "a start with a wrong clock or hall file doesn't spoil a day that has no ticket"
+    with scenarios {
+  with_tool(() => {
+    write_small_hall(limit: 2)
+    expect_run("hall.json --state state --time 18:30", "", 0, [
+      "18:30:00 doors_closed inside=0",
+      "18:30:00 board service=rfc waiting=0 wait=unknown walk_ins=closed",
+      "18:30:00 day_over tickets=0",
+    ])
+
+    expect_run(
+      "hall.json --state state --time 09:30",
+      "open 1",
+      0,
+      [
+        "09:30:00 board service=rfc waiting=0 wait=unknown walk_ins=unstaffed",
+        "09:30:00 counter counter=1 duty=open",
+        "09:30:00 board service=rfc waiting=0 wait=0m walk_ins=open",
+      ],
+      warning: "afresh",
+    )
+
+    write_small_hall(appointments: `"leo": {"at": "09:40", "stops": ["rfc"]}`, limit: 2)
+    expect_run(
+      "hall.json --state state --time 09:35",
+      "open 1; appointment leo; here 1 1",
+      1,
+      [
+        "09:35:00 board service=rfc waiting=0 wait=unknown walk_ins=unstaffed",
+        "09:35:00 counter counter=1 duty=open",
+        "09:35:00 ticket ticket=1 visitor=leo kind=appointment arrived=09:35:00 stops=rfc wait=0m",
+        "09:35:00 call ticket=1 counter=1 service=rfc",
+        "09:35:00 serving ticket=1 counter=1",
+        "09:35:00 board service=rfc waiting=0 wait=10m walk_ins=open",
+        "09:35:00 inside ticket=1 visitor=leo kind=appointment arrived=09:35:00 stops=rfc place=served counter=1",
+      ],
+      warning: "afresh",
+    )
+
+    expect_run(
+      "hall.json --state state --time 08:00",
+      "done 1 1; walk-in b rfc; walk-in c rfc; walk-in d rfc",
+      1,
+      [
+        "09:35:00 counter counter=1 duty=open",
+        "09:35:00 inside ticket=1 visitor=leo kind=appointment arrived=09:35:00 stops=rfc place=served counter=1",
+        "09:35:00 board service=rfc waiting=0 wait=10m walk_ins=open",
+        "09:35:00 finished ticket=1",
+        "09:35:00 ticket ticket=2 visitor=b kind=walk_in arrived=09:35:00 stops=rfc wait=0m",
+        "09:35:00 call ticket=2 counter=1 service=rfc",
+        "09:35:00 ticket ticket=3 visitor=c kind=walk_in arrived=09:35:00 stops=rfc wait=10m",
+        "09:35:00 ticket ticket=4 visitor=d kind=walk_in arrived=09:35:00 stops=rfc wait=20m",
+        "09:35:00 board service=rfc waiting=2 wait=30m walk_ins=open",
+        "09:35:00 inside ticket=2 visitor=b kind=walk_in arrived=09:35:00 stops=rfc place=called counter=1",
+        "09:35:00 inside ticket=3 visitor=c kind=walk_in arrived=09:35:00 stops=rfc place=waiting wait=10m",
+        "09:35:00 inside ticket=4 visitor=d kind=walk_in arrived=09:35:00 stops=rfc place=waiting wait=20m",
+      ],
+      warning: "clock",
+    )
   })
 }
 
