@@ -1262,6 +1262,58 @@ test "a start with a wrong clock or hall file doesn't spoil a day that has no ti
   })
 }
 
+// What the starts so far should have left in the state folder.
+data Left { saved_at: Duration, hall: Text, tickets: Int }
+
+test "a start begins afresh just when it's putting a mistake right, and never loses a ticket"
+    with scenarios {
+  with_tool(() => {
+    var rng = random.new(u64(each(0..30)))
+    is_drill = each(false, true)
+    var left: Left? = none, now = 12h, hall = copy hall_file
+    set_time_of_day(now)
+    for n in 0..8 {
+      now = (left?.saved_at else now) + [-40m, -1m, -59s, 0s, 1s, 10m][rng.below(6)]
+      if rng.below(3) == 0 { hall = hall_file.replace("14:00", "14:0{rng.below(3)}") }
+      scenarios.write_file("hall.json", hall)
+      option: Text = if is_drill { " --time {clock_text(now)}" } else { "" }
+      has_visitor = rng.below(5) == 0
+      script: Text = if has_visitor { "pause 3\nwalk-in w{n} pay\n" } else { "pause 1\n" }
+      in_new_folder = run_at(now, "hall.json --state new{n}{option}", script)
+      result = run_at(now, "hall.json --state state{option}", script)
+
+      is_behind = left is some(was) and was.saved_at - now >= 1m
+      is_afresh = left is some(was) and was.tickets == 0 and (is_behind or was.hall != hall)
+      expect result.stderr.contains("afresh") == is_afresh
+      expect result.stderr.contains("clock") == (is_behind and not is_afresh)
+      if is_afresh { left = none }
+      expect (result.stdout == in_new_folder.stdout) == (left is none)
+
+      kept = left else Left { saved_at: now, hall, tickets: 0 }
+      tickets = kept.tickets + if has_visitor { 1 } else { 0 }
+      expect result.stdout.contains("{clock_text(max(now, kept.saved_at))} counter ")
+      for ticket in 1..=tickets { expect result.stdout.contains(" inside ticket={ticket} ") }
+      left = Left { ..kept, saved_at: max(now, kept.saved_at), tickets }
+    }
+  })
+}
+
+// Runs a command with the machine's clock at this time, on the same date.
+fn run_at(now: Duration, arguments: Str, input: Str = "") -> CommandResult {
+  scenarios.move_clock(now - plan.since_midnight(time.time_of_day(Clock.now())))
+  run_command(arguments, input: input)
+}
+
+test "a day that begins afresh takes the old one's place, even if nothing happens in it"
+    with scenarios {
+  with_tool(() => {
+    _ = run_at(12h, real_with_state, "open 1\n")
+    expect run_at(9h, real_with_state).stderr.contains("afresh")
+    later = run_at(each(9h + 1m, 13h), real_with_state, "status\n")
+    expect later.stderr == "" and not later.stdout.contains("duty=open")
+  })
+}
+
 // A worker that began with the hall's clock at `start`, and how much of its output has been read.
 type Watched { process: HostProcess, start: Duration, started: MonotonicTime, bytes_read: Size = 0 }
 
