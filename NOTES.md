@@ -31,6 +31,7 @@
 17. If the answer that gives my wait also calls me, that wait is `0m`.
 18. No walk-in gets a ticket that's expected to make me finish after closing, or later still if I
     already would.
+19. A restart never discards a day that has issued a ticket.
 
 ## Other rules
 **Calling**
@@ -118,8 +119,11 @@
   starts again at `here`.
 
 **Stopping and restarting**
-- The hall's clock is set at the start and then only counts, so restart the worker to correct it. It
-  never goes back past the last save.
+- The hall's clock is set at the start and then only counts, so restart the worker to correct it. In a
+  day that's resumed, it never goes back past the last save.
+- A day that begins afresh is saved at once. Whether the clock is a minute behind goes by its reading at
+  the start, however slow the disk. A hall file hasn't changed if only its layout or the order of its
+  keys has.
 - At a signal, the end of input or 24:00:00 on the hall's clock, the worker lists those inside and
   stops. Without `--state`, their tickets are lost. A day that's resumed at or past 24:00:00 stops at
   once, and a start on the next date begins a new day without them.

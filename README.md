@@ -28,6 +28,12 @@ day. The worker exits with 0 once the hall is empty and the doors have closed or
 It exits with 1 if its input ends with people inside, 2 if it can't start, and 3 if it can't read,
 print or save.
 
+A restart puts a mistaken start right, so long as no ticket has been issued. If the hall file has
+changed, or the clock reads a minute or more before the last save, a new day takes the saved one's place,
+with its counters closed, and a warning says that it begins afresh. The first ticket ends that, even once
+its visitor has gone. From then on the day always resumes, with its old hall file and no earlier than its
+last save, and the worker only warns of a changed file or a clock that's a minute or more behind.
+
 Any run with `--time` is a drill. In a state folder it saves and resumes only that date's drill, and a
 run without `--time` only that date's real day. A folder takes one worker at a time, of either kind.
 

@@ -9,7 +9,9 @@ import system
 import time { TimeOfDay }
 import zone
 import ./day { Day }
+import ./notices { clock_text }
 import ./plan { Plan, since_midnight }
+import ./rules
 import ./saving { DayFile }
 import ./worker { HallClock }
 
@@ -45,14 +47,34 @@ fn local_time() -> zone.LocalTime {
   local.to_local(Clock.now())
 }
 
+fn warn(message: Str) { Log.line("hall-caller: {system.unquoted_line(message)}") }
+
 fn report(exit_code: u8, message: Str) -> u8 {
   io.report(exit_code, "hall-caller: {system.unquoted_line(message)}")
 }
 
+// A start whose clock is this far behind the last save shows that one of the two is wrong.
+const far_behind = 1m
+
 fn run(options: Options) -> u8 {
+  // A day that has issued a ticket is never replaced, and goes on with everyone where they were.
+  claim before worker.begin_afresh(_, _, _) {
+    last DayFile.load(_) returned some(saved) and saved.day.floor.last_ticket == 0
+  }
+
+  claim before worker.run(day, _, _) {
+    every DayFile.load(_) returned found {
+      if found is some(saved) and saved.day.floor.last_ticket != 0 {
+        day.floor.last_ticket == saved.day.floor.last_ticket
+          and rules.moves_nobody(saved.day.floor, day.floor)
+      }
+    }
+  }
+
   plan = read_plan(options.hall)
   local = local_time()
-  var clock = HallClock.new(since_midnight(options.time else local.time))  // The disk may be slow.
+  start = since_midnight(options.time else local.time)
+  var clock = HallClock.new(start)  // The disk may be slow.
   file: DayFile? = if options.state is some(folder) {
     DayFile.open(folder.path(), local.date, if options.time is none { :real } else { :drill })
   } else {
@@ -61,13 +83,25 @@ fn run(options: Options) -> u8 {
 
   var day = Day.new(plan)
   if file is some(kept) and kept.load() is some(saved) {
-    if saved.day.plan != plan {
-      Log.line("hall-caller: the hall file has changed, but today goes on with the old one")
-    }
+    has_plan_changed = saved.day.plan != plan
+    is_behind = saved.at - start >= far_behind
+    if saved.day.floor.last_ticket == 0 and (has_plan_changed or is_behind) {
+      worker.begin_afresh(day, clock, file)
+      cause = if has_plan_changed { "with another hall file" } else { "at a later time" }
+      warn("today was saved {cause}, but has issued no ticket, so it begins afresh")
+    } else {
+      if has_plan_changed {
+        warn("the hall file has changed, but today goes on with the old one")
+      }
 
-    day = saved.day
-    if clock.now() < saved.at { clock = HallClock.new(saved.at) }  // It never runs backward.
-    worker.resume(edit day, clock)
+      if is_behind {
+        warn("the clock reads {clock_text(start)}, but today goes on from {clock_text(saved.at)}")
+      }
+
+      day = saved.day
+      if clock.now() < saved.at { clock = HallClock.new(saved.at) }  // It never runs backward.
+      worker.resume(edit day, clock)
+    }
   }
 
   worker.run(edit day, clock, file)

@@ -48,8 +48,14 @@ fn save(file: DayFile?, day: Day, now: Duration) {
   }
 }
 
+// Saves a new day in place of the saved one, which a later start must not pick up again.
+pub fn begin_afresh(day: Day, clock: HallClock, file: DayFile?) { save(file, day, clock.now()) }
+
 // Repeats what the hall was told before a restart.
 pub fn resume(edit day: Day, clock: HallClock) {
+  claim rules.moves_nobody((old day).floor, day.floor)
+  claim day.floor.last_ticket == (old day).floor.last_ticket
+
   now = clock.now()
   notices = day.resume(now)
   announce(notices, now)
