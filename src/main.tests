@@ -1,4 +1,5 @@
 // These tests run the real main on a simulated machine, with simulated time.
+import io
 import json
 import random
 import server/scenarios { CommandResult, HostProcess, run_command, start_command, wait }
@@ -1311,6 +1312,45 @@ test "a day that begins afresh takes the old one's place, even if nothing happen
     expect run_at(9h, real_with_state).stderr.contains("afresh")
     later = run_at(each(9h + 1m, 13h), real_with_state, "status\n")
     expect later.stderr == "" and not later.stdout.contains("duty=open")
+  })
+}
+
+type Upset = removed | made_again | moved | copied_back
+
+// Does this to the state folder, behind the back of the worker that's using it.
+fn upset_folder(upset: Upset) {
+  scenarios.main_host().run_function(() => {
+    {
+      if upset is :removed | :made_again {
+        io.remove_tree("state")
+      } else {
+        io.rename("state", "old")
+      }
+
+      if upset is :made_again | :copied_back { io.make_folders("state") }
+      if upset is :copied_back {
+        for name in io.list_names("old") { io.copy_file("old/{name}", "state/{name}") }
+      }
+    } catch e {
+      panic("{e}")
+    }
+  })
+}
+
+test "a worker whose folder has been replaced stops, and leaves the next one's tickets alone"
+    with scenarios {
+  with_tool(() => {
+    first = start_command(with_state)
+    wait(1s)
+    send(first, "open 1")
+    wait(1s)
+    upset_folder(each(Upset.all))
+    expect run_command(with_state, input: "open 1\nwalk-in beto rfc\n").stdout
+      .contains(" ticket ticket=1 visitor=beto ")
+
+    send(first, "walk-in ana rfc")
+    expect first.wait_for_exit(1s) == 3 and printed(first, ["ticket", "call"]).is_empty()
+    expect run_command(with_state).stdout.contains(" inside ticket=1 visitor=beto ")
   })
 }
 
