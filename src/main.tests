@@ -2,6 +2,7 @@
 import io
 import json
 import random
+import sim
 import server/scenarios { CommandResult, HostProcess, run_command, start_command, wait }
 import ./auditor { Auditor, time_in }
 import ./crowd { booked_plan, change_of_stops, marking, next_commands }
@@ -1351,6 +1352,50 @@ test "a worker whose folder has been replaced stops, and leaves the next one's t
     send(first, "walk-in ana rfc")
     expect first.wait_for_exit(1s) == 3 and printed(first, ["ticket", "call"]).is_empty()
     expect run_command(with_state).stdout.contains(" inside ticket=1 visitor=beto ")
+  })
+}
+
+// The name and contents of each file in the state folder, if there is one.
+fn state_files() -> List<(Text, List<u8>)>? {
+  scenarios.main_host().run_function(() => {
+    {
+      if not io.exists("state") { return none }
+      io.list_names("state").map(name => (copy name, io.read("state/{name}")))
+    } catch e {
+      panic("{e}")
+    }
+  })
+}
+
+test "at whatever point of a save its folder is upset, a worker prints no ticket and stays out"
+    with scenarios {
+  with_tool(() => {
+    upset = each(Upset.all)
+    operation = each(1..=25)
+    hall = start_command(with_state)
+    wait(1s)
+    send(hall, "open 1")
+    wait(1s)
+    (_, left) = sim.pause_at_file_operation(
+      operation,
+      1m,
+      () => {
+        send(hall, "walk-in ana rfc")
+        wait(10s)
+      },
+      _ => {
+        upset_folder(upset)
+        state_files()
+      },
+    )
+
+    if operation == 25 { expect left is none }  // So no operation was left out.
+    if left is some(files) {
+      expect hall.exit_code() == 3 and printed(hall, ["ticket"]).is_empty()
+      expect state_files() == files
+    } else {
+      expect hall.exit_code() is none and printed(hall, ["ticket"]).size == 1
+    }
   })
 }
 
