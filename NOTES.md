@@ -31,7 +31,8 @@
 17. If the answer that gives my wait also calls me, that wait is `0m`.
 18. No walk-in gets a ticket that's expected to make me finish after closing, or later still if I
     already would.
-19. A restart never discards a day that has issued a ticket.
+19. A restart never discards a day that has issued a ticket, and no worker overwrites another's
+    tickets.
 
 ## Other rules
 **Calling**
@@ -133,3 +134,5 @@
   counters and those inside, and repeats each open call with a whole wait.
 - The state folder gets `DATE.day` for each real day and `DATE.drill` for each date's drill, and old
   ones aren't removed. A `.day` file is the real day, even if an older build's drill wrote it.
+- A worker finds that its folder has been removed or replaced when it next saves, which it does for any
+  answer, even to `status`.

@@ -36,6 +36,8 @@ last save, and the worker only warns of a changed file or a clock that's a minut
 
 Any run with `--time` is a drill. In a state folder it saves and resumes only that date's drill, and a
 run without `--time` only that date's real day. A folder takes one worker at a time, of either kind.
+If it's removed, moved or replaced, its worker exits with 3 at the next change, without printing that
+change or touching any new folder of that name.
 
 A hall can't serve past midnight. At 24:00:00 on the hall's clock, the worker lists those still inside
 and exits with 1. Start it again for the new day.

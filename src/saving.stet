@@ -15,27 +15,52 @@ pub table DayKind | extension: Str {
   drill           | "drill"
 }
 
-// Today's file, in a folder that no other worker can use while this is held.
-pub type DayFile { path: Path, lock: io.Lock }
+// Today's file, in a folder that no other worker can use while this is held. The lock is on the
+// folder and not on its path, which may come to lead elsewhere. So the file is only ever reached
+// through the open folder.
+pub type DayFile { folder_path: Path, folder: io.Folder, name: Text, lock: io.Lock }
 
 pub type Unusable { pub reason: Text }
 
-pub fn DayFile.open(folder: Path, today: Date, kind: DayKind) -> DayFile {
-  io.make_private_folders(folder)  // Visitors' names may be tax numbers.
-  lock = io.lock("{folder}/", 0s) catch io.Error { reason: :busy, .. } {
-    fail Unusable { reason: "another worker is using {folder.display()}" }
+pub fn DayFile.open(folder_path: Path, today: Date, kind: DayKind) -> DayFile {
+  io.make_private_folders(folder_path)  // Visitors' names may be tax numbers.
+  folder = io.Folder.open_to_edit(folder_path)
+  lock = folder.lock(0s) catch io.Error { reason: :busy, .. } {
+    fail Unusable { reason: "another worker is using {folder_path.display()}" }
   }
 
-  DayFile { path: "{folder}/{today}.{kind.extension}", lock }
+  DayFile { folder_path, folder, name: "{today}.{kind.extension}", lock }
 }
 
 pub fn DayFile.load(self) -> Saved? {
-  contents = io.read(@path) catch io.Error { reason: :missing, .. } { return none }
-  decode(contents) else fail Unusable { reason: "{@path.display()} is damaged" }
+  contents = @folder.read(@name) catch io.Error { reason: :missing, .. } { return none }
+  decode(contents) else fail Unusable { reason: "{@folder.name_of(@name)} is damaged" }
 }
 
+// A save only counts if a restart would find it. So the folder is looked at afterward too, in case
+// it was moved meanwhile.
 pub fn DayFile.save(self, day: Day, now: Duration) {
-  io.save_private(@path, encode(Saved { day, at: now }))
+  @check_folder()
+  @save_privately(encode(Saved { day, at: now }))
+  @check_folder()
+}
+
+// Unlike `Folder.save`, this doesn't keep the old file's permissions, which a copy may have
+// widened.
+fn DayFile.save_privately(self, contents: [u8]) {
+  draft = ".draft"
+  @folder.remove(draft, durable: false)  // A crash may have left one.
+  @folder.create_new(draft, replacing: none, mode: 0o600).add(contents)
+  @folder.rename(draft, @name)  // This syncs the file first.
+}
+
+fn DayFile.check_folder(self) {
+  is_in_place = @folder.stat() is some(held)
+    and io.stat(@folder_path) is some(named)
+    and held.is_same_file(named)
+  if not is_in_place {
+    fail Unusable { reason: "{@folder_path.display()} has been removed or replaced" }
+  }
 }
 
 // A damaged day may still decode, with the wrong tickets or services. So a checksum comes first.

@@ -44,7 +44,12 @@ fn announce(notices: [Notice], now: Duration) {
 
 fn save(file: DayFile?, day: Day, now: Duration) {
   if file is some(kept) {
-    tasks.uncanceled(forever, () => kept.save(day, now)) catch e { fail Failure.not_saved("{e}") }
+    tasks.uncanceled(forever, () => kept.save(day, now)) catch e {
+      fail Failure.not_saved(match e {
+        saving.Unusable(problem) => problem.reason
+        io.Error(problem) => "{problem}"
+      })
+    }
   }
 }
 
