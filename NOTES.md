@@ -1,10 +1,9 @@
 # Notes
 
 ## Open questions
-- Should a marked appointment pass a waiting walk-in at a counter that has reached its limit on
-  appointments running? The `priority` ticket puts marked visitors at the front of the line, but SPEC.md
-  and rule 4 forbid that call, and the ticket doesn't name them. So the limit holds: that counter calls
-  one walk-in first.
+- Should rule 18 protect someone who has a stop that no open or paused counter handles? They aren't
+  expected to finish with or without the newcomer, so for now they keep nobody out, even if their
+  earlier stops are held up.
 
 ## Rules that must always hold
 1. I'm only called to a counter that handles my next step.
@@ -38,7 +37,8 @@
 **Calling**
 - Under the limit, a counter calls marked appointments, marked walk-ins, other appointments and other
   walk-ins, in that order. At the limit it's marked walk-ins, other walk-ins, marked appointments and
-  other appointments. Within each group it's by arrival, and a tie goes by ticket.
+  other appointments. Within each group it's by arrival, and a tie goes by ticket. So the limit outranks
+  a mark.
 - A marked visitor's call counts in a run as any other of their kind does. So a marked walk-in ends one.
 - An appointment counts as one at all its stops.
 - "Appointments running" are all that a counter has called since its last walk-in, even one called
@@ -65,8 +65,6 @@
 - After those two comes rule 18, which compares the day as it's expected to go with and without the
   newcomer, at the same counters. It covers everyone inside and every appointment that's still expected.
   The whole visit decides it, and the `full` names the first stop at which the visit so far breaks it.
-- Someone with a stop that no open or paused counter handles finishes in neither of those days, and so
-  keeps nobody out.
 - Boards follow all three tests, and so does someone who is too late for their appointment. An
   appointment on time, `route`, `send` and `priority` don't look at when others would finish.
 - For rules 6 and 18, a clerk on a break counts as back at once. So during a break, a ticket's printed
@@ -75,6 +73,7 @@
   time gets a ticket until the doors close.
 - A full service issues tickets again if room appears before closing, as when another counter opens
   or people give up.
+- A walk-in's own unused appointment counts against them as anyone else's would.
 - The day can still run past closing, since a forecast can be wrong and one person's stops can't overlap.
 
 **Changing stops**

@@ -96,7 +96,7 @@ These hold for every command and every passing of time. src/rules.stet has the e
 **Tickets**
 - No ticket is issued from closing time on. Before that, someone who isn't inside gets one just when
   they're on time for an unused appointment, or when they come as a walk-in and the forecast has each
-  of their stops end by closing.
+  of their stops end by closing, and nobody else finish both after closing and later than without them.
 - The forecast is given every appointment that could still be let in on time, and no other.
 - No name has two tickets. A ticket's arrival time is the time of its check-in, through all its stops.
   No stop is skipped except by `route` or `send`.
@@ -137,16 +137,21 @@ These hold for every command and every passing of time. src/rules.stet has the e
   waits for no more input.
 - A `done` adds at most three tenths of the greater of a service's usual and expected times to its
   expected time, rounded up to a microsecond. Nothing limits how fast that time falls.
+- A restart clears the time of each counter's last call, and a `done` at a counter that has none changes
+  no expected time.
 - The bytes of a saved day read back as that day.
+- A start only begins afresh if the day that it loaded has issued no ticket. One that has goes on from its
+  last ticket, with everyone where they were.
 
 **Where the proofs stop.** They begin once a line has been parsed, and end at the notices, before
 those become text. They show that the worker obeys its forecast, and not that the forecast is right. So
 no printed wait is proved, and nor is it proved that a visit really ends by closing. They don't rule out
-a crash. REVIEWS.md lists the bugs that have been found in what's only tested.
+a crash. REVIEWS.md has what reviewers found in what's only tested. Its four bugs have since been fixed.
 
 **Only tested:**
 - the forecast's times, and so the estimated waits, the boards and whether a walk-in really fits,
   and that these follow a mark
+- that someone who is called at once is told `wait=0m`, and which stop a walk-in's refusal names
 - that two appointments with the same time and stops each have room held
 - that an added stop also has to fit behind every other stop, that it's taken whenever it has room, and
   the reason that a refused or rejected change is given
@@ -156,14 +161,18 @@ a crash. REVIEWS.md lists the bugs that have been found in what's only tested.
 - the clock and the timers, and which counter calls first
 - that the worker wakes at midnight, lists those inside and exits with 1
 - that a change is on disk before it's printed, and that a restart picks up that file
-- that a drill and the real day are kept apart, and that a folder takes one worker at a time
+- that a mistaken start does begin afresh, and the warnings at a start
+- that a drill and the real day are kept apart, that a folder takes one worker at a time, and that a
+  worker stops once its folder is removed or replaced
 - that a day that was saved before there were marks reads back, with nobody marked
 
 An auditor, who sees only the hall file, the commands and the printed lines, checks whole afternoons
 with absences, breaks, changes of stops, marks and restarts. It holds each wait, each walk-in's ticket or
 refusal and each answer to a change to a slow, plain forecast of its own. It also audits the real worker
-through power cuts, without the forecast. Other tests fail or slow the disk, and run a hall of 60
-counters with 3,000 visitors and a backlog of commands.
+through power cuts, without the forecast. Another test plays punctual days of one-stop visits with and
+without each walk-in, and compares when everyone really finishes. Others fail or slow the disk, replace
+the state folder at each step of a save, and run a hall of 60 counters with 3,000 visitors and a backlog
+of commands.
 
 **Checked at run time:** a saved day's checksum, and that its counters, limit and visitors' places
 keep the rules above. The worker won't start on one that fails.
