@@ -146,7 +146,11 @@ pub fn Rehearsal.call_times(self, start: Duration) -> List<List<Duration>> {
       if calls[id].size < party.stops.size { on_the_way.push((desk.free_at, id), (a, b) => a < b) }
     }
 
-    if replace(edit is_first_round, false) or is_any_free_again { continue }
+    if is_first_round or is_any_free_again {
+      is_first_round = false
+      continue
+    }
+
     var next = on_the_way.peek()?.0
     for desk in desks {
       if desk.free_at > now { next = min(desk.free_at, next else desk.free_at) }
