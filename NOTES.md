@@ -115,6 +115,8 @@
 - In a wait, and in the day as it's expected to go, counters that are free now go first to those who
   wait here, a newcomer included. Otherwise an appointment who hasn't come keeps their time, and one who
   is a little late is expected at once.
+- A service in hand is always expected to need another minute, or its whole expected time if that's
+  less. Tests of room go by that too.
 - A wait errs long by about one walk to the counter. A service's expected time includes the walk, and
   starts again at `here`.
 

@@ -146,7 +146,7 @@ These hold for every command and every passing of time. src/rules.stet has the e
 **Where the proofs stop.** They begin once a line has been parsed, and end at the notices, before
 those become text. They show that the worker obeys its forecast, and not that the forecast is right. So
 no printed wait is proved, and nor is it proved that a visit really ends by closing. They don't rule out
-a crash. REVIEWS.md has what reviewers found in what's only tested. Its four bugs have since been fixed.
+a crash. REVIEWS.md has what reviewers found in what's only tested, and its four bugs are fixed.
 
 **Only tested:**
 - the forecast's times, and so the estimated waits, the boards and whether a walk-in really fits,
@@ -170,9 +170,9 @@ An auditor, who sees only the hall file, the commands and the printed lines, che
 with absences, breaks, changes of stops, marks and restarts. It holds each wait, each walk-in's ticket or
 refusal and each answer to a change to a slow, plain forecast of its own. It also audits the real worker
 through power cuts, without the forecast. Another test plays punctual days of one-stop visits with and
-without each walk-in, and compares when everyone really finishes. Others fail or slow the disk, replace
-the state folder at each step of a save, and run a hall of 60 counters with 3,000 visitors and a backlog
-of commands.
+without each walk-in, and compares when everyone really finishes, unless that walk-in comes in a
+service's last minute, when the forecast errs long. Others fail or slow the disk, replace the state folder
+at each step of a save, and run a hall of 60 counters with 3,000 visitors and a backlog of commands.
 
 **Checked at run time:** a saved day's checksum, and that its counters, limit and visitors' places
 keep the rules above. The worker won't start on one that fails.

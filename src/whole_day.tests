@@ -261,8 +261,14 @@ test "on a punctual day, no walk-in makes anyone finish after closing, or later 
   var without = real_finishes(plan, booked)
   for count in 1..=walk_ins.size {
     finishes = real_finishes(plan, booked + walk_ins[..count])
-    for name, end in finishes {
-      expect end <= plan.closing_time() or (without.get(name) is some(was) and end <= was)
+
+    // A service in hand is always expected to need another minute. So in its last one, even a
+    // punctual day doesn't go as expected.
+    came = walk_ins[count - 1].at
+    if not without.any((_, end) => came < end < came + 1m) {
+      for name, end in finishes {
+        expect end <= plan.closing_time() or (without.get(name) is some(was) and end <= was)
+      }
     }
 
     without = finishes
