@@ -6,6 +6,9 @@ import sim
 import server/scenarios { CommandResult, HostProcess, run_command, start_command, wait }
 import ./auditor { Auditor, time_in }
 import ./crowd { booked_plan, change_of_stops, marking, next_commands }
+import ./end_to_end/halls {
+  Hall, example_hall, one_counter, three_specialists, two_specialists, write_hall,
+}
 import ./notices { clock_text }
 import ./samples { hall_file, sample_plan }
 
@@ -325,27 +328,6 @@ test "a damaged day is reported, isn't overwritten, and doesn't stop the other k
   })
 }
 
-// A hall whose one counter handles one service.
-fn write_small_hall(
-  closes: Str = "16:00",
-  minutes: Int = 10,
-  appointments: Str = "",
-  limit: Int = 1,
-) {
-  scenarios.write_file(
-    "hall.json",
-    """
-      \{
-        "closes": "{closes}",
-        "max_appointments_running": {limit},
-        "services": \{"rfc": \{"minutes": {minutes}}},
-        "counters": \{"1": ["rfc"]},
-        "appointments": \{{appointments}}
-      }
-      """,
-  )
-}
-
 fn expect_run(arguments: Str, script: Str, exit_code: Int, lines: [Str], warning: Str = "") {
   result = run_command(arguments, input: script.replace("; ", "\n") + "\n")
   expect result.exit_code == exit_code and result.stdout == lines.join("\n") + "\n"
@@ -354,7 +336,7 @@ fn expect_run(arguments: Str, script: Str, exit_code: Int, lines: [Str], warning
 
 test "a drill is resumed, and its clock doesn't go back" with scenarios {
   with_tool(() => {
-    write_small_hall()
+    write_hall(one_counter)
     expect_run("hall.json --state state --time 14:00", "open 1; walk-in ana rfc; here 1 1", 1, [
       "14:00:00 board service=rfc waiting=0 wait=unknown walk_ins=unstaffed",
       "14:00:00 counter counter=1 duty=open",
@@ -389,7 +371,7 @@ test "a drill is resumed, and its clock doesn't go back" with scenarios {
 
 test "a hall may close just before midnight" with scenarios {
   with_tool(() => {
-    write_small_hall(closes: "23:55")
+    write_hall(Hall { ..one_counter, closes: "23:55" })
     expect_run(
       "hall.json --time 23:30",
       "open 1; walk-in ana rfc; walk-in beto rfc; walk-in caro rfc",
@@ -411,7 +393,7 @@ test "a hall may close just before midnight" with scenarios {
 
 test "a clerk on a break counts as back at once" with scenarios {
   with_tool(() => {
-    write_small_hall()
+    write_hall(one_counter)
     expect_run(
       "hall.json --time 15:35",
       "pause 1; walk-in ana rfc; walk-in beto rfc; walk-in caro rfc",
@@ -432,9 +414,11 @@ test "a clerk on a break counts as back at once" with scenarios {
 
 test "a walk-in whose call is withdrawn still has the next turn" with scenarios {
   with_tool(() => {
-    write_small_hall(
-      appointments: `"eva": {"at": "10:05", "stops": ["rfc"]}, "luz": {"at": "10:15", "stops": ["rfc"]}`
-    )
+    write_hall(Hall {
+      ..one_counter,
+      appointments: `"eva": {"at": "10:05", "stops": ["rfc"]}, "luz": {"at": "10:15", "stops": ["rfc"]}`,
+    })
+
     expect_run(
       "hall.json --time 10:00",
       "pause 1; appointment eva; appointment luz; walk-in ana rfc; open 1; leave 1; pause 1; open 1",
@@ -583,7 +567,7 @@ test "drills and real runs that share a folder go just as they would in folders 
 
 test "one late done doesn't fill a service" with scenarios {
   with_tool(() => {
-    write_small_hall(minutes: 5)
+    write_hall(Hall { ..one_counter, services: `"rfc": {"minutes": 5}` })
     hall = start_command("hall.json --time 11:00")
     send(hall, "open 1; walk-in ana rfc; here 1 1")
     wait(3h)
@@ -594,27 +578,9 @@ test "one late done doesn't fill a service" with scenarios {
   })
 }
 
-// A hall with a counter for rfc and one for pago, and perhaps a third for efirma.
-fn write_hall_of_specialists(has_efirma: Bool = false, appointments: Str = "", limit: Int = 1) {
-  service = if has_efirma { `, "efirma": {"minutes": 20}` } else { "" }
-  counter = if has_efirma { `, "3": ["efirma"]` } else { "" }
-  scenarios.write_file(
-    "hall.json",
-    """
-      \{
-        "closes": "16:00",
-        "max_appointments_running": {limit},
-        "services": \{"rfc": \{"minutes": 10}, "pago": \{"minutes": 5}{service}},
-        "counters": \{"1": ["rfc"], "2": ["pago"]{counter}},
-        "appointments": \{{appointments}}
-      }
-      """,
-  )
-}
-
 test "a stop that's added during a service keeps the visitor's place" with scenarios {
   with_tool(() => {
-    write_hall_of_specialists()
+    write_hall(two_specialists)
     expect_run(
       "hall.json --time 10:00",
       "open 1; open 2; walk-in ana rfc; here 1 1; walk-in beto pago; walk-in caro pago; "
@@ -646,7 +612,7 @@ test "a stop that's added during a service keeps the visitor's place" with scena
 
 test "a send frees the counter, and the visitor comes back to it later" with scenarios {
   with_tool(() => {
-    write_hall_of_specialists()
+    write_hall(two_specialists)
     expect_run(
       "hall.json --time 10:00",
       "open 1; open 2; walk-in ana rfc; here 1 1; walk-in beto rfc; send 1 1 pago rfc",
@@ -674,9 +640,11 @@ test "a send frees the counter, and the visitor comes back to it later" with sce
 
 test "a call that a route withdraws counts as one that a pause does" with scenarios {
   with_tool(() => {
-    write_hall_of_specialists(
-      appointments: `"eva": {"at": "10:05", "stops": ["rfc"]}, "luz": {"at": "10:15", "stops": ["rfc"]}`
-    )
+    write_hall(Hall {
+      ..two_specialists,
+      appointments: `"eva": {"at": "10:05", "stops": ["rfc"]}, "luz": {"at": "10:15", "stops": ["rfc"]}`,
+    })
+
     expect_run(
       "hall.json --time 10:00",
       "pause 1; open 2; appointment eva; appointment luz; walk-in ana rfc; walk-in beto rfc; "
@@ -714,7 +682,7 @@ test "a call that a route withdraws counts as one that a pause does" with scenar
 
 test "an added stop needs a clerk and room, which another's route may free" with scenarios {
   with_tool(() => {
-    write_hall_of_specialists(has_efirma: true)
+    write_hall(three_specialists)
     expect_run(
       "hall.json --time 15:33",
       "open 1; open 2; walk-in ana rfc; walk-in beto rfc; walk-in caro pago; here 2 3; "
@@ -748,7 +716,7 @@ test "an added stop needs a clerk and room, which another's route may free" with
 
 test "a whole visit has to fit for a stop to be added" with scenarios {
   with_tool(() => {
-    write_hall_of_specialists(has_efirma: true)
+    write_hall(three_specialists)
     expect_run(
       "hall.json --time 15:32",
       "open 1; open 2; open 3; walk-in ana rfc; walk-in beto rfc; walk-in caro efirma; "
@@ -782,7 +750,7 @@ test "a whole visit has to fit for a stop to be added" with scenarios {
 
 test "a bad route or send gets the first reason that applies" with scenarios {
   with_tool(() => {
-    write_hall_of_specialists()
+    write_hall(two_specialists)
     expect_run(
       "hall.json --time 10:00",
       "open 1; pause 2; walk-in ana rfc pago; walk-in beto pago; route 1; send 1 1 pago; "
@@ -818,7 +786,7 @@ test "a bad route or send gets the first reason that applies" with scenarios {
 
 test "a new route is saved, and after closing only one that adds nothing is taken" with scenarios {
   with_tool(() => {
-    write_hall_of_specialists(appointments: `"eva": {"at": "15:30", "stops": ["rfc"]}`)
+    write_hall(Hall { ..two_specialists, appointments: `"eva": {"at": "15:30", "stops": ["rfc"]}` })
     expect_run(
       "hall.json --state state --time 15:28",
       "open 1; open 2; appointment eva; here 1 1; route 1 pago",
@@ -866,7 +834,7 @@ const eva_and_luis =
 
 test "marked visitors go first, in the order in which they came" with scenarios {
   with_tool(() => {
-    write_small_hall(limit: 2)
+    write_hall(Hall { ..one_counter, limit: 2 })
     expect_run(
       "hall.json --time 10:00",
       "open 1; walk-in ana rfc; walk-in beto rfc; walk-in caro rfc; walk-in dora rfc; "
@@ -902,7 +870,7 @@ test "marked visitors go first, in the order in which they came" with scenarios 
 
 test "a marked walk-in goes ahead of an appointment" with scenarios {
   with_tool(() => {
-    write_small_hall(appointments: eva_and_luis, limit: 2)
+    write_hall(Hall { ..one_counter, appointments: eva_and_luis, limit: 2 })
     expect_run(
       "hall.json --time 10:00",
       "pause 1; appointment eva; walk-in ana rfc; priority 2; open 1",
@@ -925,7 +893,7 @@ test "a marked walk-in goes ahead of an appointment" with scenarios {
 
 test "a marked appointment goes ahead of an earlier one" with scenarios {
   with_tool(() => {
-    write_small_hall(appointments: eva_and_luis, limit: 2)
+    write_hall(Hall { ..one_counter, appointments: eva_and_luis, limit: 2 })
     expect_run(
       "hall.json --time 10:00",
       "appointment eva; appointment luis; priority 2; open 1",
@@ -947,7 +915,7 @@ test "a marked appointment goes ahead of an earlier one" with scenarios {
 
 test "a mark holds at the next stop, and ends with the ticket" with scenarios {
   with_tool(() => {
-    write_hall_of_specialists(limit: 2)
+    write_hall(Hall { ..two_specialists, limit: 2 })
     expect_run(
       "hall.json --time 10:00",
       "open 1; pause 2; walk-in ana pago; walk-in beto rfc pago; here 1 2; priority 2; "
@@ -980,7 +948,7 @@ test "a mark holds at the next stop, and ends with the ticket" with scenarios {
 
 test "a bad priority line is rejected" with scenarios {
   with_tool(() => {
-    write_small_hall(limit: 2)
+    write_hall(Hall { ..one_counter, limit: 2 })
     expect_run(
       "hall.json --time 10:00",
       "open 1; walk-in ana rfc; priority; priority one; priority 1 2; priority 9; "
@@ -1006,7 +974,7 @@ test "a bad priority line is rejected" with scenarios {
 
 test "a mark lasts through a route, a restart and a withdrawn call" with scenarios {
   with_tool(() => {
-    write_hall_of_specialists(limit: 2)
+    write_hall(Hall { ..two_specialists, limit: 2 })
     expect_run(
       "hall.json --state state --time 15:30",
       "open 1; open 2; walk-in ana rfc; walk-in beto pago; walk-in caro pago; "
@@ -1065,12 +1033,14 @@ test "a mark lasts through a route, a restart and a withdrawn call" with scenari
 
 test "a walk-in at a free counter is told no wait, though an appointment is due" with scenarios {
   with_tool(() => {
-    write_small_hall(
-      minutes: 20,
+    write_hall(Hall {
+      ..one_counter,
+      services: `"rfc": {"minutes": 20}`,
       appointments: `"eva": {"at": "10:00", "stops": ["rfc"]}, `
         + `"leo": {"at": "10:20", "stops": ["rfc"]}, "paz": {"at": "10:40", "stops": ["rfc"]}`,
       limit: 3,
-    )
+    })
+
     expect_run("hall.json --time 10:05", "open 1; status; walk-in ana rfc", 1, [
       "10:05:00 board service=rfc waiting=0 wait=unknown walk_ins=unstaffed",
       "10:05:00 counter counter=1 duty=open",
@@ -1084,27 +1054,13 @@ test "a walk-in at a free counter is told no wait, though an appointment is due"
   })
 }
 
-// The example hall, whose second counter is the only one for efirma.
-fn write_example_hall(appointments: Str) {
-  scenarios.write_file(
-    "hall.json",
-    """
-      \{
-        "closes": "16:00",
-        "max_appointments_running": 2,
-        "services": \{"rfc": \{"minutes": 10}, "efirma": \{"minutes": 20}},
-        "counters": \{"1": ["rfc"], "2": ["rfc", "efirma"]},
-        "appointments": \{{appointments}}
-      }
-      """,
-  )
-}
-
 test "a walk-in who would push an appointment past closing is refused" with scenarios {
   with_tool(() => {
-    write_example_hall(
-      `"eva": {"at": "15:20", "stops": ["efirma"]}, "leo": {"at": "15:40", "stops": ["efirma"]}`
-    )
+    write_hall(Hall {
+      ..example_hall,
+      appointments: `"eva": {"at": "15:20", "stops": ["efirma"]}, "leo": {"at": "15:40", "stops": ["efirma"]}`,
+    })
+
     expect_run(
       "hall.json --time 15:19",
       "open 1; open 2; walk-in ana rfc; walk-in beto rfc; appointment eva; appointment leo",
@@ -1132,7 +1088,7 @@ test "a walk-in who would push an appointment past closing is refused" with scen
 
 test "an appointment who ends late anyway, and no later, keeps no walk-in out" with scenarios {
   with_tool(() => {
-    write_example_hall(`"leo": {"at": "15:50", "stops": ["efirma"]}`)
+    write_hall(Hall { ..example_hall, appointments: `"leo": {"at": "15:50", "stops": ["efirma"]}` })
     expect_run("hall.json --time 15:19", "open 1; open 2; walk-in ana rfc; walk-in beto rfc", 1, [
       "15:19:00 board service=rfc waiting=0 wait=unknown walk_ins=unstaffed",
       "15:19:00 board service=efirma waiting=0 wait=unknown walk_ins=unstaffed",
@@ -1152,17 +1108,12 @@ test "an appointment who ends late anyway, and no later, keeps no walk-in out" w
 
 test "a walk-in who would push an earlier one past closing is refused at that stop" with scenarios {
   with_tool(() => {
-    scenarios.write_file(
-      "hall.json",
-      """
-        \{
-          "closes": "16:00",
-          "max_appointments_running": 2,
-          "services": \{"rfc": \{"minutes": 10}, "efirma": \{"minutes": 20}, "pay": \{"minutes": 9}},
-          "counters": \{"1": ["rfc"], "2": ["efirma"], "3": ["pay"]}
-        }
-        """,
-    )
+    write_hall(Hall {
+      services: `"rfc": {"minutes": 10}, "efirma": {"minutes": 20}, "pay": {"minutes": 9}`,
+      counters: `"1": ["rfc"], "2": ["efirma"], "3": ["pay"]`,
+      limit: 2,
+    })
+
     expect_run(
       "hall.json --time 15:19",
       "open 1; open 2; open 3; walk-in a rfc efirma pay; walk-in b pay efirma; walk-in c pay",
@@ -1191,7 +1142,7 @@ test "a walk-in who would push an earlier one past closing is refused at that st
 
 test "a service that spans a restart isn't counted, even if the clock hasn't moved" with scenarios {
   with_tool(() => {
-    write_small_hall()
+    write_hall(one_counter)
     _ = run_command(
       "hall.json --state state --time 09:00:30",
       input: "open 1\nwalk-in a rfc\nhere 1 1\n",
@@ -1205,7 +1156,7 @@ test "a service that spans a restart isn't counted, even if the clock hasn't mov
 test "a start with a wrong clock or hall file doesn't spoil a day that has no ticket"
     with scenarios {
   with_tool(() => {
-    write_small_hall(limit: 2)
+    write_hall(Hall { ..one_counter, limit: 2 })
     expect_run("hall.json --state state --time 18:30", "", 0, [
       "18:30:00 doors_closed inside=0",
       "18:30:00 board service=rfc waiting=0 wait=unknown walk_ins=closed",
@@ -1224,7 +1175,12 @@ test "a start with a wrong clock or hall file doesn't spoil a day that has no ti
       warning: "afresh",
     )
 
-    write_small_hall(appointments: `"leo": {"at": "09:40", "stops": ["rfc"]}`, limit: 2)
+    write_hall(Hall {
+      ..one_counter,
+      appointments: `"leo": {"at": "09:40", "stops": ["rfc"]}`,
+      limit: 2,
+    })
+
     expect_run(
       "hall.json --state state --time 09:35",
       "open 1; appointment leo; here 1 1",
