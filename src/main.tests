@@ -256,14 +256,15 @@ test "a slow disk doesn't use up a visitor's wait" with scenarios {
   })
 }
 
-// Sets the machine's clock, whose time zone is UTC.
-fn set_time_of_day(to: Duration) {
-  scenarios.move_clock(24h + to - plan.since_midnight(time.time_of_day(Clock.now())))
-}
+// The time on the machine's clock, whose time zone is UTC.
+fn machine_time() -> Duration { plan.since_midnight(time.time_of_day(Clock.now())) }
+
+// Sets that clock, and keeps its date.
+fn set_machine_time(to: Duration) { scenarios.move_clock(to - machine_time()) }
 
 test "a slow start doesn't keep the doors open after closing time" with scenarios {
   with_tool(() => {
-    set_time_of_day(15h)
+    set_machine_time(15h)
     scenarios.set_disk_fault(:slow(20s))
     hall = start_command(real_with_state)
     wait(30m)
@@ -275,14 +276,14 @@ test "a slow start doesn't keep the doors open after closing time" with scenario
 test "the hall keeps local time, on a new day or a resumed one, however slow the disk"
     with scenarios {
   with_tool(() => {
-    set_time_of_day(9h)
+    set_machine_time(9h)
     if each(false, true) { _ = run_command(real_with_state, input: "open 1\n") }
 
     scenarios.set_disk_fault(:slow(each(1ms, 1s, 20s)))
     hall = start_command(real_with_state)
     wait(30m + 500ms)
     scenarios.set_disk_fault(:ok)
-    now = clock_text(plan.since_midnight(time.time_of_day(Clock.now())))
+    now = clock_text(machine_time())
     send(hall, "open 2; walk-in ana pay")
     wait(1s)
     expect printed(hall, ["call"]) == ["{now} call ticket=1 counter=2 service=pay"]
@@ -291,7 +292,7 @@ test "the hall keeps local time, on a new day or a resumed one, however slow the
 
 test "a second worker can't use the same folder" with scenarios {
   with_tool(() => {
-    set_time_of_day(9h)
+    set_machine_time(9h)
     _ = start_command(each(with_state, real_with_state))
     wait(1s)
     expect run_command(each(with_state, real_with_state))
@@ -299,7 +300,7 @@ test "a second worker can't use the same folder" with scenarios {
   })
 }
 
-test "a saved day keeps its hall file and its clock, and the next day starts afresh"
+test "a day that has issued a ticket keeps its hall file and its clock, until the next date"
     with scenarios {
   with_tool(() => {
     _ = run_command("hall.json --state state --time 10:00", input: "open 1\nwalk-in ana rfc\n")
@@ -447,7 +448,7 @@ test "a walk-in whose call is withdrawn still has the next turn" with scenarios 
 
 test "a forgotten done doesn't shut the hall next morning" with scenarios {
   with_tool(() => {
-    set_time_of_day(15h)
+    set_machine_time(15h)
     today = start_command(real_with_state)
     send(today, "open 1; walk-in ana rfc; here 1 1")
     expect today.wait_for_exit(9h - 1s) is none
@@ -530,7 +531,7 @@ test "an empty hall's day still ends if the worker is held up until after midnig
 
 test "a drill leaves the real day neither its time nor its visitors" with scenarios {
   with_tool(() => {
-    set_time_of_day(12h + 58m)
+    set_machine_time(12h + 58m)
     script = "open 1\nwalk-in ana rfc\n"
     _ = run_command("hall.json --state state --time {each("16:30", "15:30")}", input: script)
     real = run_command(real_with_state, input: "open 1\nwalk-in beto rfc\n")
@@ -544,7 +545,7 @@ test "drills and real runs that share a folder go just as they would in folders 
   with_tool(() => {
     var rng = random.new(u64(each(0..10)))
     var tickets = Map<Text, Int>()
-    set_time_of_day(8h)
+    set_machine_time(8h)
     for n in 0..12 {
       scenarios.move_clock(if rng.below(6) == 0 { 24h } else { 1m * rng.below(30) })
       began = Clock.now()
@@ -1229,7 +1230,6 @@ test "a start begins afresh just when it's putting a mistake right, and never lo
     var rng = random.new(u64(each(0..30)))
     is_drill = each(false, true)
     var left: Left? = none, now = 12h, hall = copy hall_file
-    set_time_of_day(now)
     for n in 0..8 {
       now = (left?.saved_at else now) + [-40m, -1m, -59s, 0s, 1s, 10m][rng.below(6)]
       if rng.below(3) == 0 { hall = hall_file.replace("14:00", "14:0{rng.below(3)}") }
@@ -1237,8 +1237,10 @@ test "a start begins afresh just when it's putting a mistake right, and never lo
       option: Text = if is_drill { " --time {clock_text(now)}" } else { "" }
       has_visitor = rng.below(5) == 0
       script: Text = if has_visitor { "pause 3\nwalk-in w{n} pay\n" } else { "pause 1\n" }
-      in_new_folder = run_at(now, "hall.json --state new{n}{option}", script)
-      result = run_at(now, "hall.json --state state{option}", script)
+      set_machine_time(now)
+      in_new_folder = run_command("hall.json --state new{n}{option}", input: script)
+      set_machine_time(now)
+      result = run_command("hall.json --state state{option}", input: script)
 
       is_behind = left is some(was) and was.saved_at - now >= 1m
       is_afresh = left is some(was) and was.tickets == 0 and (is_behind or was.hall != hall)
@@ -1256,18 +1258,17 @@ test "a start begins afresh just when it's putting a mistake right, and never lo
   })
 }
 
-// Runs a command with the machine's clock at this time, on the same date.
-fn run_at(now: Duration, arguments: Str, input: Str = "") -> CommandResult {
-  scenarios.move_clock(now - plan.since_midnight(time.time_of_day(Clock.now())))
-  run_command(arguments, input: input)
-}
-
 test "a day that begins afresh takes the old one's place, even if nothing happens in it"
     with scenarios {
   with_tool(() => {
-    _ = run_at(12h, real_with_state, "open 1\n")
-    expect run_at(9h, real_with_state).stderr.contains("afresh")
-    later = run_at(each(9h + 1m, 13h), real_with_state, "status\n")
+    set_machine_time(12h)
+    _ = run_command(real_with_state, input: "open 1\n")
+
+    set_machine_time(9h)
+    expect run_command(real_with_state).stderr.contains("afresh")
+
+    set_machine_time(each(9h + 1m, 13h))
+    later = run_command(real_with_state, input: "status\n")
     expect later.stderr == "" and not later.stdout.contains("duty=open")
   })
 }
