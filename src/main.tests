@@ -1,4 +1,5 @@
-// These tests run the real main on a simulated machine, with simulated time.
+// These tests run the real main on a simulated machine, with simulated time. They cover its command
+// line, its input and its output, and end_to_end/ has a file for each other subject.
 import io
 import json
 import random
@@ -6,28 +7,16 @@ import sim
 import server/scenarios { CommandResult, HostProcess, run_command, start_command, wait }
 import ./auditor { Auditor, time_in }
 import ./crowd { booked_plan, change_of_stops, marking, next_commands }
-import ./end_to_end/halls {
-  Hall, example_hall, one_counter, three_specialists, two_specialists, write_hall,
+import ./end_to_end/halls { Hall, example_hall, one_counter, two_specialists, write_hall }
+import ./end_to_end/tool {
+  expect_run, machine_time, printed, real_with_state, send, set_machine_time, with_state,
 }
 import ./notices { clock_text }
 import ./samples { hall_file, sample_plan }
 
-fn with_tool(scene: fn()) {
+// Plays a scene on a machine that has the tool, and the sample hall in hall.json.
+pub fn with_tool(scene: fn()) {
   scenarios.run(main, autostart: false, files: [("hall.json", hall_file)], scene)
-}
-
-// Sends commands that are separated by "; ", and gives the worker a moment to answer.
-fn send(hall: HostProcess, script: Str) {
-  hall.type_text(script.replace("; ", "\n") + "\n")
-  wait(10ms)
-}
-
-// The lines printed so far that are of one of these kinds.
-fn printed(hall: HostProcess, kinds: [Str]) -> List<Text> {
-  hall.stdout()
-    .lines()
-    .filter(line => kinds.has(line.words().get(1) else ""))
-    .map(line => copy line)
 }
 
 test "several counters wait at once, each on its own timer, while input keeps coming"
@@ -180,9 +169,6 @@ test "an empty hall's day ends at closing time" with scenarios {
   })
 }
 
-const with_state = "hall.json --state state --time 09:00"
-const real_with_state = "hall.json --state state"
-
 test "after a power cut, everyone keeps their place and an open call gets a whole wait"
     with scenarios {
   with_tool(() => {
@@ -256,12 +242,6 @@ test "a slow disk doesn't use up a visitor's wait" with scenarios {
   })
 }
 
-// The time on the machine's clock, whose time zone is UTC.
-fn machine_time() -> Duration { plan.since_midnight(time.time_of_day(Clock.now())) }
-
-// Sets that clock, and keeps its date.
-fn set_machine_time(to: Duration) { scenarios.move_clock(to - machine_time()) }
-
 test "a slow start doesn't keep the doors open after closing time" with scenarios {
   with_tool(() => {
     set_machine_time(15h)
@@ -327,12 +307,6 @@ test "a damaged day is reported, isn't overwritten, and doesn't stop the other k
     expect run_command(other, input: "open 1\n").exit_code == 0
     expect scenarios.read_file(path) == "nonsense"
   })
-}
-
-fn expect_run(arguments: Str, script: Str, exit_code: Int, lines: [Str], warning: Str = "") {
-  result = run_command(arguments, input: script.replace("; ", "\n") + "\n")
-  expect result.exit_code == exit_code and result.stdout == lines.join("\n") + "\n"
-  expect result.stderr.contains(warning)
 }
 
 test "a drill is resumed, and its clock doesn't go back" with scenarios {
@@ -576,257 +550,6 @@ test "one late done doesn't fill a service" with scenarios {
     expect printed(hall, ["refused"]).is_empty()
     expect printed(hall, ["ticket"])[1..].map(line => copy (line.cut_text(" wait=").1 else ""))
       == ["0m", "6m", "12m", "18m", "24m", "30m", "36m"]
-  })
-}
-
-test "a stop that's added during a service keeps the visitor's place" with scenarios {
-  with_tool(() => {
-    write_hall(two_specialists)
-    expect_run(
-      "hall.json --time 10:00",
-      "open 1; open 2; walk-in ana rfc; here 1 1; walk-in beto pago; walk-in caro pago; "
-        + "route 1 pago; done 1 1; leave 2",
-      1,
-      [
-        "10:00:00 board service=rfc waiting=0 wait=unknown walk_ins=unstaffed",
-        "10:00:00 board service=pago waiting=0 wait=unknown walk_ins=unstaffed",
-        "10:00:00 counter counter=1 duty=open",
-        "10:00:00 counter counter=2 duty=open",
-        "10:00:00 ticket ticket=1 visitor=ana kind=walk_in arrived=10:00:00 stops=rfc wait=0m",
-        "10:00:00 call ticket=1 counter=1 service=rfc",
-        "10:00:00 serving ticket=1 counter=1",
-        "10:00:00 ticket ticket=2 visitor=beto kind=walk_in arrived=10:00:00 stops=pago wait=0m",
-        "10:00:00 call ticket=2 counter=2 service=pago",
-        "10:00:00 ticket ticket=3 visitor=caro kind=walk_in arrived=10:00:00 stops=pago wait=5m",
-        "10:00:00 routed ticket=1 stops=rfc,pago",
-        "10:00:00 next ticket=1 service=pago wait=5m",
-        "10:00:00 left ticket=2",
-        "10:00:00 call ticket=1 counter=2 service=pago",
-        "10:00:00 board service=rfc waiting=0 wait=0m walk_ins=open",
-        "10:00:00 board service=pago waiting=1 wait=10m walk_ins=open",
-        "10:00:00 inside ticket=1 visitor=ana kind=walk_in arrived=10:00:00 stops=pago place=called counter=2",
-        "10:00:00 inside ticket=3 visitor=caro kind=walk_in arrived=10:00:00 stops=pago place=waiting wait=5m",
-      ],
-    )
-  })
-}
-
-test "a send frees the counter, and the visitor comes back to it later" with scenarios {
-  with_tool(() => {
-    write_hall(two_specialists)
-    expect_run(
-      "hall.json --time 10:00",
-      "open 1; open 2; walk-in ana rfc; here 1 1; walk-in beto rfc; send 1 1 pago rfc",
-      1,
-      [
-        "10:00:00 board service=rfc waiting=0 wait=unknown walk_ins=unstaffed",
-        "10:00:00 board service=pago waiting=0 wait=unknown walk_ins=unstaffed",
-        "10:00:00 counter counter=1 duty=open",
-        "10:00:00 counter counter=2 duty=open",
-        "10:00:00 ticket ticket=1 visitor=ana kind=walk_in arrived=10:00:00 stops=rfc wait=0m",
-        "10:00:00 call ticket=1 counter=1 service=rfc",
-        "10:00:00 serving ticket=1 counter=1",
-        "10:00:00 ticket ticket=2 visitor=beto kind=walk_in arrived=10:00:00 stops=rfc wait=10m",
-        "10:00:00 routed ticket=1 stops=pago,rfc wait=0m",
-        "10:00:00 call ticket=2 counter=1 service=rfc",
-        "10:00:00 call ticket=1 counter=2 service=pago",
-        "10:00:00 board service=rfc waiting=0 wait=20m walk_ins=open",
-        "10:00:00 board service=pago waiting=0 wait=5m walk_ins=open",
-        "10:00:00 inside ticket=1 visitor=ana kind=walk_in arrived=10:00:00 stops=pago,rfc place=called counter=2",
-        "10:00:00 inside ticket=2 visitor=beto kind=walk_in arrived=10:00:00 stops=rfc place=called counter=1",
-      ],
-    )
-  })
-}
-
-test "a call that a route withdraws counts as one that a pause does" with scenarios {
-  with_tool(() => {
-    write_hall(Hall {
-      ..two_specialists,
-      appointments: `"eva": {"at": "10:05", "stops": ["rfc"]}, "luz": {"at": "10:15", "stops": ["rfc"]}`,
-    })
-
-    expect_run(
-      "hall.json --time 10:00",
-      "pause 1; open 2; appointment eva; appointment luz; walk-in ana rfc; walk-in beto rfc; "
-        + "open 1; route 1 rfc pago; route 1 pago; route 3 pago",
-      1,
-      [
-        "10:00:00 board service=rfc waiting=0 wait=unknown walk_ins=unstaffed",
-        "10:00:00 board service=pago waiting=0 wait=unknown walk_ins=unstaffed",
-        "10:00:00 counter counter=1 duty=paused",
-        "10:00:00 counter counter=2 duty=open",
-        "10:00:00 ticket ticket=1 visitor=eva kind=appointment arrived=10:00:00 stops=rfc wait=unknown",
-        "10:00:00 ticket ticket=2 visitor=luz kind=appointment arrived=10:00:00 stops=rfc wait=unknown",
-        "10:00:00 ticket ticket=3 visitor=ana kind=walk_in arrived=10:00:00 stops=rfc wait=unknown",
-        "10:00:00 ticket ticket=4 visitor=beto kind=walk_in arrived=10:00:00 stops=rfc wait=unknown",
-        "10:00:00 counter counter=1 duty=open",
-        "10:00:00 call ticket=1 counter=1 service=rfc",
-        "10:00:00 routed ticket=1 stops=rfc,pago",
-        "10:00:00 routed ticket=1 stops=pago wait=0m",
-        "10:00:00 withdrawn ticket=1 counter=1",
-        "10:00:00 call ticket=3 counter=1 service=rfc",
-        "10:00:00 call ticket=1 counter=2 service=pago",
-        "10:00:00 routed ticket=3 stops=pago wait=5m",
-        "10:00:00 withdrawn ticket=3 counter=1",
-        "10:00:00 call ticket=4 counter=1 service=rfc",
-        "10:00:00 board service=rfc waiting=1 wait=20m walk_ins=open",
-        "10:00:00 board service=pago waiting=1 wait=10m walk_ins=open",
-        "10:00:00 inside ticket=1 visitor=eva kind=appointment arrived=10:00:00 stops=pago place=called counter=2",
-        "10:00:00 inside ticket=2 visitor=luz kind=appointment arrived=10:00:00 stops=rfc place=waiting wait=10m",
-        "10:00:00 inside ticket=3 visitor=ana kind=walk_in arrived=10:00:00 stops=pago place=waiting wait=5m",
-        "10:00:00 inside ticket=4 visitor=beto kind=walk_in arrived=10:00:00 stops=rfc place=called counter=1",
-      ],
-    )
-  })
-}
-
-test "an added stop needs a clerk and room, which another's route may free" with scenarios {
-  with_tool(() => {
-    write_hall(three_specialists)
-    expect_run(
-      "hall.json --time 15:33",
-      "open 1; open 2; walk-in ana rfc; walk-in beto rfc; walk-in caro pago; here 2 3; "
-        + "route 3 rfc; send 2 3 efirma; route 2 pago; route 3 rfc",
-      1,
-      [
-        "15:33:00 board service=rfc waiting=0 wait=unknown walk_ins=unstaffed",
-        "15:33:00 board service=pago waiting=0 wait=unknown walk_ins=unstaffed",
-        "15:33:00 board service=efirma waiting=0 wait=unknown walk_ins=unstaffed",
-        "15:33:00 counter counter=1 duty=open",
-        "15:33:00 counter counter=2 duty=open",
-        "15:33:00 ticket ticket=1 visitor=ana kind=walk_in arrived=15:33:00 stops=rfc wait=0m",
-        "15:33:00 call ticket=1 counter=1 service=rfc",
-        "15:33:00 ticket ticket=2 visitor=beto kind=walk_in arrived=15:33:00 stops=rfc wait=10m",
-        "15:33:00 ticket ticket=3 visitor=caro kind=walk_in arrived=15:33:00 stops=pago wait=0m",
-        "15:33:00 call ticket=3 counter=2 service=pago",
-        "15:33:00 serving ticket=3 counter=2",
-        "15:33:00 not_routed ticket=3 reason=full service=rfc",
-        "15:33:00 not_routed ticket=3 reason=unstaffed service=efirma",
-        "15:33:00 routed ticket=2 stops=pago wait=5m",
-        "15:33:00 routed ticket=3 stops=pago,rfc",
-        "15:33:00 board service=rfc waiting=0 wait=20m walk_ins=full",
-        "15:33:00 board service=pago waiting=1 wait=10m walk_ins=open",
-        "15:33:00 inside ticket=1 visitor=ana kind=walk_in arrived=15:33:00 stops=rfc place=called counter=1",
-        "15:33:00 inside ticket=2 visitor=beto kind=walk_in arrived=15:33:00 stops=pago place=waiting wait=5m",
-        "15:33:00 inside ticket=3 visitor=caro kind=walk_in arrived=15:33:00 stops=pago,rfc place=served counter=2",
-      ],
-    )
-  })
-}
-
-test "a whole visit has to fit for a stop to be added" with scenarios {
-  with_tool(() => {
-    write_hall(three_specialists)
-    expect_run(
-      "hall.json --time 15:32",
-      "open 1; open 2; open 3; walk-in ana rfc; walk-in beto rfc; walk-in caro efirma; "
-        + "route 3 efirma pago pago; route 3 efirma pago; route 1 rfc pago",
-      1,
-      [
-        "15:32:00 board service=rfc waiting=0 wait=unknown walk_ins=unstaffed",
-        "15:32:00 board service=pago waiting=0 wait=unknown walk_ins=unstaffed",
-        "15:32:00 board service=efirma waiting=0 wait=unknown walk_ins=unstaffed",
-        "15:32:00 counter counter=1 duty=open",
-        "15:32:00 counter counter=2 duty=open",
-        "15:32:00 counter counter=3 duty=open",
-        "15:32:00 ticket ticket=1 visitor=ana kind=walk_in arrived=15:32:00 stops=rfc wait=0m",
-        "15:32:00 call ticket=1 counter=1 service=rfc",
-        "15:32:00 ticket ticket=2 visitor=beto kind=walk_in arrived=15:32:00 stops=rfc wait=10m",
-        "15:32:00 ticket ticket=3 visitor=caro kind=walk_in arrived=15:32:00 stops=efirma wait=0m",
-        "15:32:00 call ticket=3 counter=3 service=efirma",
-        "15:32:00 not_routed ticket=3 reason=full service=pago",
-        "15:32:00 routed ticket=3 stops=efirma,pago",
-        "15:32:00 routed ticket=1 stops=rfc,pago",
-        "15:32:00 board service=rfc waiting=1 wait=20m walk_ins=full",
-        "15:32:00 board service=pago waiting=0 wait=0m walk_ins=open",
-        "15:32:00 board service=efirma waiting=0 wait=20m walk_ins=full",
-        "15:32:00 inside ticket=1 visitor=ana kind=walk_in arrived=15:32:00 stops=rfc,pago place=called counter=1",
-        "15:32:00 inside ticket=2 visitor=beto kind=walk_in arrived=15:32:00 stops=rfc place=waiting wait=10m",
-        "15:32:00 inside ticket=3 visitor=caro kind=walk_in arrived=15:32:00 stops=efirma,pago place=called counter=3",
-      ],
-    )
-  })
-}
-
-test "a bad route or send gets the first reason that applies" with scenarios {
-  with_tool(() => {
-    write_hall(two_specialists)
-    expect_run(
-      "hall.json --time 10:00",
-      "open 1; pause 2; walk-in ana rfc pago; walk-in beto pago; route 1; send 1 1 pago; "
-        + "here 1 1; route 9 nope; route 2 nope; route 2; send 7 9 pago; send 2 1 nope; "
-        + "send 1 1; route 1; done 1 1",
-      1,
-      [
-        "10:00:00 board service=rfc waiting=0 wait=unknown walk_ins=unstaffed",
-        "10:00:00 board service=pago waiting=0 wait=unknown walk_ins=unstaffed",
-        "10:00:00 counter counter=1 duty=open",
-        "10:00:00 counter counter=2 duty=paused",
-        "10:00:00 ticket ticket=1 visitor=ana kind=walk_in arrived=10:00:00 stops=rfc,pago wait=0m",
-        "10:00:00 call ticket=1 counter=1 service=rfc",
-        "10:00:00 ticket ticket=2 visitor=beto kind=walk_in arrived=10:00:00 stops=pago wait=unknown",
-        `10:00:00 rejected reason=no_stops line="route 1"`,
-        `10:00:00 rejected reason=not_served_here line="send 1 1 pago"`,
-        "10:00:00 serving ticket=1 counter=1",
-        `10:00:00 rejected reason=unknown_ticket line="route 9 nope"`,
-        `10:00:00 rejected reason=unknown_service line="route 2 nope"`,
-        `10:00:00 rejected reason=no_stops line="route 2"`,
-        `10:00:00 rejected reason=unknown_counter line="send 7 9 pago"`,
-        `10:00:00 rejected reason=not_served_here line="send 2 1 nope"`,
-        `10:00:00 rejected reason=bad_command line="send 1 1"`,
-        "10:00:00 routed ticket=1 stops=rfc",
-        "10:00:00 finished ticket=1",
-        "10:00:00 board service=rfc waiting=0 wait=0m walk_ins=open",
-        "10:00:00 board service=pago waiting=1 wait=unknown walk_ins=open",
-        "10:00:00 inside ticket=2 visitor=beto kind=walk_in arrived=10:00:00 stops=pago place=waiting wait=unknown",
-      ],
-    )
-  })
-}
-
-test "a new route is saved, and after closing only one that adds nothing is taken" with scenarios {
-  with_tool(() => {
-    write_hall(Hall { ..two_specialists, appointments: `"eva": {"at": "15:30", "stops": ["rfc"]}` })
-    expect_run(
-      "hall.json --state state --time 15:28",
-      "open 1; open 2; appointment eva; here 1 1; route 1 pago",
-      1,
-      [
-        "15:28:00 board service=rfc waiting=0 wait=unknown walk_ins=unstaffed",
-        "15:28:00 board service=pago waiting=0 wait=unknown walk_ins=unstaffed",
-        "15:28:00 counter counter=1 duty=open",
-        "15:28:00 counter counter=2 duty=open",
-        "15:28:00 ticket ticket=1 visitor=eva kind=appointment arrived=15:28:00 stops=rfc wait=0m",
-        "15:28:00 call ticket=1 counter=1 service=rfc",
-        "15:28:00 serving ticket=1 counter=1",
-        "15:28:00 routed ticket=1 stops=rfc,pago",
-        "15:28:00 board service=rfc waiting=0 wait=10m walk_ins=open",
-        "15:28:00 board service=pago waiting=0 wait=0m walk_ins=open",
-        "15:28:00 inside ticket=1 visitor=eva kind=appointment arrived=15:28:00 stops=rfc,pago place=served counter=1",
-      ],
-    )
-
-    expect_run(
-      "hall.json --state state --time 16:05",
-      "route 1 pago pago; send 1 1 pago rfc; route 1 pago",
-      1,
-      [
-        "16:05:00 counter counter=1 duty=open",
-        "16:05:00 counter counter=2 duty=open",
-        "16:05:00 inside ticket=1 visitor=eva kind=appointment arrived=15:28:00 stops=rfc,pago place=served counter=1",
-        "16:05:00 doors_closed inside=1",
-        "16:05:00 board service=rfc waiting=0 wait=1m walk_ins=closed",
-        "16:05:00 board service=pago waiting=0 wait=0m walk_ins=closed",
-        "16:05:00 not_routed ticket=1 reason=closed",
-        "16:05:00 routed ticket=1 stops=pago,rfc wait=0m",
-        "16:05:00 call ticket=1 counter=2 service=pago",
-        "16:05:00 routed ticket=1 stops=pago",
-        "16:05:00 board service=rfc waiting=0 wait=0m walk_ins=closed",
-        "16:05:00 board service=pago waiting=0 wait=5m walk_ins=closed",
-        "16:05:00 inside ticket=1 visitor=eva kind=appointment arrived=15:28:00 stops=pago place=called counter=2",
-      ],
-    )
   })
 }
 
