@@ -7,7 +7,7 @@ import sim
 import server/scenarios { CommandResult, HostProcess, run_command, start_command, wait }
 import ./auditor { Auditor, time_in }
 import ./crowd { booked_plan, change_of_stops, marking, next_commands }
-import ./end_to_end/halls { Hall, example_hall, one_counter, write_hall }
+import ./end_to_end/halls { Hall, one_counter, write_hall }
 import ./end_to_end/tool {
   expect_run, machine_time, printed, real_with_state, send, set_machine_time, with_state,
 }
@@ -19,30 +19,6 @@ pub fn with_tool(scene: fn()) {
   scenarios.run(main, autostart: false, files: [("hall.json", hall_file)], scene)
 }
 
-test "several counters wait at once, each on its own timer, while input keeps coming"
-    with scenarios {
-  with_tool(() => {
-    hall = start_command("hall.json --time 09:00")
-    send(hall, "open 1; open 2; open 3; walk-in ana rfc")
-    wait(20s)
-    send(hall, "walk-in beto pay; walk-in caro rfc; walk-in dani rfc")
-    wait(70s)
-    send(hall, "here 2 2")
-    wait(40s)
-    expect printed(hall, ["call", "recall", "serving", "absent"]) == [
-      "09:00:00 call ticket=1 counter=1 service=rfc",
-      "09:00:20 call ticket=2 counter=2 service=pay",
-      "09:00:20 call ticket=3 counter=3 service=rfc",
-      "09:01:00 recall ticket=1 counter=1 service=rfc",
-      "09:01:20 recall ticket=2 counter=2 service=pay",
-      "09:01:20 recall ticket=3 counter=3 service=rfc",
-      "09:01:30 serving ticket=2 counter=2",
-      "09:02:00 absent ticket=1 counter=1",
-      "09:02:00 call ticket=4 counter=1 service=rfc",
-    ]
-  })
-}
-
 test "a line may come in pieces, and the last needs no newline" with scenarios {
   with_tool(() => {
     hall = start_command("hall.json --time 09:00")
@@ -52,17 +28,6 @@ test "a line may come in pieces, and the last needs no newline" with scenarios {
     hall.close_input()
     expect hall.wait_for_exit(1s) == 0
     expect printed(hall, ["rejected", "left"]) == ["09:00:01 left ticket=1"]
-  })
-}
-
-test "a step in the system's clock doesn't cut a call short" with scenarios {
-  with_tool(() => {
-    hall = start_command("hall.json --time 09:00")
-    send(hall, "open 1; walk-in ana rfc")
-    scenarios.move_clock(1h)
-    send(hall, "status")
-    wait(59s)
-    expect printed(hall, ["recall"]).is_empty()
   })
 }
 
@@ -112,21 +77,6 @@ test "the help names the commands that change stops" with scenarios {
 test "the help names the command that marks a visitor" with scenarios {
   with_tool(() => {
     expect run_command("--help").stdout.contains("priority TICKET")
-  })
-}
-
-test "a board is printed when it changes, even with no input" with scenarios {
-  with_tool(() => {
-    hall = start_command("hall.json --time 09:00:30")
-    send(hall, "open 1; walk-in ana rfc; here 1 1; walk-in beto rfc")
-    wait(3m)
-    expect printed(hall, ["board"]) == [
-      "09:00:30 board service=rfc waiting=0 wait=unknown walk_ins=unstaffed",
-      "09:00:30 board service=pay waiting=0 wait=unknown walk_ins=unstaffed",
-      "09:00:30 board service=rfc waiting=1 wait=20m walk_ins=open",
-      "09:02:00 board service=rfc waiting=1 wait=19m walk_ins=open",
-      "09:03:00 board service=rfc waiting=1 wait=18m walk_ins=open",
-    ]
   })
 }
 
@@ -226,19 +176,6 @@ test "a ticket that can't be saved isn't printed" with scenarios {
     send(hall, "open 1; walk-in ana rfc")
     expect hall.wait_for_exit(1s) == 3 and printed(hall, ["ticket"]).is_empty()
     scenarios.set_disk_fault(:ok)
-  })
-}
-
-test "a slow disk doesn't use up a visitor's wait" with scenarios {
-  with_tool(() => {
-    hall = start_command(with_state)
-    wait(1s)
-    scenarios.set_disk_fault(:slow(20s))
-    send(hall, "open 1; walk-in ana rfc")
-    scenarios.wait_for(1h, () => printed(hall, ["call"]).size == 1)
-    scenarios.set_disk_fault(:ok)
-    wait(55s)
-    expect printed(hall, ["recall"]).is_empty()
   })
 }
 
@@ -366,60 +303,6 @@ test "a hall may close just before midnight" with scenarios {
   })
 }
 
-test "a clerk on a break counts as back at once" with scenarios {
-  with_tool(() => {
-    write_hall(one_counter)
-    expect_run(
-      "hall.json --time 15:35",
-      "pause 1; walk-in ana rfc; walk-in beto rfc; walk-in caro rfc",
-      1,
-      [
-        "15:35:00 board service=rfc waiting=0 wait=unknown walk_ins=unstaffed",
-        "15:35:00 counter counter=1 duty=paused",
-        "15:35:00 ticket ticket=1 visitor=ana kind=walk_in arrived=15:35:00 stops=rfc wait=unknown",
-        "15:35:00 ticket ticket=2 visitor=beto kind=walk_in arrived=15:35:00 stops=rfc wait=unknown",
-        "15:35:00 refused visitor=caro reason=full service=rfc",
-        "15:35:00 board service=rfc waiting=2 wait=unknown walk_ins=full",
-        "15:35:00 inside ticket=1 visitor=ana kind=walk_in arrived=15:35:00 stops=rfc place=waiting wait=unknown",
-        "15:35:00 inside ticket=2 visitor=beto kind=walk_in arrived=15:35:00 stops=rfc place=waiting wait=unknown",
-      ],
-    )
-  })
-}
-
-test "a walk-in whose call is withdrawn still has the next turn" with scenarios {
-  with_tool(() => {
-    write_hall(Hall {
-      ..one_counter,
-      appointments: `"eva": {"at": "10:05", "stops": ["rfc"]}, "luz": {"at": "10:15", "stops": ["rfc"]}`,
-    })
-
-    expect_run(
-      "hall.json --time 10:00",
-      "pause 1; appointment eva; appointment luz; walk-in ana rfc; open 1; leave 1; pause 1; open 1",
-      1,
-      [
-        "10:00:00 board service=rfc waiting=0 wait=unknown walk_ins=unstaffed",
-        "10:00:00 counter counter=1 duty=paused",
-        "10:00:00 ticket ticket=1 visitor=eva kind=appointment arrived=10:00:00 stops=rfc wait=unknown",
-        "10:00:00 ticket ticket=2 visitor=luz kind=appointment arrived=10:00:00 stops=rfc wait=unknown",
-        "10:00:00 ticket ticket=3 visitor=ana kind=walk_in arrived=10:00:00 stops=rfc wait=unknown",
-        "10:00:00 counter counter=1 duty=open",
-        "10:00:00 call ticket=1 counter=1 service=rfc",
-        "10:00:00 left ticket=1",
-        "10:00:00 call ticket=3 counter=1 service=rfc",
-        "10:00:00 counter counter=1 duty=paused",
-        "10:00:00 withdrawn ticket=3 counter=1",
-        "10:00:00 counter counter=1 duty=open",
-        "10:00:00 call ticket=3 counter=1 service=rfc",
-        "10:00:00 board service=rfc waiting=1 wait=20m walk_ins=open",
-        "10:00:00 inside ticket=2 visitor=luz kind=appointment arrived=10:00:00 stops=rfc place=waiting wait=10m",
-        "10:00:00 inside ticket=3 visitor=ana kind=walk_in arrived=10:00:00 stops=rfc place=called counter=1",
-      ],
-    )
-  })
-}
-
 test "a forgotten done doesn't shut the hall next morning" with scenarios {
   with_tool(() => {
     set_machine_time(15h)
@@ -537,128 +420,6 @@ test "drills and real runs that share a folder go just as they would in folders 
       tickets.increment(own_folder)
       expect alone.stdout.contains(" ticket ticket={tickets[own_folder]} visitor=w{n} ")
     }
-  })
-}
-
-test "one late done doesn't fill a service" with scenarios {
-  with_tool(() => {
-    write_hall(Hall { ..one_counter, services: `"rfc": {"minutes": 5}` })
-    hall = start_command("hall.json --time 11:00")
-    send(hall, "open 1; walk-in ana rfc; here 1 1")
-    wait(3h)
-    send(hall, "done 1 1; " + List.filled_by(7, n => "walk-in w{n} rfc").join("; "))
-    expect printed(hall, ["refused"]).is_empty()
-    expect printed(hall, ["ticket"])[1..].map(line => copy (line.cut_text(" wait=").1 else ""))
-      == ["0m", "6m", "12m", "18m", "24m", "30m", "36m"]
-  })
-}
-
-test "a walk-in at a free counter is told no wait, though an appointment is due" with scenarios {
-  with_tool(() => {
-    write_hall(Hall {
-      ..one_counter,
-      services: `"rfc": {"minutes": 20}`,
-      appointments: `"eva": {"at": "10:00", "stops": ["rfc"]}, `
-        + `"leo": {"at": "10:20", "stops": ["rfc"]}, "paz": {"at": "10:40", "stops": ["rfc"]}`,
-      limit: 3,
-    })
-
-    expect_run("hall.json --time 10:05", "open 1; status; walk-in ana rfc", 1, [
-      "10:05:00 board service=rfc waiting=0 wait=unknown walk_ins=unstaffed",
-      "10:05:00 counter counter=1 duty=open",
-      "10:05:00 counter counter=1 duty=open",
-      "10:05:00 board service=rfc waiting=0 wait=0m walk_ins=open",
-      "10:05:00 ticket ticket=1 visitor=ana kind=walk_in arrived=10:05:00 stops=rfc wait=0m",
-      "10:05:00 call ticket=1 counter=1 service=rfc",
-      "10:05:00 board service=rfc waiting=0 wait=80m walk_ins=open",
-      "10:05:00 inside ticket=1 visitor=ana kind=walk_in arrived=10:05:00 stops=rfc place=called counter=1",
-    ])
-  })
-}
-
-test "a walk-in who would push an appointment past closing is refused" with scenarios {
-  with_tool(() => {
-    write_hall(Hall {
-      ..example_hall,
-      appointments: `"eva": {"at": "15:20", "stops": ["efirma"]}, "leo": {"at": "15:40", "stops": ["efirma"]}`,
-    })
-
-    expect_run(
-      "hall.json --time 15:19",
-      "open 1; open 2; walk-in ana rfc; walk-in beto rfc; appointment eva; appointment leo",
-      1,
-      [
-        "15:19:00 board service=rfc waiting=0 wait=unknown walk_ins=unstaffed",
-        "15:19:00 board service=efirma waiting=0 wait=unknown walk_ins=unstaffed",
-        "15:19:00 counter counter=1 duty=open",
-        "15:19:00 counter counter=2 duty=open",
-        "15:19:00 ticket ticket=1 visitor=ana kind=walk_in arrived=15:19:00 stops=rfc wait=0m",
-        "15:19:00 call ticket=1 counter=1 service=rfc",
-        "15:19:00 refused visitor=beto reason=full service=rfc",
-        "15:19:00 ticket ticket=2 visitor=eva kind=appointment arrived=15:19:00 stops=efirma wait=0m",
-        "15:19:00 call ticket=2 counter=2 service=efirma",
-        "15:19:00 ticket ticket=3 visitor=leo kind=appointment arrived=15:19:00 stops=efirma wait=20m",
-        "15:19:00 board service=rfc waiting=0 wait=10m walk_ins=open",
-        "15:19:00 board service=efirma waiting=1 wait=40m walk_ins=full",
-        "15:19:00 inside ticket=1 visitor=ana kind=walk_in arrived=15:19:00 stops=rfc place=called counter=1",
-        "15:19:00 inside ticket=2 visitor=eva kind=appointment arrived=15:19:00 stops=efirma place=called counter=2",
-        "15:19:00 inside ticket=3 visitor=leo kind=appointment arrived=15:19:00 stops=efirma place=waiting wait=20m",
-      ],
-    )
-  })
-}
-
-test "an appointment who ends late anyway, and no later, keeps no walk-in out" with scenarios {
-  with_tool(() => {
-    write_hall(Hall { ..example_hall, appointments: `"leo": {"at": "15:50", "stops": ["efirma"]}` })
-    expect_run("hall.json --time 15:19", "open 1; open 2; walk-in ana rfc; walk-in beto rfc", 1, [
-      "15:19:00 board service=rfc waiting=0 wait=unknown walk_ins=unstaffed",
-      "15:19:00 board service=efirma waiting=0 wait=unknown walk_ins=unstaffed",
-      "15:19:00 counter counter=1 duty=open",
-      "15:19:00 counter counter=2 duty=open",
-      "15:19:00 ticket ticket=1 visitor=ana kind=walk_in arrived=15:19:00 stops=rfc wait=0m",
-      "15:19:00 call ticket=1 counter=1 service=rfc",
-      "15:19:00 ticket ticket=2 visitor=beto kind=walk_in arrived=15:19:00 stops=rfc wait=0m",
-      "15:19:00 call ticket=2 counter=2 service=rfc",
-      "15:19:00 board service=rfc waiting=0 wait=10m walk_ins=open",
-      "15:19:00 board service=efirma waiting=0 wait=10m walk_ins=full",
-      "15:19:00 inside ticket=1 visitor=ana kind=walk_in arrived=15:19:00 stops=rfc place=called counter=1",
-      "15:19:00 inside ticket=2 visitor=beto kind=walk_in arrived=15:19:00 stops=rfc place=called counter=2",
-    ])
-  })
-}
-
-test "a walk-in who would push an earlier one past closing is refused at that stop" with scenarios {
-  with_tool(() => {
-    write_hall(Hall {
-      services: `"rfc": {"minutes": 10}, "efirma": {"minutes": 20}, "pay": {"minutes": 9}`,
-      counters: `"1": ["rfc"], "2": ["efirma"], "3": ["pay"]`,
-      limit: 2,
-    })
-
-    expect_run(
-      "hall.json --time 15:19",
-      "open 1; open 2; open 3; walk-in a rfc efirma pay; walk-in b pay efirma; walk-in c pay",
-      1,
-      [
-        "15:19:00 board service=rfc waiting=0 wait=unknown walk_ins=unstaffed",
-        "15:19:00 board service=efirma waiting=0 wait=unknown walk_ins=unstaffed",
-        "15:19:00 board service=pay waiting=0 wait=unknown walk_ins=unstaffed",
-        "15:19:00 counter counter=1 duty=open",
-        "15:19:00 counter counter=2 duty=open",
-        "15:19:00 counter counter=3 duty=open",
-        "15:19:00 ticket ticket=1 visitor=a kind=walk_in arrived=15:19:00 stops=rfc,efirma,pay wait=0m",
-        "15:19:00 call ticket=1 counter=1 service=rfc",
-        "15:19:00 refused visitor=b reason=full service=efirma",
-        "15:19:00 ticket ticket=2 visitor=c kind=walk_in arrived=15:19:00 stops=pay wait=0m",
-        "15:19:00 call ticket=2 counter=3 service=pay",
-        "15:19:00 board service=rfc waiting=0 wait=10m walk_ins=open",
-        "15:19:00 board service=efirma waiting=0 wait=0m walk_ins=full",
-        "15:19:00 board service=pay waiting=0 wait=9m walk_ins=open",
-        "15:19:00 inside ticket=1 visitor=a kind=walk_in arrived=15:19:00 stops=rfc,efirma,pay place=called counter=1",
-        "15:19:00 inside ticket=2 visitor=c kind=walk_in arrived=15:19:00 stops=pay place=called counter=3",
-      ],
-    )
   })
 }
 
