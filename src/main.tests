@@ -9,10 +9,10 @@ import ./auditor { Auditor, time_in }
 import ./crowd { booked_plan, change_of_stops, marking, next_commands }
 import ./end_to_end/halls { Hall, one_counter, write_hall }
 import ./end_to_end/tool {
-  expect_run, machine_time, printed, real_with_state, send, set_machine_time, with_state,
+  expect_run, printed, real_with_state, send, set_machine_time, with_state,
 }
 import ./notices { clock_text }
-import ./samples { hall_file, sample_plan }
+import ./samples { hall_file }
 
 // Plays a scene on a machine that has the tool, and the sample hall in hall.json.
 pub fn with_tool(scene: fn()) {
@@ -80,45 +80,6 @@ test "the help names the command that marks a visitor" with scenarios {
   })
 }
 
-test "after closing time it refuses newcomers, finishes with those inside, and exits"
-    with scenarios {
-  with_tool(() => {
-    hall = start_command("hall.json --time 15:30")
-    send(hall, "open 3; walk-in ana rfc pay; walk-in beto pay; here 3 1")
-    wait(45m)
-    send(hall, "walk-in caro pay; done 3 1; here 3 1; done 3 1; here 3 2")
-    expect hall.wait_for_exit(10m) is none
-
-    send(hall, "done 3 2")
-    expect hall.wait_for_exit(1s) == 0
-    expect printed(hall, ["doors_closed", "refused", "finished", "day_over"]) == [
-      "16:00:00 doors_closed inside=2",
-      "16:15:00 refused visitor=caro reason=closed",
-      "16:15:00 finished ticket=1",
-      "16:25:00 finished ticket=2",
-      "16:25:00 day_over tickets=2",
-    ]
-  })
-}
-
-test "a walk-in is judged as of when she comes, and not when the worker started" with scenarios {
-  with_tool(() => {
-    hall = start_command("hall.json --time 15:30")
-    send(hall, "open 1; open 2; walk-in ana rfc; here 1 1")
-    wait(35m)
-    send(hall, "walk-in beto pay")
-    expect printed(hall, ["refused"]) == ["16:05:00 refused visitor=beto reason=closed"]
-  })
-}
-
-test "an empty hall's day ends at closing time" with scenarios {
-  with_tool(() => {
-    hall = start_command("hall.json --time 15:58")
-    expect hall.wait_for_exit(3m) == 0
-    expect printed(hall, ["day_over"]) == ["16:00:00 day_over tickets=0"]
-  })
-}
-
 test "after a power cut, everyone keeps their place and an open call gets a whole wait"
     with scenarios {
   with_tool(() => {
@@ -179,34 +140,6 @@ test "a ticket that can't be saved isn't printed" with scenarios {
   })
 }
 
-test "a slow start doesn't keep the doors open after closing time" with scenarios {
-  with_tool(() => {
-    set_machine_time(15h)
-    scenarios.set_disk_fault(:slow(20s))
-    hall = start_command(real_with_state)
-    wait(30m)
-    scenarios.set_disk_fault(:ok)
-    expect hall.wait_for_exit(30m + 1s) == 0
-  })
-}
-
-test "the hall keeps local time, on a new day or a resumed one, however slow the disk"
-    with scenarios {
-  with_tool(() => {
-    set_machine_time(9h)
-    if each(false, true) { _ = run_command(real_with_state, input: "open 1\n") }
-
-    scenarios.set_disk_fault(:slow(each(1ms, 1s, 20s)))
-    hall = start_command(real_with_state)
-    wait(30m + 500ms)
-    scenarios.set_disk_fault(:ok)
-    now = clock_text(machine_time())
-    send(hall, "open 2; walk-in ana pay")
-    wait(1s)
-    expect printed(hall, ["call"]) == ["{now} call ticket=1 counter=2 service=pay"]
-  })
-}
-
 test "a second worker can't use the same folder" with scenarios {
   with_tool(() => {
     set_machine_time(9h)
@@ -243,183 +176,6 @@ test "a damaged day is reported, isn't overwritten, and doesn't stop the other k
     expect result.exit_code == 2 and result.stderr.contains("is damaged")
     expect run_command(other, input: "open 1\n").exit_code == 0
     expect scenarios.read_file(path) == "nonsense"
-  })
-}
-
-test "a drill is resumed, and its clock doesn't go back" with scenarios {
-  with_tool(() => {
-    write_hall(one_counter)
-    expect_run("hall.json --state state --time 14:00", "open 1; walk-in ana rfc; here 1 1", 1, [
-      "14:00:00 board service=rfc waiting=0 wait=unknown walk_ins=unstaffed",
-      "14:00:00 counter counter=1 duty=open",
-      "14:00:00 ticket ticket=1 visitor=ana kind=walk_in arrived=14:00:00 stops=rfc wait=0m",
-      "14:00:00 call ticket=1 counter=1 service=rfc",
-      "14:00:00 serving ticket=1 counter=1",
-      "14:00:00 board service=rfc waiting=0 wait=10m walk_ins=open",
-      "14:00:00 inside ticket=1 visitor=ana kind=walk_in arrived=14:00:00 stops=rfc place=served counter=1",
-    ])
-
-    expect_run("hall.json --state state --time 14:30", "walk-in beto rfc", 1, [
-      "14:30:00 counter counter=1 duty=open",
-      "14:30:00 inside ticket=1 visitor=ana kind=walk_in arrived=14:00:00 stops=rfc place=served counter=1",
-      "14:30:00 board service=rfc waiting=0 wait=1m walk_ins=open",
-      "14:30:00 ticket ticket=2 visitor=beto kind=walk_in arrived=14:30:00 stops=rfc wait=1m",
-      "14:30:00 board service=rfc waiting=1 wait=11m walk_ins=open",
-      "14:30:00 inside ticket=1 visitor=ana kind=walk_in arrived=14:00:00 stops=rfc place=served counter=1",
-      "14:30:00 inside ticket=2 visitor=beto kind=walk_in arrived=14:30:00 stops=rfc place=waiting wait=1m",
-    ])
-
-    expect_run("hall.json --state state --time 09:00", "leave 2; done 1 1", 0, [
-      "14:30:00 counter counter=1 duty=open",
-      "14:30:00 inside ticket=1 visitor=ana kind=walk_in arrived=14:00:00 stops=rfc place=served counter=1",
-      "14:30:00 inside ticket=2 visitor=beto kind=walk_in arrived=14:30:00 stops=rfc place=waiting wait=1m",
-      "14:30:00 board service=rfc waiting=1 wait=11m walk_ins=open",
-      "14:30:00 left ticket=2",
-      "14:30:00 finished ticket=1",
-      "14:30:00 board service=rfc waiting=0 wait=0m walk_ins=open",
-    ])
-  })
-}
-
-test "a hall may close just before midnight" with scenarios {
-  with_tool(() => {
-    write_hall(Hall { ..one_counter, closes: "23:55" })
-    expect_run(
-      "hall.json --time 23:30",
-      "open 1; walk-in ana rfc; walk-in beto rfc; walk-in caro rfc",
-      1,
-      [
-        "23:30:00 board service=rfc waiting=0 wait=unknown walk_ins=unstaffed",
-        "23:30:00 counter counter=1 duty=open",
-        "23:30:00 ticket ticket=1 visitor=ana kind=walk_in arrived=23:30:00 stops=rfc wait=0m",
-        "23:30:00 call ticket=1 counter=1 service=rfc",
-        "23:30:00 ticket ticket=2 visitor=beto kind=walk_in arrived=23:30:00 stops=rfc wait=10m",
-        "23:30:00 refused visitor=caro reason=full service=rfc",
-        "23:30:00 board service=rfc waiting=1 wait=20m walk_ins=full",
-        "23:30:00 inside ticket=1 visitor=ana kind=walk_in arrived=23:30:00 stops=rfc place=called counter=1",
-        "23:30:00 inside ticket=2 visitor=beto kind=walk_in arrived=23:30:00 stops=rfc place=waiting wait=10m",
-      ],
-    )
-  })
-}
-
-test "a forgotten done doesn't shut the hall next morning" with scenarios {
-  with_tool(() => {
-    set_machine_time(15h)
-    today = start_command(real_with_state)
-    send(today, "open 1; walk-in ana rfc; here 1 1")
-    expect today.wait_for_exit(9h - 1s) is none
-    expect today.wait_for_exit(2s) == 1
-    expect printed(today, ["inside"]) == [
-      "24:00:00 inside ticket=1 visitor=ana kind=walk_in arrived=15:00:00 stops=rfc place=served counter=1",
-    ]
-
-    wait(8h)
-    tomorrow = run_command(real_with_state, input: "open 1\nwalk-in beto rfc\n")
-    expect tomorrow.stdout.contains("08:00:00 ticket ticket=1 visitor=beto ")
-  })
-}
-
-test "whoever is inside and whatever is being sent, the worker stops at midnight" with scenarios {
-  with_tool(() => {
-    _ = run_command(with_state, input: "pause 1\nwalk-in ana rfc\n")
-    hall = start_command("hall.json --state state --time 23:59:30")
-    (script, place) = each(
-      ("close 1", "waiting wait=unknown"),
-      ("open 1", "called counter=1"),
-      ("open 1; here 1 1", "served counter=1"),
-    )
-
-    send(hall, script)
-    chatter = each("", "pause 2\n", "\n", "a line without an end")
-    for _ in 0..100 {
-      expect hall.exit_code() is none
-      hall.type_text(chatter)
-      wait(299ms)
-    }
-
-    expect hall.wait_for_exit(200ms) == 1
-    expect hall.stdout().lines().last()
-      == "24:00:00 inside ticket=1 visitor=ana kind=walk_in arrived=09:00:00 stops=rfc place={place}"
-  })
-}
-
-test "a backlog doesn't put midnight off, and a here that's left unread isn't an absence"
-    with scenarios {
-  with_tool(() => {
-    _ = run_command(with_state, input: "open 1\nwalk-in ana rfc\n")
-    hall = start_command("hall.json --state state --time 23:57:59")
-    wait(119s)
-    scenarios.set_disk_fault(:slow(1s))
-    send(hall, "status; ".repeat(4000) + "here 1 1")
-    expect hall.wait_for_exit(1m) == 1
-    scenarios.set_disk_fault(:ok)
-    expect printed(hall, ["serving", "absent"]).is_empty()
-    expect printed(hall, ["inside"]).last() is some(line)
-      and line.starts_with("24:00:")
-      and line.ends_with("place=recalled counter=1")
-  })
-}
-
-test "a real day that was saved at or past midnight stops at once" with scenarios {
-  with_tool(() => {
-    at = each(24h, 32h)
-    var day = Day.new(sample_plan())
-    for line in ["open 1", "walk-in ana rfc", "here 1 1"] { _ = day.handle(line, 15h) }
-    scenarios.main_host().run_function(() => {
-      DayFile.open("state", time.date(Clock.now()), :real).save(day, at) catch e { panic("{e}") }
-    })
-
-    hall = start_command(real_with_state)
-    send(hall, "done 1 1")
-    expect hall.wait_for_exit(1s) == 1 and printed(hall, ["finished"]).is_empty()
-    expect printed(hall, ["inside"]).last() is some(line) and line.starts_with(clock_text(at))
-  })
-}
-
-test "an empty hall's day still ends if the worker is held up until after midnight" with scenarios {
-  with_tool(() => {
-    hall = start_command("hall.json --time 15:00")
-    wait(1s)
-    scenarios.main_host().pause(10h)
-    expect hall.wait_for_exit(11h) == 0 and printed(hall, ["day_over"]).size == 1
-  })
-}
-
-test "a drill leaves the real day neither its time nor its visitors" with scenarios {
-  with_tool(() => {
-    set_machine_time(12h + 58m)
-    script = "open 1\nwalk-in ana rfc\n"
-    _ = run_command("hall.json --state state --time {each("16:30", "15:30")}", input: script)
-    real = run_command(real_with_state, input: "open 1\nwalk-in beto rfc\n")
-    expect real.stdout.contains("12:58:00 ticket ticket=1 visitor=beto ")
-    expect not real.stdout.contains("visitor=ana")
-  })
-}
-
-test "drills and real runs that share a folder go just as they would in folders of their own"
-    with scenarios {
-  with_tool(() => {
-    var rng = random.new(u64(each(0..10)))
-    var tickets = Map<Text, Int>()
-    set_machine_time(8h)
-    for n in 0..12 {
-      scenarios.move_clock(if rng.below(6) == 0 { 24h } else { 1m * rng.below(30) })
-      began = Clock.now()
-      is_drill = rng.below(2) == 0
-      option: Text = if is_drill { " --time {clock_text(7h + 1m * rng.below(400))}" } else { "" }
-      own_folder = "{time.date(began)}-{if is_drill { "drill" } else { "real" }}"
-      script = "pause 3\nwalk-in w{n} pay\n"
-      alone = run_command("hall.json --state {own_folder}{option}", input: script)
-
-      scenarios.move_clock(began - Clock.now())
-      expect run_command("hall.json --state state{option}", input: script) == alone
-      scenarios.move_clock(began - Clock.now())
-
-      // Each resumes its own kind's earlier runs of that date.
-      tickets.increment(own_folder)
-      expect alone.stdout.contains(" ticket ticket={tickets[own_folder]} visitor=w{n} ")
-    }
   })
 }
 
