@@ -1,6 +1,7 @@
 // These tests run the real main on a simulated machine, with simulated time. They cover its command
 // line, its input and its output, and end_to_end/ has a file for each other subject.
 import server/scenarios { CommandResult, run_command, start_command, wait }
+import ./end_to_end/halls { Hall, rfc_and_pay, write_hall }
 import ./end_to_end/tool { printed, send }
 import ./samples { hall_file }
 
@@ -53,6 +54,14 @@ test "a bad hall file or option stops it from starting" with scenarios {
     }
 
     expect run_command(each("missing.json", "hall.json --time noon", "")).exit_code == 2
+  })
+}
+
+test "a service that no counter handles stops it from starting" with scenarios {
+  with_tool(() => {
+    write_hall(Hall { ..rfc_and_pay, counters: `"1": ["rfc"]` })
+    expect run_command("hall.json --time 10:00", input: "open 1\n")
+      == CommandResult { exit_code: 2, stderr: "hall-caller: hall.json: no counter handles pay\n" }
   })
 }
 

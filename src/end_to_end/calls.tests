@@ -1,7 +1,7 @@
 // Calls, their timers, and calls that are withdrawn.
 import server/scenarios { start_command, wait }
 import ../main { with_tool }
-import ./halls { Hall, one_counter, write_hall }
+import ./halls { Hall, one_counter, rfc_and_pay, write_hall }
 import ./tool { expect_run, printed, send, with_state }
 
 test "several counters wait at once, each on its own timer, while input keeps coming"
@@ -80,6 +80,37 @@ test "a walk-in whose call is withdrawn still has the next turn" with scenarios 
         "10:00:00 board service=rfc waiting=1 wait=20m walk_ins=open",
         "10:00:00 inside ticket=2 visitor=luz kind=appointment arrived=10:00:00 stops=rfc place=waiting wait=10m",
         "10:00:00 inside ticket=3 visitor=ana kind=walk_in arrived=10:00:00 stops=rfc place=called counter=1",
+      ],
+    )
+  })
+}
+
+test "a counter that closes hands its call on, but finishes its service" with scenarios {
+  with_tool(() => {
+    write_hall(Hall { ..rfc_and_pay, counters: `"3": ["rfc", "pay"], "1": ["rfc"]` })
+    expect_run(
+      "hall.json --time 10:00",
+      "open 3; open 1; walk-in ana rfc; close 1; here 1 1; here 3 1; walk-in beto pay; "
+        + "close 3; done 3 1; walk-in caro rfc",
+      1,
+      [
+        "10:00:00 board service=rfc waiting=0 wait=unknown walk_ins=unstaffed",
+        "10:00:00 board service=pay waiting=0 wait=unknown walk_ins=unstaffed",
+        "10:00:00 counter counter=3 duty=open",
+        "10:00:00 counter counter=1 duty=open",
+        "10:00:00 ticket ticket=1 visitor=ana kind=walk_in arrived=10:00:00 stops=rfc wait=0m",
+        "10:00:00 call ticket=1 counter=1 service=rfc",
+        "10:00:00 counter counter=1 duty=closed",
+        "10:00:00 withdrawn ticket=1 counter=1",
+        "10:00:00 call ticket=1 counter=3 service=rfc",
+        `10:00:00 rejected reason=not_called_here line="here 1 1"`,
+        "10:00:00 serving ticket=1 counter=3",
+        "10:00:00 ticket ticket=2 visitor=beto kind=walk_in arrived=10:00:00 stops=pay wait=10m",
+        "10:00:00 counter counter=3 duty=closed",
+        "10:00:00 finished ticket=1",
+        "10:00:00 refused visitor=caro reason=unstaffed service=rfc",
+        "10:00:00 board service=pay waiting=1 wait=unknown walk_ins=unstaffed",
+        "10:00:00 inside ticket=2 visitor=beto kind=walk_in arrived=10:00:00 stops=pay place=waiting wait=unknown",
       ],
     )
   })

@@ -22,6 +22,12 @@ pub const three_specialists = Hall {
   counters: `"1": ["rfc"], "2": ["pago"], "3": ["efirma"]`,
 }
 
+pub const rfc_and_pay = Hall {
+  services: `"rfc": {"minutes": 10}, "pay": {"minutes": 5}`,
+  counters: `"1": ["rfc"], "2": ["pay"]`,
+  limit: 2,
+}
+
 // Its second counter is the only one for efirma.
 pub const example_hall = Hall {
   services: `"rfc": {"minutes": 10}, "efirma": {"minutes": 20}`,

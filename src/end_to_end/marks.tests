@@ -1,7 +1,7 @@
 // Marking a visitor to go first, by `priority`.
 import server/scenarios
 import ../main { with_tool }
-import ./halls { Hall, one_counter, two_specialists, write_hall }
+import ./halls { Hall, one_counter, rfc_and_pay, two_specialists, write_hall }
 import ./tool { expect_run }
 
 const eva_and_luis =
@@ -203,5 +203,36 @@ test "a mark lasts through a route, a restart and a withdrawn call" with scenari
       "16:05:00 inside ticket=3 visitor=caro kind=walk_in arrived=15:30:00 stops=pago place=called counter=2 priority=yes",
       "16:05:00 inside ticket=4 visitor=dora kind=walk_in arrived=15:30:00 stops=pago place=waiting wait=5m priority=yes",
     ])
+  })
+}
+
+test "a counter at its limit calls a walk-in before a marked appointment" with scenarios {
+  with_tool(() => {
+    write_hall(Hall {
+      ..rfc_and_pay,
+      appointments: `"eva": {"at": "10:00", "stops": ["rfc"]}, "leo": {"at": "10:10", "stops": ["rfc"]}`,
+      limit: 1,
+    })
+
+    expect_run(
+      "hall.json --time 10:00",
+      "open 1; appointment eva; appointment leo; priority 2; walk-in ana rfc; leave 1",
+      1,
+      [
+        "10:00:00 board service=rfc waiting=0 wait=unknown walk_ins=unstaffed",
+        "10:00:00 board service=pay waiting=0 wait=unknown walk_ins=unstaffed",
+        "10:00:00 counter counter=1 duty=open",
+        "10:00:00 ticket ticket=1 visitor=eva kind=appointment arrived=10:00:00 stops=rfc wait=0m",
+        "10:00:00 call ticket=1 counter=1 service=rfc",
+        "10:00:00 ticket ticket=2 visitor=leo kind=appointment arrived=10:00:00 stops=rfc wait=10m",
+        "10:00:00 priority ticket=2 wait=10m",
+        "10:00:00 ticket ticket=3 visitor=ana kind=walk_in arrived=10:00:00 stops=rfc wait=10m",
+        "10:00:00 left ticket=1",
+        "10:00:00 call ticket=3 counter=1 service=rfc",
+        "10:00:00 board service=rfc waiting=1 wait=20m walk_ins=open",
+        "10:00:00 inside ticket=2 visitor=leo kind=appointment arrived=10:00:00 stops=rfc place=waiting wait=10m priority=yes",
+        "10:00:00 inside ticket=3 visitor=ana kind=walk_in arrived=10:00:00 stops=rfc place=called counter=1",
+      ],
+    )
   })
 }

@@ -4,7 +4,7 @@ import server/scenarios { run_command, start_command, wait }
 import ../main { with_tool }
 import ../notices { clock_text }
 import ../samples { hall_file }
-import ./halls { Hall, one_counter, write_hall }
+import ./halls { Hall, one_counter, rfc_and_pay, write_hall }
 import ./tool { expect_run, printed, real_with_state, send, set_machine_time, with_state }
 
 // What the starts so far should have left in the state folder.
@@ -174,5 +174,51 @@ test "a start begins afresh just when it's putting a mistake right, and never lo
       for ticket in 1..=tickets { expect result.stdout.contains(" inside ticket={ticket} ") }
       left = Left { ..kept, saved_at: max(now, kept.saved_at), tickets }
     }
+  })
+}
+
+test "a resumed day closes at its old time, and finishes with those inside" with scenarios {
+  with_tool(() => {
+    write_hall(rfc_and_pay)
+    expect_run(
+      "hall.json --state state --time 15:30",
+      "open 1; open 2; walk-in ana rfc pay; here 1 1",
+      1,
+      [
+        "15:30:00 board service=rfc waiting=0 wait=unknown walk_ins=unstaffed",
+        "15:30:00 board service=pay waiting=0 wait=unknown walk_ins=unstaffed",
+        "15:30:00 counter counter=1 duty=open",
+        "15:30:00 counter counter=2 duty=open",
+        "15:30:00 ticket ticket=1 visitor=ana kind=walk_in arrived=15:30:00 stops=rfc,pay wait=0m",
+        "15:30:00 call ticket=1 counter=1 service=rfc",
+        "15:30:00 serving ticket=1 counter=1",
+        "15:30:00 board service=rfc waiting=0 wait=10m walk_ins=open",
+        "15:30:00 board service=pay waiting=0 wait=0m walk_ins=open",
+        "15:30:00 inside ticket=1 visitor=ana kind=walk_in arrived=15:30:00 stops=rfc,pay place=served counter=1",
+      ],
+    )
+
+    write_hall(Hall { ..rfc_and_pay, closes: "18:00" })
+    expect_run(
+      "hall.json --state state --time 16:05",
+      "walk-in beto pay; done 1 1; here 2 1; done 2 1",
+      0,
+      [
+        "16:05:00 counter counter=1 duty=open",
+        "16:05:00 counter counter=2 duty=open",
+        "16:05:00 inside ticket=1 visitor=ana kind=walk_in arrived=15:30:00 stops=rfc,pay place=served counter=1",
+        "16:05:00 doors_closed inside=1",
+        "16:05:00 board service=rfc waiting=0 wait=1m walk_ins=closed",
+        "16:05:00 board service=pay waiting=0 wait=0m walk_ins=closed",
+        "16:05:00 refused visitor=beto reason=closed",
+        "16:05:00 next ticket=1 service=pay wait=0m",
+        "16:05:00 call ticket=1 counter=2 service=pay",
+        "16:05:00 serving ticket=1 counter=2",
+        "16:05:00 finished ticket=1",
+        "16:05:00 board service=rfc waiting=0 wait=0m walk_ins=closed",
+        "16:05:00 day_over tickets=1",
+      ],
+      warning: "changed",
+    )
   })
 }

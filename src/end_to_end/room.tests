@@ -1,7 +1,7 @@
 // Whether there's room for a walk-in before closing.
 import server/scenarios
 import ../main { with_tool }
-import ./halls { Hall, example_hall, one_counter, write_hall }
+import ./halls { Hall, example_hall, one_counter, rfc_and_pay, write_hall }
 import ./tool { expect_run }
 
 test "a clerk on a break counts as back at once" with scenarios {
@@ -108,5 +108,49 @@ test "a walk-in who would push an earlier one past closing is refused at that st
         "15:19:00 inside ticket=2 visitor=c kind=walk_in arrived=15:19:00 stops=pay place=called counter=3",
       ],
     )
+  })
+}
+
+test "someone with a stop that no open or paused counter handles keeps no walk-in out"
+    with scenarios {
+  with_tool(() => {
+    write_hall(Hall {
+      ..rfc_and_pay,
+      appointments: `"eva": {"at": "15:45", "stops": ["rfc", "pay"]}`,
+    })
+
+    expect_run(
+      "hall.json --time 15:37",
+      "open 1; open 2; walk-in ana rfc; close 2; walk-in ana rfc",
+      1,
+      [
+        "15:37:00 board service=rfc waiting=0 wait=unknown walk_ins=unstaffed",
+        "15:37:00 board service=pay waiting=0 wait=unknown walk_ins=unstaffed",
+        "15:37:00 counter counter=1 duty=open",
+        "15:37:00 counter counter=2 duty=open",
+        "15:37:00 refused visitor=ana reason=full service=rfc",
+        "15:37:00 counter counter=2 duty=closed",
+        "15:37:00 ticket ticket=1 visitor=ana kind=walk_in arrived=15:37:00 stops=rfc wait=0m",
+        "15:37:00 call ticket=1 counter=1 service=rfc",
+        "15:37:00 board service=rfc waiting=0 wait=20m walk_ins=full",
+        "15:37:00 inside ticket=1 visitor=ana kind=walk_in arrived=15:37:00 stops=rfc place=called counter=1",
+      ],
+    )
+  })
+}
+
+test "when both forecasts fail, the one with every stop in line names the refused stop"
+    with scenarios {
+  with_tool(() => {
+    write_hall(Hall { ..rfc_and_pay, appointments: `"eva": {"at": "15:50", "stops": ["rfc"]}` })
+    expect_run("hall.json --time 15:37", "open 1; open 2; walk-in ana rfc pay rfc", 0, [
+      "15:37:00 board service=rfc waiting=0 wait=unknown walk_ins=unstaffed",
+      "15:37:00 board service=pay waiting=0 wait=unknown walk_ins=unstaffed",
+      "15:37:00 counter counter=1 duty=open",
+      "15:37:00 counter counter=2 duty=open",
+      "15:37:00 refused visitor=ana reason=full service=pay",
+      "15:37:00 board service=rfc waiting=0 wait=0m walk_ins=open",
+      "15:37:00 board service=pay waiting=0 wait=0m walk_ins=open",
+    ])
   })
 }
