@@ -151,7 +151,10 @@ spec fn Day.due_ticket(self, command: Command?, now: Duration) -> Visitor? {
   ticket = try @floor.last_ticket.checked_add(1)
   visitor = try rules.newcomer(@plan, @used_appointments, command, ticket, now)
   if not rules.are_doors_open(@plan, now) or @floor.is_inside(visitor.name) { return none }
-  if visitor.kind is :walk_in and @forecast(now).obstacle(visitor.stops) is not none { return none }
+  if visitor.kind is :walk_in and @forecast(now).walk_in_obstacle(visitor.stops) is not none {
+    return none
+  }
+
   visitor
 }
 
@@ -419,11 +422,14 @@ fn Day.admit_booked(edit self, name: Str, now: Duration) -> Ticket {
 fn Day.admit(edit self, name: Str, kind: Kind, stops: Stops, now: Duration) -> Ticket {
   proved require not @floor.is_inside(name)
   claim if succeeds { now < @plan.closing_time() }
-  claim if succeeds and kind is :walk_in { (old self).forecast(now).obstacle(stops) is none }
+  claim if succeeds and kind is :walk_in {
+    (old self).forecast(now).walk_in_obstacle(stops) is none
+  }
+
   claim if fails { identical(self, old self) }
 
   if now >= @plan.closing_time() { fail Refusal.closed }
-  if kind is :walk_in and @forecast(now).obstacle(stops) is some(obstacle) {
+  if kind is :walk_in and @forecast(now).walk_in_obstacle(stops) is some(obstacle) {
     fail Refusal.no_room(obstacle)
   }
 
@@ -535,7 +541,7 @@ pub fn Day.boards(self, now: Duration) -> List<Notice> {
 
 fn Day.intake(self, outlook: Forecast, service: Str, now: Duration) -> Intake {
   if now >= @plan.closing_time() { return :closed }
-  match outlook.obstacle([copy service]) {
+  match outlook.walk_in_obstacle([copy service]) {
     none => :open
     some(:full(_)) => :full
     some(:unstaffed(_)) => :unstaffed

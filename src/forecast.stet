@@ -4,7 +4,7 @@ part room
 import ./floor { Duty, Floor, Ticket, Visitor }
 import ./pace { Pace }
 import ./plan { Appointment, Plan, since_midnight }
-import ./rehearsal { Desk, Party, Rehearsal, ServiceId }
+import ./rehearsal { Desk, Outcome, Party, Rehearsal, ServiceId }
 import ./route { Route }
 
 pub type Forecast {
@@ -48,6 +48,11 @@ fn Forecast.ids(self, services: [Text]) -> List<ServiceId> {
   )
 }
 
+// A wait only counts on the counters that are calling. Room counts on every counter that has a
+// clerk, and takes one who is on a break to be back at once.
+const calling: [Duty] = [:open]
+const staffed: [Duty] = [:open, :paused]
+
 // Its parties are those inside, in the floor's order, and then those who are booked.
 fn Forecast.rehearsal(self, working: [Duty]) -> Rehearsal {
   var desks = @floor.counters.map(counter => Desk {
@@ -87,7 +92,7 @@ fn Forecast.rehearsal(self, working: [Duty]) -> Rehearsal {
 
 // How long until each waiting visitor is called. It leaves out those whom no open counter handles.
 pub fn Forecast.waits(self) -> Map<Ticket, Duration> {
-  calls = @rehearsal([:open]).call_times(@now)
+  calls = @rehearsal(calling).call_times(@now)
   var waits = Map<Ticket, Duration>()
   for at, ticket in @floor.visitors.keys() {
     if @floor.visitors[ticket].place is :waiting and calls[at].first() is some(call) {
@@ -98,19 +103,13 @@ pub fn Forecast.waits(self) -> Map<Ticket, Duration> {
   waits
 }
 
-// The same rehearsal, with a walk-in who comes in now as its last party.
-fn Forecast.with_newcomer(self, take rehearsal: Rehearsal, stops: [Text]) -> Rehearsal {
-  newcomer = Party { kind: :walk_in, stops: @ids(stops), ready: @now, is_in_line: true }
-  rehearsal.parties.push(newcomer)
-  rehearsal
-}
-
 // When a walk-in who came in now would be called to each of their stops.
 fn Forecast.newcomer_calls(self, take rehearsal: Rehearsal, stops: [Text]) -> List<Duration> {
-  @with_newcomer(rehearsal, stops).call_times(@now).last() else panic("the newcomer was just added")
+  calls = rehearsal.with_newcomer(@ids(stops), @now).call_times(@now)
+  calls.last() else panic("the newcomer was just added")
 }
 
 // How long a walk-in who came in now would wait, if any open counter handles the service.
 pub fn Forecast.walk_in_wait(self, service: Str) -> Duration? {
-  @newcomer_calls(@rehearsal([:open]), [copy service]).first().map(call => call - @now)
+  @newcomer_calls(@rehearsal(calling), [copy service]).first().map(call => call - @now)
 }

@@ -29,6 +29,12 @@ pub data Rehearsal {
   parties: List<Party>,  // In order of arrival, within each kind.
 }
 
+// The same day, with a walk-in who comes in now as its last party.
+pub fn Rehearsal.with_newcomer(take self, stops: [ServiceId], now: Duration) -> Rehearsal {
+  @parties.push(Party { kind: :walk_in, stops: copy stops, ready: now, is_in_line: true })
+  self
+}
+
 // The same work, as if each stop were a walk-in who is in line by `now`. Marks still count.
 pub fn Rehearsal.with_all_in_line(self, now: Duration) -> Rehearsal {
   parties = @parties.flat_map(party => {
@@ -168,4 +174,12 @@ pub fn Rehearsal.finish_times(self, calls: [List<Duration>]) -> List<Duration?> 
     last_stop = party.stops.last() else return party.ready
     calls[id].get(party.stops.size - 1).map(call => call + @durations[last_stop])
   })
+}
+
+// What comes of letting a walk-in in: when they're called, and when each other party is done.
+pub data Outcome { newcomer_calls: List<Duration>, others_finish: List<Duration?> }
+
+pub fn Rehearsal.outcome_of_admitting(self, stops: [ServiceId], now: Duration) -> Outcome {
+  calls = @with_newcomer(stops, now).call_times(now)
+  Outcome { newcomer_calls: calls[calls.size - 1], others_finish: @finish_times(calls) }
 }

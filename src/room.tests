@@ -94,10 +94,9 @@ test "a walk-in's room follows a mark in both forecasts" {
 
   // After the two short stops, one counter is free in five minutes. Beside the long one, neither
   // is.
-  expect Forecast.new(plan, floor, pace, [], 15h + 45m).obstacle(["rfc"]) is none
+  expect Forecast.new(plan, floor, pace, [], 15h + 45m).walk_in_obstacle(["rfc"]) is none
   floor.mark(caro)
   marked = Forecast.new(plan, floor, pace, [], 15h + 45m)
-  expect marked.obstacle(["rfc"]) == :full("rfc")
-  expect marked.obstacle_in(marked.rehearsal([:open]).with_all_in_line(marked.now), ["rfc"])
-    == :full("rfc")
+  expect marked.walk_in_obstacle(["rfc"]) == :full("rfc")
+  expect marked.misfit_with_all_in_line(marked.rehearsal([:open]), ["rfc"]) == :full("rfc")
 }
