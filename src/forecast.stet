@@ -32,13 +32,15 @@ pub fn Forecast.supposing(self, floor: Floor) -> Forecast { Forecast { ..self, f
 // A service that has run over is expected to need this much more.
 const overrun = 1m
 
-// When this visitor's counter should be done with them. For one who waits, that's now.
-fn Forecast.busy_until(self, visitor: Visitor) -> Duration {
-  expected = @pace.expected(visitor.next_stop())
+// When this visitor's counter should be done with them, if they're at one.
+fn Forecast.busy_until(self, visitor: Visitor) -> Duration? {
   match visitor.place {
-    :waiting => @now
-    :called(_, _) | :recalled(_, _) => @now + expected
-    :served(_, since) => max(since + expected, @now + min(overrun, expected))
+    :waiting => none
+    :called(_, _) | :recalled(_, _) => @now + @pace.expected(visitor.next_stop())
+    :served(_, since) => {
+      expected = @pace.expected(visitor.next_stop())
+      max(since + expected, @now + min(overrun, expected))
+    }
   }
 }
 
@@ -57,33 +59,25 @@ const staffed: [Duty] = [:open, :paused]
 fn Forecast.rehearsal(self, working: [Duty]) -> Rehearsal {
   var desks = @floor.counters.map(counter => Desk {
     skills: if working.has(counter.duty) { @ids(counter.skills) } else { [] },
-    free_at: @now,
+    busy_until: none,
     appointments_running: counter.appointments_running,
-    is_idle: true,
   })
 
   var parties = List<Party>()
   for _, visitor in @floor.visitors {
-    ready = @busy_until(visitor)
+    due = @busy_until(visitor)
     var stops = @ids(visitor.stops)
     if visitor.counter() is some(id) {
-      desks[id].free_at = ready
-      desks[id].is_idle = false
+      desks[id].busy_until = due
       _ = stops.remove(0)
     }
 
-    parties.push(Party {
-      kind: visitor.kind,
-      stops,
-      ready,
-      is_marked: visitor.is_marked,
-      is_in_line: visitor.place is :waiting,
-    })
+    parties.push(Party { kind: visitor.kind, stops, due, is_marked: visitor.is_marked })
   }
 
   for appointment in @booked {
-    ready = since_midnight(appointment.at)
-    parties.push(Party { kind: :appointment, stops: @ids(appointment.stops), ready })
+    due = since_midnight(appointment.at)
+    parties.push(Party { kind: :appointment, stops: @ids(appointment.stops), due })
   }
 
   durations = @plan.services.map((name, _) => @pace.expected(name))
@@ -105,7 +99,7 @@ pub fn Forecast.waits(self) -> Map<Ticket, Duration> {
 
 // When a walk-in who came in now would be called to each of their stops.
 fn Forecast.newcomer_calls(self, take rehearsal: Rehearsal, stops: [Text]) -> List<Duration> {
-  calls = rehearsal.with_newcomer(@ids(stops), @now).call_times(@now)
+  calls = rehearsal.with_newcomer(@ids(stops)).call_times(@now)
   calls.last() else panic("the newcomer was just added")
 }
 

@@ -8,18 +8,15 @@ pub type ServiceId = Size
 
 pub data Desk {
   skills: List<ServiceId>,
-  free_at: Duration,
+  busy_until: Duration?,  // None if it's idle, with nobody at it.
   appointments_running: Int,
-  is_idle: Bool = false,  // Nobody is at it as the rehearsal starts.
 }
 
-// Someone who will join the line for their first stop at `ready`.
 pub data Party {
   kind: Kind,
   stops: List<ServiceId>,
-  ready: Duration,
+  due: Duration?,  // When they'll join the line for their first stop, or none if they're in it.
   is_marked: Bool = false,
-  is_in_line: Bool = false,  // They're here and waiting as the rehearsal starts, and not just due.
 }
 
 pub data Rehearsal {
@@ -29,9 +26,9 @@ pub data Rehearsal {
   parties: List<Party>,  // In order of arrival, within each kind.
 }
 
-// The same day, with a walk-in who comes in now as its last party.
-pub fn Rehearsal.with_newcomer(take self, stops: [ServiceId], now: Duration) -> Rehearsal {
-  @parties.push(Party { kind: :walk_in, stops: copy stops, ready: now, is_in_line: true })
+// The same day, with a walk-in who has just got in line as its last party.
+pub fn Rehearsal.with_newcomer(take self, stops: [ServiceId]) -> Rehearsal {
+  @parties.push(Party { kind: :walk_in, stops: copy stops, due: none })
   self
 }
 
@@ -41,13 +38,20 @@ pub fn Rehearsal.with_all_in_line(self, now: Duration) -> Rehearsal {
     party.stops.map(stop => Party {
       kind: :walk_in,
       stops: [stop],
-      ready: now,
+      due: none,
       is_marked: party.is_marked,
-      is_in_line: true,
     })
   })
 
-  desks = @desks.map(desk => Desk { ..desk, is_idle: desk.free_at <= now })
+  // Nobody is left to join later, so a desk that's done by now is as good as idle.
+  desks = @desks.map(desk => {
+    if desk.busy_until is some(end) and end <= now {
+      Desk { ..desk, busy_until: none }
+    } else {
+      desk
+    }
+  })
+
   Rehearsal { ..self, desks, parties }
 }
 
@@ -111,67 +115,98 @@ fn WaitingRoom.take_next(edit self, skills: [ServiceId], is_under_limit: Bool) -
   }
 }
 
+// How a desk stands while the rehearsal is played.
+type Seat { free_at: Duration, appointments_running: Int }
+
+// A rehearsal that's under way.
+type Run {
+  rehearsal: read Rehearsal,
+  seats: List<Seat>,  // One for each desk.
+  room: WaitingRoom,
+  on_the_way: Heap<(Duration, Int)>,  // When each of the other parties joins their next line.
+  calls: List<List<Duration>>,        // Each party's, so far.
+}
+
+fn Run.new(rehearsal: Rehearsal, start: Duration) -> Run {
+  var room = WaitingRoom.new(rehearsal.durations.size), on_the_way = Heap<(Duration, Int)>()
+  for id, party in rehearsal.parties {
+    service = party.stops.first() else continue
+    match party.due {
+      none => room.lines_of(party).join(service, id)
+      some(due) => on_the_way.push((due, id), (a, b) => a < b)
+    }
+  }
+
+  seats = rehearsal.desks.map(desk => Seat {
+    free_at: desk.busy_until else start,
+    appointments_running: desk.appointments_running,
+  })
+
+  Run { rehearsal, seats, room, on_the_way, calls: rehearsal.parties.map(_ => List<Duration>()) }
+}
+
+// Has a free desk call its next party. Returns false if nobody waits for it. It's inline for speed.
+inline fn Run.call_next(edit self, desk: Size, now: Duration) -> Bool {
+  edit seat = @seats[desk]
+  is_under_limit = seat.appointments_running < @rehearsal.max_appointments_running
+  id = @room.take_next(@rehearsal.desks[desk].skills, is_under_limit) else return false
+  party = @rehearsal.parties[id]
+  edit calls = @calls[id]
+  seat = Seat {
+    free_at: now + @rehearsal.durations[party.stops[calls.size]],
+    appointments_running: if party.kind is :appointment {
+      seat.appointments_running + 1
+    } else {
+      0
+    },
+  }
+
+  calls.push(now)
+  if calls.size < party.stops.size { @on_the_way.push((seat.free_at, id), (a, b) => a < b) }
+  true
+}
+
+// Those who are due join their lines, and then the free desks call. Returns when the next round is,
+// which is now again if a service takes no time.
+inline fn Run.play_round(edit self, now: Duration) -> Duration? {
+  while @on_the_way.peek() is some((due, id)) and due <= now {
+    party = @rehearsal.parties[id]
+    @room.lines_of(party).join(party.stops[@calls[id].size], id)
+    @on_the_way.pop((a, b) => a < b)
+  }
+
+  var next = @on_the_way.peek()?.0
+  for desk in 0..@seats.size {
+    is_busy = @seats[desk].free_at > now or @call_next(desk, now)
+    if is_busy {
+      next = min(@seats[desk].free_at, next else @seats[desk].free_at)
+    }
+  }
+
+  next
+}
+
 // For each party, when they're called to each stop. A list ends early at a stop that no desk
 // handles.
 pub fn Rehearsal.call_times(self, start: Duration) -> List<List<Duration>> {
-  var calls = @parties.map(_ => List<Duration>()), desks = copy @desks
-  var room = WaitingRoom.new(@durations.size)
-  var on_the_way = Heap<(Duration, Int)>()
-  for id, party in @parties {
-    service = party.stops.first() else continue
-    if party.is_in_line {
-      room.lines_of(party).join(service, id)
-    } else {
-      on_the_way.push((party.ready, id), (a, b) => a < b)
-    }
+  var run = Run.new(self, start)
+
+  // The first round is the floor's own, in which idle desks call those who are in line. It leaves
+  // out a party that's only due by now, and a desk that's only expected to be done by now.
+  for id, desk in @desks {
+    if desk.busy_until is none { _ = run.call_next(id, start) }
   }
 
-  // The first round is the floor's own: idle desks call those in line, before anyone else joins.
-  var now = start, is_first_round = true
-  loop {
-    while not is_first_round and on_the_way.peek() is some((ready, id)) and ready <= now {
-      room.lines_of(@parties[id]).join(@parties[id].stops[calls[id].size], id)
-      on_the_way.pop((a, b) => a < b)
-    }
-
-    var is_any_free_again = false
-    for edit desk in desks {
-      if desk.free_at > now or (is_first_round and not desk.is_idle) { continue }
-      is_under_limit = desk.appointments_running < @max_appointments_running
-      id = room.take_next(desk.skills, is_under_limit) else continue
-      party = @parties[id]
-      desk.appointments_running = if party.kind is :appointment {
-        desk.appointments_running + 1
-      } else {
-        0
-      }
-
-      desk.free_at = now + @durations[party.stops[calls[id].size]]
-      if desk.free_at == now { is_any_free_again = true }  // A service may take no time.
-      calls[id].push(now)
-      if calls[id].size < party.stops.size { on_the_way.push((desk.free_at, id), (a, b) => a < b) }
-    }
-
-    if is_first_round or is_any_free_again {
-      is_first_round = false
-      continue
-    }
-
-    var next = on_the_way.peek()?.0
-    for desk in desks {
-      if desk.free_at > now { next = min(desk.free_at, next else desk.free_at) }
-    }
-
-    now = next else return calls
-  }
+  var now = start
+  loop { now = run.play_round(now) else return run.calls }
 }
 
 // When each party is done, if they're called at these times. One who is left at a stop that no desk
-// handles never is.
+// handles never is, and one who has no stop left is done with the service in hand when they're due.
 pub fn Rehearsal.finish_times(self, calls: [List<Duration>]) -> List<Duration?> {
   List.filled_by(@parties.size, id => {
     party = @parties[id]
-    last_stop = party.stops.last() else return party.ready
+    last_stop = party.stops.last() else return party.due
     calls[id].get(party.stops.size - 1).map(call => call + @durations[last_stop])
   })
 }
@@ -180,6 +215,6 @@ pub fn Rehearsal.finish_times(self, calls: [List<Duration>]) -> List<Duration?> 
 pub data Outcome { newcomer_calls: List<Duration>, others_finish: List<Duration?> }
 
 pub fn Rehearsal.outcome_of_admitting(self, stops: [ServiceId], now: Duration) -> Outcome {
-  calls = @with_newcomer(stops, now).call_times(now)
+  calls = @with_newcomer(stops).call_times(now)
   Outcome { newcomer_calls: calls[calls.size - 1], others_finish: @finish_times(calls) }
 }

@@ -5,13 +5,13 @@ test "two desks share a line, and a second stop waits for the first" {
     durations: [10m, 5m, 1m],
     max_appointments_running: 2,
     desks: [
-      Desk { skills: [0], free_at: 9h + 3m, appointments_running: 0 },
-      Desk { skills: [0, 1], free_at: 9h, appointments_running: 0 },
+      Desk { skills: [0], busy_until: 9h + 3m, appointments_running: 0 },
+      Desk { skills: [0, 1], busy_until: 9h, appointments_running: 0 },
     ],
     parties: [
-      Party { kind: :walk_in, stops: [0, 1], ready: 9h },
-      Party { kind: :walk_in, stops: [0, 2, 0], ready: 9h },
-      Party { kind: :walk_in, stops: [1], ready: 9h },
+      Party { kind: :walk_in, stops: [0, 1], due: 9h },
+      Party { kind: :walk_in, stops: [0, 2, 0], due: 9h },
+      Party { kind: :walk_in, stops: [1], due: 9h },
     ],
   }
 
@@ -65,12 +65,12 @@ test "it foresees what the real floor does" (
     max_appointments_running: limit,
     desks: desks.map(skills => Desk {
       skills: skills.map(s => s),
-      free_at: 0s,
+      busy_until: 0s,
       appointments_running: 0,
     }),
     parties: List.filled_by(parties.size, at => {
       (kind, stops, is_marked) = parties[at]
-      Party { kind, stops: stops.map(s => s), ready: 1m * at, is_marked }
+      Party { kind, stops: stops.map(s => s), due: 1m * at, is_marked }
     }),
   }
 
@@ -88,15 +88,15 @@ test "everyone is called to each stop, as far as the first that no desk handles"
   rehearsal = Rehearsal {
     durations: minutes.map(n => 1m * n),
     max_appointments_running: limit,
-    desks: desks.map(((skills, free_at)) => Desk {
+    desks: desks.map(((skills, busy_until)) => Desk {
       skills: skills.map(s => s),
-      free_at: 1m * free_at,
+      busy_until: 1m * busy_until,
       appointments_running: 0,
     }),
-    parties: parties.map(((kind, stops, ready, is_marked)) => Party {
+    parties: parties.map(((kind, stops, due, is_marked)) => Party {
       kind,
       stops: stops.map(s => s),
-      ready: 1m * ready,
+      due: 1m * due,
       is_marked,
     }),
   }
