@@ -98,8 +98,8 @@ pub fn Forecast.waits(self) -> Map<Ticket, Duration> {
 }
 
 // When a walk-in who came in now would be called to each of their stops.
-fn Forecast.newcomer_calls(self, take rehearsal: Rehearsal, stops: [Text]) -> List<Duration> {
-  calls = rehearsal.with_newcomer(@ids(stops)).call_times(@now)
+fn Forecast.newcomer_calls(self, rehearsal: Rehearsal, stops: [Text]) -> List<Duration> {
+  calls = rehearsal.call_times_with_walk_in(@ids(stops), @now)
   calls.last() else panic("the newcomer was just added")
 }
 

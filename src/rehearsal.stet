@@ -26,12 +26,6 @@ pub data Rehearsal {
   parties: List<Party>,  // In order of arrival, within each kind.
 }
 
-// The same day, with a walk-in who has just got in line as its last party.
-pub fn Rehearsal.with_newcomer(take self, stops: [ServiceId]) -> Rehearsal {
-  @parties.push(Party { kind: :walk_in, stops: copy stops, due: none })
-  self
-}
-
 // The same work, as if each stop were a walk-in who is in line by `now`. Marks still count.
 pub fn Rehearsal.with_all_in_line(self, now: Duration) -> Rehearsal {
   parties = @parties.flat_map(party => {
@@ -121,15 +115,20 @@ type Seat { free_at: Duration, appointments_running: Int }
 // A rehearsal that's under way.
 type Run {
   rehearsal: read Rehearsal,
-  seats: List<Seat>,  // One for each desk.
+  parties: List<read Party>,  // The rehearsal's own, and then the newcomers.
+  seats: List<Seat>,          // One for each desk.
   room: WaitingRoom,
   on_the_way: Heap<(Duration, Int)>,  // When each of the other parties joins their next line.
   calls: List<List<Duration>>,        // Each party's, so far.
 }
 
-fn Run.new(rehearsal: Rehearsal, start: Duration) -> Run {
+fn Run.new(rehearsal: Rehearsal, newcomers: [Party], start: Duration) -> Run {
+  var parties = List<read Party>()
+  for party in rehearsal.parties { parties.push(party) }
+  for party in newcomers { parties.push(party) }
+
   var room = WaitingRoom.new(rehearsal.durations.size), on_the_way = Heap<(Duration, Int)>()
-  for id, party in rehearsal.parties {
+  for id, party in parties {
     service = party.stops.first() else continue
     match party.due {
       none => room.lines_of(party).join(service, id)
@@ -142,7 +141,8 @@ fn Run.new(rehearsal: Rehearsal, start: Duration) -> Run {
     appointments_running: desk.appointments_running,
   })
 
-  Run { rehearsal, seats, room, on_the_way, calls: rehearsal.parties.map(_ => List<Duration>()) }
+  calls = parties.map(_ => List<Duration>())
+  Run { rehearsal, parties, seats, room, on_the_way, calls }
 }
 
 // Has a free desk call its next party. Returns false if nobody waits for it. It's inline for speed.
@@ -150,7 +150,7 @@ inline fn Run.call_next(edit self, desk: Size, now: Duration) -> Bool {
   edit seat = @seats[desk]
   is_under_limit = seat.appointments_running < @rehearsal.max_appointments_running
   id = @room.take_next(@rehearsal.desks[desk].skills, is_under_limit) else return false
-  party = @rehearsal.parties[id]
+  party = @parties[id]
   edit calls = @calls[id]
   seat = Seat {
     free_at: now + @rehearsal.durations[party.stops[calls.size]],
@@ -170,7 +170,7 @@ inline fn Run.call_next(edit self, desk: Size, now: Duration) -> Bool {
 // which is now again if a service takes no time.
 inline fn Run.play_round(edit self, now: Duration) -> Duration? {
   while @on_the_way.peek() is some((due, id)) and due <= now {
-    party = @rehearsal.parties[id]
+    party = @parties[id]
     @room.lines_of(party).join(party.stops[@calls[id].size], id)
     @on_the_way.pop((a, b) => a < b)
   }
@@ -178,18 +178,21 @@ inline fn Run.play_round(edit self, now: Duration) -> Duration? {
   var next = @on_the_way.peek()?.0
   for desk in 0..@seats.size {
     is_busy = @seats[desk].free_at > now or @call_next(desk, now)
-    if is_busy {
-      next = min(@seats[desk].free_at, next else @seats[desk].free_at)
-    }
+    free_at = @seats[desk].free_at
+    if is_busy { next = min(free_at, next else free_at) }
   }
 
   next
 }
 
-// For each party, when they're called to each stop. A list ends early at a stop that no desk
-// handles.
-pub fn Rehearsal.call_times(self, start: Duration) -> List<List<Duration>> {
-  var run = Run.new(self, start)
+// For each party, and then each newcomer, when they're called to each stop. A list ends early at a
+// stop that no desk handles.
+pub fn Rehearsal.call_times(
+  self,
+  start: Duration,
+  newcomers: [Party] = [],
+) -> List<List<Duration>> {
+  var run = Run.new(self, newcomers, start)
 
   // The first round is the floor's own, in which idle desks call those who are in line. It leaves
   // out a party that's only due by now, and a desk that's only expected to be done by now.
@@ -199,6 +202,15 @@ pub fn Rehearsal.call_times(self, start: Duration) -> List<List<Duration>> {
 
   var now = start
   loop { now = run.play_round(now) else return run.calls }
+}
+
+// The same, if a walk-in gets in line at the start. Their calls come last.
+pub fn Rehearsal.call_times_with_walk_in(
+  self,
+  stops: [ServiceId],
+  start: Duration,
+) -> List<List<Duration>> {
+  @call_times(start, [Party { kind: :walk_in, stops: copy stops, due: none }])
 }
 
 // When each party is done, if they're called at these times. One who is left at a stop that no desk
@@ -215,6 +227,6 @@ pub fn Rehearsal.finish_times(self, calls: [List<Duration>]) -> List<Duration?> 
 pub data Outcome { newcomer_calls: List<Duration>, others_finish: List<Duration?> }
 
 pub fn Rehearsal.outcome_of_admitting(self, stops: [ServiceId], now: Duration) -> Outcome {
-  calls = @with_newcomer(stops).call_times(now)
+  calls = @call_times_with_walk_in(stops, now)
   Outcome { newcomer_calls: calls[calls.size - 1], others_finish: @finish_times(calls) }
 }

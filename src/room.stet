@@ -128,7 +128,7 @@ pub spec fn Forecast.visit_ends_by_closing(self, ticket: Ticket) -> Bool {
 spec fn Forecast.spares_others(self, day: Rehearsal, stops: [Text]) -> Bool {
   is_nobody_pushed_late(
     day.finish_times(day.call_times(@now)),
-    day.finish_times(day.with_newcomer(@ids(stops)).call_times(@now)),
+    day.finish_times(day.call_times_with_walk_in(@ids(stops), @now)),
     @plan.closing_time(),
   )
 }
