@@ -110,7 +110,7 @@ fn WaitingRoom.take_next(edit self, skills: [ServiceId], is_under_limit: Bool) -
 }
 
 // How a desk stands while the rehearsal is played.
-type Seat { free_at: Duration, appointments_running: Int }
+type Seat { skills: [ServiceId], free_at: Duration, appointments_running: Int }
 
 // A rehearsal that's under way.
 type Run {
@@ -137,6 +137,7 @@ fn Run.new(rehearsal: Rehearsal, newcomers: [Party], start: Duration) -> Run {
   }
 
   seats = rehearsal.desks.map(desk => Seat {
+    skills: desk.skills,
     free_at: desk.busy_until else start,
     appointments_running: desk.appointments_running,
   })
@@ -149,16 +150,14 @@ fn Run.new(rehearsal: Rehearsal, newcomers: [Party], start: Duration) -> Run {
 inline fn Run.call_next(edit self, desk: Size, now: Duration) -> Bool {
   edit seat = @seats[desk]
   is_under_limit = seat.appointments_running < @rehearsal.max_appointments_running
-  id = @room.take_next(@rehearsal.desks[desk].skills, is_under_limit) else return false
+  id = @room.take_next(seat.skills, is_under_limit) else return false
   party = @parties[id]
   edit calls = @calls[id]
-  seat = Seat {
-    free_at: now + @rehearsal.durations[party.stops[calls.size]],
-    appointments_running: if party.kind is :appointment {
-      seat.appointments_running + 1
-    } else {
-      0
-    },
+  seat.free_at = now + @rehearsal.durations[party.stops[calls.size]]
+  seat.appointments_running = if party.kind is :appointment {
+    seat.appointments_running + 1
+  } else {
+    0
   }
 
   calls.push(now)
@@ -177,9 +176,9 @@ inline fn Run.play_round(edit self, now: Duration) -> Duration? {
 
   var next = @on_the_way.peek()?.0
   for desk in 0..@seats.size {
-    is_busy = @seats[desk].free_at > now or @call_next(desk, now)
+    if @seats[desk].free_at <= now and not @call_next(desk, now) { continue }
     free_at = @seats[desk].free_at
-    if is_busy { next = min(free_at, next else free_at) }
+    next = min(free_at, next else free_at)
   }
 
   next
