@@ -6,13 +6,13 @@ import io
 import settings
 import sockets
 import system
-import time { TimeOfDay }
+import time { Date, TimeOfDay }
 import zone
 import ./day { Day }
-import ./notices { clock_text }
 import ./plan { Plan, since_midnight }
 import ./rules
 import ./saving { DayFile }
+import ./start
 import ./worker { HallClock }
 
 // Calls a service hall's visitors to its counters. It reads these commands, one on each line:
@@ -47,18 +47,26 @@ fn local_time() -> zone.LocalTime {
   local.to_local(Clock.now())
 }
 
-fn warn(message: Str) { Log.line("hall-caller: {system.unquoted_line(message)}") }
+fn open_day_file(options: Options, today: Date) -> DayFile? {
+  folder = try options.state
+  DayFile.open(folder.path(), today, if options.time is none { :real } else { :drill })
+}
 
 fn report(exit_code: u8, message: Str) -> u8 {
   io.report(exit_code, "hall-caller: {system.unquoted_line(message)}")
 }
 
-// A start whose clock is this far behind the last save shows that one of the two is wrong.
-const far_behind = 1m
+// The worker has only finished its job if the hall is empty.
+fn report_ending(day: Day) -> u8 {
+  inside = day.floor.visitors.size
+  if inside == 0 { return 0 }
+  report(1, "stopped with {inside.with_noun("visitor", "visitors")} still inside")
+}
 
 fn run(options: Options) -> u8 {
   // A day that has issued a ticket is never replaced, and goes on with everyone where they were.
-  claim before worker.begin_afresh(_, _, _) {
+  claim never uses DayFile.save except [start.begin_afresh, worker.run]
+  claim before start.begin_afresh(_, _, _, _) {
     last DayFile.load(_) returned some(saved) and saved.day.floor.last_ticket == 0
   }
 
@@ -73,42 +81,11 @@ fn run(options: Options) -> u8 {
 
   plan = read_plan(options.hall)
   local = local_time()
-  start = since_midnight(options.time else local.time)
-  var clock = HallClock.new(start)  // The disk may be slow.
-  file: DayFile? = if options.state is some(folder) {
-    DayFile.open(folder.path(), local.date, if options.time is none { :real } else { :drill })
-  } else {
-    none
-  }
-
-  var day = Day.new(plan)
-  if file is some(kept) and kept.load() is some(saved) {
-    has_plan_changed = saved.day.plan != plan
-    is_behind = saved.at - start >= far_behind
-    if saved.day.floor.last_ticket == 0 and (has_plan_changed or is_behind) {
-      worker.begin_afresh(day, clock, file)
-      cause = if has_plan_changed { "with another hall file" } else { "at a later time" }
-      warn("today was saved {cause}, but has issued no ticket, so it begins afresh")
-    } else {
-      if has_plan_changed {
-        warn("the hall file has changed, but today goes on with the old one")
-      }
-
-      if is_behind {
-        warn("the clock reads {clock_text(start)}, but today goes on from {clock_text(saved.at)}")
-      }
-
-      day = saved.day
-      if clock.now() < saved.at { clock = HallClock.new(saved.at) }  // It never runs backward.
-      worker.resume(edit day, clock)
-    }
-  }
-
+  var clock = HallClock.new(since_midnight(options.time else local.time))  // The disk may be slow.
+  file = open_day_file(options, local.date)
+  var day = start.begin_day(plan, edit clock, file)
   worker.run(edit day, clock, file)
-
-  inside = day.floor.visitors.size
-  if inside == 0 { return 0 }
-  report(1, "stopped with {inside.with_noun("visitor", "visitors")} still inside")
+  report_ending(day)
 }
 
 fn main() -> u8 {

@@ -10,7 +10,7 @@ import ./saving { DayFile }
 
 // The time of day in the hall. It's set once and then only counts, so that a step in the system's
 // clock can't cut a call short or put a newcomer ahead in line.
-pub type HallClock { start: Duration, started: MonotonicTime }
+pub type HallClock { pub readonly start: Duration, started: MonotonicTime }
 
 pub fn HallClock.new(start: Duration) -> HallClock {
   HallClock { start, started: Clock.monotonic() }
@@ -42,7 +42,7 @@ fn announce(notices: [Notice], now: Duration) {
   tasks.uncanceled(forever, () => io.write_stdout(text)) catch e { fail Failure.output_lost("{e}") }
 }
 
-fn save(file: DayFile?, day: Day, now: Duration) {
+pub fn save(file: DayFile?, day: Day, now: Duration) {
   if file is some(kept) {
     tasks.uncanceled(forever, () => kept.save(day, now)) catch e {
       fail Failure.not_saved(match e {
@@ -52,9 +52,6 @@ fn save(file: DayFile?, day: Day, now: Duration) {
     }
   }
 }
-
-// Saves a new day in place of the saved one, which a later start must not pick up again.
-pub fn begin_afresh(day: Day, clock: HallClock, file: DayFile?) { save(file, day, clock.now()) }
 
 // Repeats what the hall was told before a restart.
 pub fn resume(edit day: Day, clock: HallClock) {
