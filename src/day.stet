@@ -3,9 +3,10 @@ import bytes { Bytes }
 import ./commands { Command }
 import ./floor { Counter, CounterId, Duty, Floor, Kind, Stops, Ticket, Visitor }
 import ./forecast { Forecast }
-import ./notices { Board, Intake, Notice, Refusal, Rejection, WaitMinutes, whole_minutes }
+import ./notices { Board, Intake, Notice, Refusal, WaitMinutes, whole_minutes }
 import ./pace { Pace }
 import ./plan { Plan }
+import ./rejection { Rejection }
 import ./route { Route, adds_a_stop }
 import ./rules
 
@@ -130,16 +131,10 @@ pub fn Day.handle(edit self, line: [u8], now: Duration) -> List<Notice> {
   }
 
   answer = @apply(command, now) catch e {
-    rejection: Rejection = match e {
-      NotRouted(refused) => return [:not_routed(refused.ticket, refused.reason)]
-      Rejection(reason) => reason
-      floor.Mismatch(:unknown_ticket) => :unknown_ticket
-      floor.Mismatch(:not_called_here) => :not_called_here
-      floor.Mismatch(:not_served_here) => :not_served_here
-      floor.Mismatch(:no_stops) => :no_stops
+    return match e {
+      NotRouted(refused) => [:not_routed(refused.ticket, refused.reason)]
+      Rejection(reason) => [:rejected(reason, line.utf8_lossy())]
     }
-
-    return [:rejected(rejection, line.utf8_lossy())]
   }
 
   answer + @make_calls(now)

@@ -1,6 +1,7 @@
 // Who is in the hall, where each of them is, and whom a counter calls next. Times are counted from
 // midnight.
 import bytes { Bytes }
+import ./rejection { Rejection }
 
 pub type Ticket = Int
 
@@ -147,9 +148,6 @@ spec fn same_setup(before: Floor, after: Floor) -> Bool {
     }
 }
 
-// Why a clerk's notice doesn't fit what's happening in the hall.
-pub type Mismatch = unknown_ticket | not_called_here | not_served_here | no_stops
-
 pub fn Floor.new(
   take counters: List<Counter>,
   max_appointments_running: Int,
@@ -207,7 +205,7 @@ pub fn Floor.mark(edit self, ticket: Ticket) {
     @visitors.get(ticket) == Visitor { ..was, is_marked: true }
   }
 
-  edit visitor = @visitors.get(ticket) else fail Mismatch.unknown_ticket
+  edit visitor = @visitors.get(ticket) else fail Rejection.unknown_ticket
   visitor.is_marked = true
 }
 
@@ -416,8 +414,8 @@ pub fn Floor.begin_service(edit self, id: CounterId, ticket: Ticket, now: Durati
       and @visitors.get(ticket) == Visitor { ..was, place: :served(id, now) }
   }
 
-  edit visitor = @visitors.get(ticket) else fail Mismatch.unknown_ticket
-  if visitor.counter() != id or visitor.place is :served(_, _) { fail Mismatch.not_called_here }
+  edit visitor = @visitors.get(ticket) else fail Rejection.unknown_ticket
+  if visitor.counter() != id or visitor.place is :served(_, _) { fail Rejection.not_called_here }
   visitor.place = :served(id, now)
 }
 
@@ -437,9 +435,9 @@ pub fn Floor.end_service(edit self, id: CounterId, ticket: Ticket, now: Duration
     }
   }
 
-  visitor = @visitors.get(ticket) else fail Mismatch.unknown_ticket
-  :served(counter, _) = visitor.place else fail Mismatch.not_served_here
-  if counter != id { fail Mismatch.not_served_here }
+  visitor = @visitors.get(ticket) else fail Rejection.unknown_ticket
+  :served(counter, _) = visitor.place else fail Rejection.not_served_here
+  if counter != id { fail Rejection.not_served_here }
 
   took = @counters[id].last_call.map(called => now - called)
   finished = Finished { service: visitor.next_stop(), took }
@@ -461,9 +459,9 @@ pub fn Floor.break_off_service(edit self, id: CounterId, ticket: Ticket) {
       and @visitors.get(ticket) == Visitor { ..was, place: :waiting }
   }
 
-  edit visitor = @visitors.get(ticket) else fail Mismatch.unknown_ticket
-  :served(counter, _) = visitor.place else fail Mismatch.not_served_here
-  if counter != id { fail Mismatch.not_served_here }
+  edit visitor = @visitors.get(ticket) else fail Rejection.unknown_ticket
+  :served(counter, _) = visitor.place else fail Rejection.not_served_here
+  if counter != id { fail Rejection.not_served_here }
   visitor.place = :waiting
 }
 
@@ -498,13 +496,13 @@ pub fn Floor.reroute(edit self, ticket: Ticket, listed: [Text]) -> CounterId? {
     }
   }
 
-  visitor = @visitors.get(ticket) else fail Mismatch.unknown_ticket
+  visitor = @visitors.get(ticket) else fail Rejection.unknown_ticket
   if visitor.place is :served(_, _) {
     @visitors[ticket].stops = visitor.stops[..1] + listed
     return none
   }
 
-  first = listed.first() else fail Mismatch.no_stops
+  first = listed.first() else fail Rejection.no_stops
   withdrawn = if first == visitor.next_stop() { none } else { visitor.counter() }
   if withdrawn is some(id) { @withdraw_call(id, ticket) }
   @visitors[ticket].stops = copy listed
@@ -575,7 +573,7 @@ pub fn Floor.remove(edit self, ticket: Ticket) {
   claim succeeds == (old @visitors).has(ticket)
   claim not @visitors.has(ticket) and only_changes(ticket, old self, self)
 
-  if not @visitors.has(ticket) { fail Mismatch.unknown_ticket }
+  if not @visitors.has(ticket) { fail Rejection.unknown_ticket }
   remove_in_order(edit @visitors, ticket)
 }
 

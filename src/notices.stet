@@ -3,6 +3,7 @@ import json
 import printf
 import ./floor { Counter, Ticket, Visitor }
 import ./forecast { Obstacle }
+import ./rejection { Rejection }
 
 // Why someone got no ticket, or no added stop.
 pub type Refusal =
@@ -12,16 +13,6 @@ pub type Refusal =
   | no_appointment
   | appointment_used
   | too_early(until: Duration)
-
-// Why a line was ignored.
-pub type Rejection =
-  | bad_command
-  | unknown_service
-  | unknown_counter
-  | unknown_ticket
-  | not_called_here
-  | not_served_here
-  | no_stops
 
 // What the hall's display shows for one service.
 pub data Board { service: Text, waiting: Int, wait: WaitMinutes, walk_ins: Intake }
