@@ -354,17 +354,17 @@ fn Day.apply(edit self, command: Command, now: Duration) -> List<Notice> {
   match command {
     :walk_in(visitor, stops) => {
       if @plan.first_unknown(stops) is not none { fail Rejection.unknown_service }
-      [@check_in(visitor, stops, now)]
+      [@check_in(visitor, :walk_in(stops), now)]
     }
-    :appointment(visitor) => [@check_in(visitor, none, now)]
+    :appointment(visitor) => [@check_in(visitor, :appointment, now)]
     :set_duty(counter, duty) => @set_duty(@counter_named(counter), duty)
     :here(counter, ticket) => {
       @floor.begin_service(@counter_named(counter), ticket, now)
       [:serving(ticket, counter)]
     }
     :done(counter, ticket) => [@finish_stop(@counter_named(counter), ticket, now)]
-    :route(ticket, stops) => @reroute(none, ticket, stops, now)
-    :send(counter, ticket, stops) => @reroute(@counter_named(counter), ticket, stops, now)
+    :route(ticket, stops) => @reroute(:route, ticket, stops, now)
+    :send(counter, ticket, stops) => @reroute(:send(@counter_named(counter)), ticket, stops, now)
     :priority(ticket) => {
       @floor.mark(ticket)
       [:priority(@floor.visitors[ticket], @wait_of(ticket, now))]
@@ -387,12 +387,17 @@ fn Day.counter_named(self, name: Str) -> CounterId {
 }
 
 // A walk-in names their stops, and an appointment's are in the hall file.
-fn Day.check_in(edit self, name: Str, stops: Stops?, now: Duration) -> Notice {
+type CheckIn = walk_in(Stops) | appointment
+
+fn Day.check_in(edit self, name: Str, request: CheckIn, now: Duration) -> Notice {
   claim every ticket, was in (old @floor).visitors { @floor.visitors.get(ticket) == was }
 
   ticket = {
     if @floor.ticket_of(name) is some(held) { fail Refusal.already_inside(held) }
-    if stops is some(named) { @admit(name, :walk_in, named, now) } else { @admit_booked(name, now) }
+    match request {
+      :walk_in(stops) => @admit(name, :walk_in, stops, now)
+      :appointment => @admit_booked(name, now)
+    }
   } catch refusal {
     return :refused(name, refusal)
   }
@@ -460,24 +465,26 @@ fn Day.finish_stop(edit self, id: CounterId, ticket: Ticket, now: Duration) -> N
   :next(visitor, @wait_of(ticket, now))
 }
 
+// A `route` leaves a service in hand to go on, and a `send` from its counter ends it.
+type Change = route | send(from: CounterId)
+
 type NotRouted { ticket: Ticket, reason: Refusal }
 
-// Carries out a `route`, or a `send` from a counter. The change is made on a copy of the floor,
-// which the day only keeps if there's room for it.
+// The change is made on a copy of the floor, which the day only keeps if there's room for it.
 fn Day.reroute(
   edit self,
-  sent_from: CounterId?,
+  change: Change,
   ticket: Ticket,
   listed: [Text],
   now: Duration,
 ) -> List<Notice> {
   claim if succeeds and (old @floor).visitors.get(ticket) is some(was) {
-    replaced = if sent_from is none { was.stops_not_begun() } else { was.stops[..] }
+    replaced = if change is :route { was.stops_not_begun() } else { was.stops[..] }
     if adds_a_stop(replaced, listed) { @forecast(now).visit_ends_by_closing(ticket) }
   }
 
   var trial = copy @floor
-  if sent_from is some(id) { trial.break_off_service(id, ticket) }
+  if change is :send(id) { trial.break_off_service(id, ticket) }
   visitor = trial.visitors.get(ticket) else fail Rejection.unknown_ticket
   if @plan.first_unknown(listed) is not none { fail Rejection.unknown_service }
   route = Route.new(visitor.stops_not_begun(), listed)
