@@ -15,7 +15,7 @@ pub type Day {
   pub readonly floor: Floor,
   pace: Pace,
   are_doors_closed: Bool = false,  // Whether that has been announced.
-  used_appointments: Set<Text> = Set(),
+  pub readonly used_appointments: Set<Text> = Set(),
 }
   // The floor works by the hall file's limit, its wait for a call, and its counters.
   claim @floor.max_appointments_running == @plan.max_appointments_running
@@ -110,13 +110,13 @@ pub fn Day.handle(edit self, line: [u8], now: Duration) -> List<Notice> {
 
   claim rules.takes_change(old @plan, before, asked, is_routed, now)
   claim rules.sets_duties(before, @floor, asked)
-  claim issues_due_ticket(old self, self, asked, now)
+  claim rules.issues_due_ticket(old self, self, asked, now)
   claim if not rules.are_doors_open(@plan, now) { rules.admits_nobody(before, @floor) }
   claim rules.calls_fairly(before, @floor, taken, result, now)
   claim rules.keeps_runs(before, @floor, taken, result)
   claim if rules.leaves_no_counter_idle(before) { rules.leaves_no_counter_idle(@floor) }
   claim rules.announces_calls(before, @floor, result) and rules.reports_no_miss(result)
-  claim announces_due_ticket(old self, asked, result, now)
+  claim rules.announces_due_ticket(old self, asked, result, now)
   claim if asked is some(:priority(_)) { rules.takes_nothing_away(before, @floor) }
 
   // The worker only saves the day when there's a notice. A rejected line changes nothing either,
@@ -140,57 +140,10 @@ pub fn Day.handle(edit self, line: [u8], now: Duration) -> List<Notice> {
   answer + @make_calls(now)
 }
 
-// A check-in is due a ticket just when the doors are open, the name isn't inside, and it's an
-// appointment that's on time or the forecast at this time has room for these stops.
-spec fn Day.due_ticket(self, command: Command?, now: Duration) -> Visitor? {
-  ticket = try @floor.last_ticket.checked_add(1)
-  visitor = try rules.newcomer(@plan, @used_appointments, command, ticket, now)
-  if not rules.are_doors_open(@plan, now) or @floor.is_inside(visitor.name) { return none }
-  if visitor.kind is :walk_in and @forecast(now).walk_in_obstacle(visitor.stops) is not none {
-    return none
-  }
-
-  visitor
-}
-
-// That ticket is issued, and no other. An appointment is used up by its ticket, and by nothing
-// else.
-spec fn issues_due_ticket(before: Day, after: Day, command: Command?, now: Duration) -> Bool {
-  match before.due_ticket(command, now) {
-    none => rules.admits_nobody(before.floor, after.floor)
-      and after.used_appointments == before.used_appointments
-    some(visitor) => after.floor.last_ticket == visitor.ticket
-      and rules.stands_as(after.floor, visitor.ticket, visitor, now)
-      and every name: Text {
-        after.used_appointments.has(name)
-          == (before.used_appointments.has(name)
-            or (command is some(:appointment(_)) and name == visitor.name))
-      }
-  }
-}
-
-spec fn announces_due_ticket(
-  before: Day,
-  command: Command?,
-  notices: [Notice],
-  now: Duration,
-) -> Bool {
-  due = before.due_ticket(command, now)
-  (due is none or notices.first() is some(:ticket(_, _))) and every notice in notices {
-    if notice is :ticket(visitor, _) { due == visitor }
-  }
-}
-
-spec fn keeps_all_but_absentees(before: Floor, after: Floor, now: Duration) -> Bool {
-  every ticket, was in before.visitors {
-    after.visitors.has(ticket) or (was.place is :recalled(_, until) and until <= now)
-  }
-}
-
 // Acts on the calls that have run out by now, and on closing time.
 pub fn Day.advance(edit self, now: Duration) -> List<Notice> {
   // The passing of time, even past closing, only ends the tickets of those who missed a recall.
-  claim keeps_all_but_absentees(old @floor, @floor, now)
+  claim rules.keeps_all_but_absentees(old @floor, @floor, now)
   claim every ticket, was in (old @floor).visitors {
     rules.stands_as(@floor, ticket, rules.after_time(old @floor, was, now), now)
   }
@@ -216,15 +169,11 @@ pub fn Day.advance(edit self, now: Duration) -> List<Notice> {
   notices
 }
 
-spec fn is_summons(notice: Notice, ticket: Ticket) -> Bool {
-  notice is :call(named, _, _) | :recall(named, _, _) and named == ticket
-}
-
 // A visitor's wait runs from when their call was printed, which may be well after it was decided.
 pub fn Day.mark_printed(edit self, notices: [Notice], now: Duration) {
   claim every ticket, visitor in @floor.visitors {
     if visitor.deadline() is some(until) {
-      if notices.any(notice => is_summons(notice, ticket)) {
+      if notices.any(notice => rules.is_summons(notice, ticket)) {
         until == now + @floor.call_wait
       } else {
         (old @floor).visitors.get(ticket) == visitor
@@ -329,7 +278,7 @@ fn Day.apply(edit self, command: Command, now: Duration) -> List<Notice> {
   claim if fails { identical(self, old self) }
   claim if succeeds { rules.calls_nobody(result) }
   claim rules.keeps_runs(old @floor, @floor, taken, [])
-  claim if succeeds { announces_due_ticket(old self, command, result, now) }
+  claim if succeeds { rules.announces_due_ticket(old self, command, result, now) }
   claim if succeeds {
     result is not ([:rejected(_, _), ..] | [:not_routed(_, _), ..])
   }
@@ -338,7 +287,7 @@ fn Day.apply(edit self, command: Command, now: Duration) -> List<Notice> {
 
   claim if succeeds { rules.reports_no_miss(result) }
   claim rules.sets_duties(old @floor, @floor, command)
-  claim issues_due_ticket(old self, self, command, now)
+  claim rules.issues_due_ticket(old self, self, command, now)
   claim every ticket, was in (old @floor).visitors {
     @floor.visitors.get(ticket) == rules.after_command(old @floor, was, taken, now)
   }
@@ -503,7 +452,7 @@ fn Day.route_refusal(self, trial: Floor, ticket: Ticket, route: Route, now: Dura
   :no_room(try @forecast(now).supposing(trial).route_obstacle(ticket, route))
 }
 
-fn Day.forecast(self, now: Duration) -> Forecast {
+pub fn Day.forecast(self, now: Duration) -> Forecast {
   // It starts from the hall as it stands at this time. It holds room for each appointment to come,
   // and for no other.
   claim result.now == now and identical(result.floor, @floor)

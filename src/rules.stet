@@ -1,7 +1,8 @@
-// The rules in NOTES.md, as terms for the claims on a day. Each compares the floor before a
-// command, or the passing of time, with the floor after it.
+// The rules in NOTES.md, as terms for the claims on a day. Most compare the hall before a command,
+// or the passing of time, with the hall after it.
 import time { TimeOfDay }
 import ./commands { Command }
+import ./day { Day }
 import ./floor { CounterId, Floor, Kind, Ticket, Visitor, is_eligible, may_go_first }
 import ./notices { Notice }
 import ./pace { Pace }
@@ -20,6 +21,10 @@ pub spec fn keeps_holders(before: Floor, after: Floor) -> Bool {
         and (visitor.is_marked or not was.is_marked)
     }
   }
+}
+
+pub spec fn is_same_day(before: Day, after: Day) -> Bool {
+  identical(after.plan, before.plan) and keeps_holders(before.floor, after.floor)
 }
 
 pub spec fn admits_nobody(before: Floor, after: Floor) -> Bool {
@@ -193,12 +198,18 @@ pub spec fn after_time(floor: Floor, was: Visitor, now: Duration) -> Visitor? {
   }
 }
 
+pub spec fn keeps_all_but_absentees(before: Floor, after: Floor, now: Duration) -> Bool {
+  every ticket, was in before.visitors {
+    after.visitors.has(ticket) or (was.place is :recalled(_, until) and until <= now)
+  }
+}
+
 spec fn on_the_clock(time: TimeOfDay) -> Duration { Duration.from_ms(time.ms_since_midnight()) }
 
 pub spec fn are_doors_open(plan: Plan, now: Duration) -> Bool { now < on_the_clock(plan.closes) }
 
 // Whom a command asks to bring in, if it names known services or an appointment that can be used.
-pub spec fn newcomer(
+spec fn newcomer(
   plan: Plan,
   used_appointments: Set<Text>,
   command: Command?,
@@ -221,6 +232,47 @@ pub spec fn newcomer(
       Visitor { ticket, name, kind, arrived: now, stops: booking.stops }
     }
     else => none
+  }
+}
+
+// A check-in is due a ticket just when the doors are open, the name isn't inside, and it's an
+// appointment that's on time or the forecast at this time has room for these stops.
+spec fn due_ticket(day: Day, command: Command?, now: Duration) -> Visitor? {
+  ticket = try day.floor.last_ticket.checked_add(1)
+  visitor = try newcomer(day.plan, day.used_appointments, command, ticket, now)
+  if not are_doors_open(day.plan, now) or day.floor.is_inside(visitor.name) { return none }
+  if visitor.kind is :walk_in and day.forecast(now).walk_in_obstacle(visitor.stops) is not none {
+    return none
+  }
+
+  visitor
+}
+
+// That ticket is issued, and no other. An appointment is used up by its ticket, and by nothing
+// else.
+pub spec fn issues_due_ticket(before: Day, after: Day, command: Command?, now: Duration) -> Bool {
+  match due_ticket(before, command, now) {
+    none => admits_nobody(before.floor, after.floor)
+      and after.used_appointments == before.used_appointments
+    some(visitor) => after.floor.last_ticket == visitor.ticket
+      and stands_as(after.floor, visitor.ticket, visitor, now)
+      and every name: Text {
+        after.used_appointments.has(name)
+          == (before.used_appointments.has(name)
+            or (command is some(:appointment(_)) and name == visitor.name))
+      }
+  }
+}
+
+pub spec fn announces_due_ticket(
+  before: Day,
+  command: Command?,
+  notices: [Notice],
+  now: Duration,
+) -> Bool {
+  due = due_ticket(before, command, now)
+  (due is none or notices.first() is some(:ticket(_, _))) and every notice in notices {
+    if notice is :ticket(visitor, _) { due == visitor }
   }
 }
 
@@ -316,6 +368,10 @@ pub spec fn leaves_no_counter_idle(floor: Floor) -> Bool {
 
 pub spec fn calls_nobody(notices: [Notice]) -> Bool {
   every notice in notices { notice is not :call(_, _, _) }
+}
+
+pub spec fn is_summons(notice: Notice, ticket: Ticket) -> Bool {
+  notice is :call(named, _, _) | :recall(named, _, _) and named == ticket
 }
 
 // Nobody's wait for a counter begins without a notice that calls them to it.

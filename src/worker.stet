@@ -82,10 +82,6 @@ fn Inbox.receive(edit self, take input: Input) -> List<List<u8>> {
   whole_lines
 }
 
-spec fn is_same_day(before: Day, after: Day) -> Bool {
-  identical(after.plan, before.plan) and rules.keeps_holders(before.floor, after.floor)
-}
-
 // Answers are gathered so that they share one save. But a short line can have a long answer, so
 // those to a backlog are printed in parts.
 const max_held_notices = 10_000
@@ -97,7 +93,7 @@ const midnight = 24h
 // `now` stays as it is, or a call could run out while the line that says who has come is still
 // unread.
 fn take_turn(edit day: Day, lines: [List<u8>], now: Duration, clock: HallClock, file: DayFile?) {
-  claim is_same_day(old day, day)
+  claim rules.is_same_day(old day, day)
   claim before Day.handle(_, _, time) { time == now }
   claim before Day.advance(_, time) { time == now }
 
@@ -124,7 +120,7 @@ fn take_turn(edit day: Day, lines: [List<u8>], now: Duration, clock: HallClock, 
 
 // Every change has a notice. It's saved first, so that a ticket that was printed is never lost.
 fn publish(edit day: Day, notices: [Notice], now: Duration, clock: HallClock, file: DayFile?) {
-  claim is_same_day(old day, day)
+  claim rules.is_same_day(old day, day)
 
   if notices.is_empty() { return }
   save(file, day, now)
@@ -135,7 +131,7 @@ fn publish(edit day: Day, notices: [Notice], now: Duration, clock: HallClock, fi
 // Runs the day until it's over, midnight comes, the input ends or the task is canceled.
 pub fn run(edit day: Day, clock: HallClock, file: DayFile?) {
   // It keeps to one day, and tells that day the time that it read from the clock as the turn began.
-  claim is_same_day(old day, day)
+  claim rules.is_same_day(old day, day)
   claim never uses Day.handle except [take_turn]
   claim never uses Day.advance except [take_turn]
   claim before take_turn(_, _, now, _, _) {
