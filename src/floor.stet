@@ -419,6 +419,13 @@ pub fn Floor.begin_service(edit self, id: CounterId, ticket: Ticket, now: Durati
   visitor.place = :served(id, now)
 }
 
+// Fails unless this visitor is being served at this counter.
+fn Floor.check_served(self, id: CounterId, ticket: Ticket) {
+  visitor = @visitors.get(ticket) else fail Rejection.unknown_ticket
+  :served(counter, _) = visitor.place else fail Rejection.not_served_here
+  if counter != id { fail Rejection.not_served_here }
+}
+
 // The time runs from the call, since the counter can do nothing else while the visitor walks up.
 // One that spans a restart has no time.
 pub data Finished { service: Text, took: Duration? }
@@ -435,10 +442,8 @@ pub fn Floor.end_service(edit self, id: CounterId, ticket: Ticket, now: Duration
     }
   }
 
-  visitor = @visitors.get(ticket) else fail Rejection.unknown_ticket
-  :served(counter, _) = visitor.place else fail Rejection.not_served_here
-  if counter != id { fail Rejection.not_served_here }
-
+  @check_served(id, ticket)
+  visitor = @visitors[ticket]
   took = @counters[id].last_call.map(called => now - called)
   finished = Finished { service: visitor.next_stop(), took }
   if visitor.stops.size == 1 {
@@ -459,10 +464,8 @@ pub fn Floor.break_off_service(edit self, id: CounterId, ticket: Ticket) {
       and @visitors.get(ticket) == Visitor { ..was, place: :waiting }
   }
 
-  edit visitor = @visitors.get(ticket) else fail Rejection.unknown_ticket
-  :served(counter, _) = visitor.place else fail Rejection.not_served_here
-  if counter != id { fail Rejection.not_served_here }
-  visitor.place = :waiting
+  @check_served(id, ticket)
+  @visitors[ticket].place = :waiting
 }
 
 // Replaces the stops that a visitor hasn't begun. A call for a stop that's no longer their first is
