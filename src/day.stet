@@ -50,18 +50,20 @@ pub type Day {
   // Only the time closes the doors.
   claim every method except [advance] { @are_doors_closed == (old self).are_doors_closed }
 
+// Days that older builds saved have the time of their last restart, which a restart now does
+// without by clearing each counter's `last_call`. It's listed so that those days still read back.
 pub Day is Bytes { removed = ["resumed_at"] }
 
 pub fn Day.new(plan: Plan) -> Day {
   claim identical(result.plan, plan) and result.floor.visitors.is_empty()
   claim not result.is_over()
   claim every counter in result.floor.counters {
-    counter.duty is :closed and counter.appointments_running == 0
+    counter.duty is :closed and counter.appointments_running == 0 and counter.last_call is none
   }
 
   // Free counters take turns in this order, which saves the versatile ones for other services.
   counters = plan.counters
-    .map((name, skills) => Counter { name, skills })
+    .map((name, skills) => Counter { name, skills, last_call: none })
     .sorted_by(counter => Set.of(counter.skills).size)
   call_wait = Duration.from_seconds(plan.call_seconds)
   Day {
@@ -406,8 +408,9 @@ fn Day.finish_stop(edit self, id: CounterId, ticket: Ticket, now: Duration) -> N
 
   finished = @floor.end_service(id, ticket, now)
   if finished.took is some(took) {
-    usual = 1m * @plan.services[finished.service].minutes
-    @pace.record(finished.service, took, usual)
+    // An index would test each character of the name again, which `get` doesn't.
+    service = @plan.services.get(finished.service) else panic("stops are checked as they come in")
+    @pace.record(finished.service, took, usual: 1m * service.minutes)
   }
 
   visitor = @floor.visitors.get(ticket) else return :finished(ticket)

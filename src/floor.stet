@@ -61,7 +61,10 @@ pub data Counter {
   duty: Duty = :closed,
   appointments_running: Int = 0,  // How many it has called since its last walk-in.
   run_before_call: Int = 0,       // What that was before its last call.
-  last_call: Duration? = 0s,      // When that was, unless the worker has been restarted since.
+
+  // When that was, or none if it has made no call since the worker started. The default is part of
+  // the saved format, and so can't change. `Day.new` gives none instead.
+  last_call: Duration? = 0s,
 }
 
 pub type Floor {
