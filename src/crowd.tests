@@ -1,9 +1,8 @@
 // Makes up an afternoon's appointments, and what its visitors and clerks send.
 import random
-import time { TimeOfDay }
 import ./auditor { Auditor }
-import ./plan { Appointment, Plan }
-import ./samples { sample_plan }
+import ./plan { Plan }
+import ./samples { booking, sample_plan, time_at }
 
 fn some_stops(edit rng: random.Rng) -> List<Text> {
   List.filled_by(1 + rng.below(3), _ => if rng.below(2) == 0 { "rfc" } else { "pay" })
@@ -18,8 +17,7 @@ pub fn booked_plan(edit rng: random.Rng) -> Plan {
   }
 
   for n in 0..9 {
-    at = TimeOfDay.from_ms_since_midnight((14h + 10m * n).ms())
-    plan.appointments["a{n}"] = Appointment { at, stops: some_stops(edit rng) }
+    plan.appointments["a{n}"] = booking(14h + 10m * n, some_stops(edit rng))
   }
 
   plan
@@ -29,7 +27,7 @@ pub fn booked_plan(edit rng: random.Rng) -> Plan {
 pub fn odd_plan(edit rng: random.Rng) -> Plan {
   var plan = Plan {
     ..booked_plan(edit rng),
-    closes: TimeOfDay.from_ms_since_midnight((15h + 21m + 1m * rng.below(60)).ms()),
+    closes: time_at(15h + 21m + 1m * rng.below(60)),
     call_seconds: 30 + 30 * rng.below(4),
     early_minutes: rng.below(60),
     late_minutes: rng.below(120),

@@ -1,8 +1,4 @@
-import time { TimeOfDay }
-import ./plan { Appointment }
-import ./samples { sample_plan }
-
-fn lines_of(notices: [Notice]) -> List<Text> { notices.map(notice => notice.line()) }
+import ./samples { booking, lines_of, sample_plan }
 
 // Sends commands that are separated by "; ", and returns the answer to the last.
 fn Day.send(edit self, now: Duration, script: Str) -> List<Text> {
@@ -238,8 +234,7 @@ test "a quiet service stays open, though people will reach it late from a full o
 
 test "a walk-in isn't let in if an appointment will hold their last stop up past closing" {
   var plan = sample_plan()
-  at = TimeOfDay.from_ms_since_midnight((15h + 45m).ms())
-  plan.appointments["eva"] = Appointment { at, stops: ["rfc"] }
+  plan.appointments["eva"] = booking(15h + 45m, ["rfc"])
   var day = Day.new(plan)
 
   // Ana would reach counter 1 at 15:48, and eva has it until 15:55.
@@ -265,8 +260,7 @@ test "a break between two visitors doesn't cost a walk-in her turn" {
 
 test "an appointment that the closed doors keep out adds nothing to a wait" {
   var plan = sample_plan()
-  at = TimeOfDay.from_ms_since_midnight((15h + 55m).ms())
-  plan.appointments["eva"] = Appointment { at, stops: ["rfc", "rfc"] }
+  plan.appointments["eva"] = booking(15h + 55m, ["rfc", "rfc"])
   var day = Day.new(plan)
   _ = day.send(15h, "pause 1; walk-in ana rfc; walk-in beto rfc")
   _ = day.send(16h - 1ms, "open 1")
@@ -354,8 +348,7 @@ test "naming the stop in hand again adds a stop" {
 
 test "an added stop can't take the time that's held for an appointment" {
   var plan = sample_plan()
-  at = TimeOfDay.from_ms_since_midnight((15h + 50m).ms())
-  plan.appointments["eva"] = Appointment { at, stops: ["rfc"] }
+  plan.appointments["eva"] = booking(15h + 50m, ["rfc"])
   var day = Day.new(plan)
   _ = day.send(15h, "pause 1; pause 2; walk-in ana pay")
   expect day.send(15h + 41m, "route 1 rfc") == ["not_routed ticket=1 reason=full service=rfc"]
@@ -496,8 +489,7 @@ test "a next stop or a new route at a free counter has no wait, though an appoin
 // The sample hall, where eva's appointment is for rfc and pay, and ends just at closing time.
 fn last_appointment_day() -> Day {
   var plan = sample_plan()
-  at = TimeOfDay.from_ms_since_midnight((15h + 45m).ms())
-  plan.appointments["eva"] = Appointment { at, stops: ["rfc", "pay"] }
+  plan.appointments["eva"] = booking(15h + 45m, ["rfc", "pay"])
   Day.new(plan)
 }
 
@@ -511,8 +503,7 @@ test "a walk-in may make someone finish at closing time, but not after, even at 
 
 test "an appointment only needs room for others if it's too late, and so a walk-in" {
   var plan = last_appointment_day().plan
-  at = TimeOfDay.from_ms_since_midnight((15h + 26m).ms())
-  plan.appointments["ivan"] = Appointment { at, stops: ["rfc"] }
+  plan.appointments["ivan"] = booking(15h + 26m, ["rfc"])
   var day = Day.new(plan)
   expect day.send(15h + 36m + 1ms, "open 1; open 2; appointment ivan")
     == ["refused visitor=ivan reason=full service=rfc"]
@@ -532,10 +523,8 @@ test "someone whom no clerk will finish keeps no walk-in out" {
 
 test "a visit is judged whole, though its first stop alone would make someone late" {
   var plan = sample_plan()
-  eva = TimeOfDay.from_ms_since_midnight((15h + 24m).ms())
-  ivan = TimeOfDay.from_ms_since_midnight((15h + 41m).ms())
-  plan.appointments["eva"] = Appointment { at: eva, stops: ["pay", "rfc", "pay"] }
-  plan.appointments["ivan"] = Appointment { at: ivan, stops: ["pay", "rfc"] }
+  plan.appointments["eva"] = booking(15h + 24m, ["pay", "rfc", "pay"])
+  plan.appointments["ivan"] = booking(15h + 41m, ["pay", "rfc"])
   var day = Day.new(plan)
 
   // Eva would be back at counter 2 just as ivan comes, and he'd end at 16:01. If ana has a second

@@ -1,6 +1,8 @@
-// A small hall that the tests share.
+// A small hall that the tests share, and helpers that several of them need.
 import json
-import ./plan { Plan }
+import time { TimeOfDay }
+import ./notices { Notice }
+import ./plan { Appointment, Plan }
 
 pub const hall_file = """
   \{
@@ -15,3 +17,13 @@ pub const hall_file = """
 pub fn sample_plan() -> Plan {
   json.decode_strict<Plan>(hall_file) catch e { panic("{e}") }
 }
+
+pub fn time_at(since_midnight: Duration) -> TimeOfDay {
+  TimeOfDay.from_ms_since_midnight(since_midnight.ms())
+}
+
+pub fn booking(at: Duration, take stops: List<Text>) -> Appointment {
+  Appointment { at: time_at(at), stops }
+}
+
+pub fn lines_of(notices: [Notice]) -> List<Text> { notices.map(notice => notice.line()) }

@@ -1,14 +1,12 @@
 // Plays busy afternoons with many visitors and clerks acting at once, and has them audited.
 import bytes
 import random
-import time { TimeOfDay }
 import ./auditor { Auditor }
 import ./crowd { booked_plan, change_of_stops, marking, next_commands, odd_plan }
 import ./day { Day }
 import ./notices { Notice }
-import ./plan { Appointment, Plan, since_midnight }
-
-fn lines_of(notices: [Notice]) -> List<Text> { notices.map(notice => notice.line()) }
+import ./plan { Plan, since_midnight }
+import ./samples { booking, lines_of }
 
 // Stands in for the worker, which only saves the day when there's something to print.
 type Hall { day: Day, saved: Day, auditor: Auditor }
@@ -246,11 +244,7 @@ test "on a punctual day, no walk-in makes anyone finish after closing, or later 
     at = plan.closing_time() - 1m * (1 + rng.below(60)) + 1ms * n
     service = if rng.below(2) == 0 { "rfc" } else { "pay" }
     if rng.below(3) == 0 {
-      plan.appointments["a{n}"] = Appointment {
-        at: TimeOfDay.from_ms_since_midnight(at.ms()),
-        stops: [service],
-      }
-
+      plan.appointments["a{n}"] = booking(at, [service])
       booked.push(Arrival { at, line: "appointment a{n}" })
     } else {
       walk_ins.push(Arrival { at, line: "walk-in w{n} {service}" })
