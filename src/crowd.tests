@@ -70,19 +70,22 @@ fn stray_command(edit rng: random.Rng) -> Text {
   }
 }
 
+// In a disorderly hall, people miss their calls and send stray commands.
+pub type Conduct = orderly | disorderly
+
 // What's sent in one half minute.
 pub fn next_commands(
   edit rng: random.Rng,
   auditor: Auditor,
   now: Duration,
-  is_orderly: Bool,
+  conduct: Conduct,
 ) -> List<Text> {
   var lines = orderly_commands(auditor, now)
   if rng.below(4) == 0 {
     lines.push("walk-in w{rng.below(60)} {some_stops(edit rng).join(" ")}")
   }
 
-  if not is_orderly {
+  if conduct is :disorderly {
     lines.retain(_ => rng.below(3) == 0)
     lines.push(stray_command(edit rng))
     rng.shuffle(edit lines)

@@ -2,14 +2,21 @@
 import bytes
 import random
 import ./auditor { Auditor }
-import ./crowd { booked_plan, change_of_stops, marking, next_commands, odd_plan }
+import ./crowd { Conduct, booked_plan, change_of_stops, marking, next_commands, odd_plan }
 import ./day { Day }
 import ./notices { Notice }
 import ./plan { Plan, since_midnight }
 import ./samples { booking, lines_of }
 
 // Stands in for the worker, which only saves the day when there's something to print.
-type Hall { day: Day, saved: Day, auditor: Auditor }
+type Hall { day: Day, saved: Day, auditor: Auditor, rng: random.Rng }
+
+// The seed draws the hall file, and then all that happens in the hall.
+fn Hall.new(seed: u64, draw_plan: fn(edit random.Rng) -> Plan) -> Hall {
+  var rng = random.new(seed)
+  plan = draw_plan(edit rng)
+  Hall { day: Day.new(plan), saved: Day.new(plan), auditor: Auditor.new(plan), rng }
+}
 
 fn Hall.announce(edit self, command: Str, notices: [Notice], now: Duration) {
   if not notices.is_empty() { @saved = @day }
@@ -34,62 +41,87 @@ fn Hall.restart(edit self, now: Duration) {
   @day.mark_printed(notices, now)
 }
 
-// Returns the time at which the day ended, and how many notices of each kind it had.
-fn play(
-  seed: u64,
-  is_orderly: Bool,
-  is_odd_hall: Bool = false,
-  changes_stops: Bool = false,
-  marks: Bool = false,
-) -> (Duration, Map<Text, Int>) {
-  var rng = random.new(seed)
-  plan = if is_odd_hall { odd_plan(edit rng) } else { booked_plan(edit rng) }
-  var hall = Hall { day: Day.new(plan), saved: Day.new(plan), auditor: Auditor.new(plan) }
-  var now = 14h
-  for counter in 1..=3 { hall.send("open {counter}", now) }
+fn Hall.open_counters(edit self, now: Duration) {
+  for counter in 1..=3 { @send("open {counter}", now) }
+}
 
-  while not hall.day.is_over() {
-    expect now < 24h
-    if not is_orderly and rng.below(25) == 0 {
-      now += 30s * rng.below(8)  // The worker may be down for longer than a call and a recall.
-      hall.restart(now)
-    }
+fn Hall.hear_crowd(edit self, conduct: Conduct, now: Duration) {
+  for line in next_commands(edit @rng, @auditor, now, conduct) { @send(line, now) }
+}
 
-    for line in next_commands(edit rng, hall.auditor, now, is_orderly) { hall.send(line, now) }
-    if changes_stops and rng.below(3) == 0 {
-      hall.send(change_of_stops(edit rng, hall.auditor), now)
-    }
+// Commands that the crowd doesn't send.
+type Extra = changes_of_stops | marks
 
-    if marks and rng.below(10) == 0 { hall.send(marking(edit rng, hall.auditor), now) }
-    hall.advance(now)
-    if not hall.day.is_over() { now += 30s }
+fn Hall.maybe_send(edit self, extra: Extra, one_in: Int, now: Duration) {
+  if @rng.below(one_in) != 0 { return }
+  line = match extra {
+    :changes_of_stops => change_of_stops(edit @rng, @auditor)
+    :marks => marking(edit @rng, @auditor)
   }
 
-  expect hall.auditor.people.is_empty() and now >= since_midnight(plan.closes)
-  (now, hall.auditor.seen)
+  @send(line, now)
+}
+
+// When a day ended, and how many notices of each kind it had.
+data Played { end: Duration, seen: Map<Text, Int> }
+
+// Plays an afternoon to its end. If it's disorderly, the worker is restarted now and then too.
+fn Hall.play(take self, conduct: Conduct, extras: [Extra] = []) -> Played {
+  var now = 14h
+  @open_counters(now)
+
+  while not @day.is_over() {
+    expect now < 24h
+    if conduct is :disorderly and @rng.below(25) == 0 {
+      now += 30s * @rng.below(8)  // The worker may be down for longer than a call and a recall.
+      @restart(now)
+    }
+
+    @hear_crowd(conduct, now)
+    if extras.has(:changes_of_stops) { @maybe_send(:changes_of_stops, one_in: 3, now) }
+    if extras.has(:marks) { @maybe_send(:marks, one_in: 10, now) }
+    @advance(now)
+    if not @day.is_over() { now += 30s }
+  }
+
+  expect @auditor.people.is_empty() and now >= since_midnight(@auditor.plan.closes)
+  Played { end: now, seen: @auditor.seen }
+}
+
+// In a hall with other skills, service times and settings, each ticket has to come to an end. In an
+// orderly one, that's `finished`.
+fn expect_no_ticket_lost(seed: u64, conduct: Conduct, extras: [Extra]) {
+  seen = Hall(seed, odd_plan).play(conduct, extras).seen
+  ended = ["finished", "absent", "left"].sum(kind => seen.get(kind) else 0)
+  expect ended == (seen.get("ticket") else 0)
+  if conduct is :orderly { expect seen["finished"] == ended }
+}
+
+fn alternating(seed: Int) -> Conduct {
+  if seed % 2 == 0 { :orderly } else { :disorderly }
 }
 
 test "the rules hold through absences, breaks, stray notices and restarts" {
   var seen = Set<Text>()
-  for seed in 0..100 { seen.extend(play(u64(seed), is_orderly: false).1.keys()) }
+  for seed in 0..100 {
+    seen.extend(Hall(u64(seed), booked_plan).play(:disorderly).seen.keys())
+  }
+
   expect ["recall", "absent", "withdrawn", "next", "left", "refused", "rejected", "inside"].all(
     kind => seen.has(kind)
   )
   expect seen.has("repeated_call") and seen.has("repeated_recall")
 }
 
-test "the rules hold with other skills, service times and settings" (seed: u64, is_orderly: Bool) {
-  (_, seen) = play(seed, is_orderly, is_odd_hall: true)
-  ended = ["finished", "absent", "left"].sum(kind => seen.get(kind) else 0)
-  expect ended == (seen.get("ticket") else 0)
-  if is_orderly { expect seen["finished"] == ended }
+test "the rules hold with other skills, service times and settings" (seed: u64, conduct: Conduct) {
+  expect_no_ticket_lost(seed, conduct, [])
 }
 
 test "the rules hold while clerks change stops, and each kind of answer comes up" {
   var seen = Set<Text>()
   for seed in 0..60 {
-    (_, counts) = play(u64(seed), is_orderly: seed % 2 == 0, changes_stops: true)
-    seen.extend(counts.keys())
+    played = Hall(u64(seed), booked_plan).play(alternating(seed), [:changes_of_stops])
+    seen.extend(played.seen.keys())
   }
 
   for step in ["waiting", "called", "recalled", "served", "from_call", "after_closing"] {
@@ -112,19 +144,17 @@ test "the rules hold while clerks change stops, and each kind of answer comes up
 
 test "changes of stops keep the rules in other halls, and lose no ticket" (
   seed: u64,
-  is_orderly: Bool,
+  conduct: Conduct,
 ) {
-  (_, seen) = play(seed, is_orderly, is_odd_hall: true, changes_stops: true)
-  ended = ["finished", "absent", "left"].sum(kind => seen.get(kind) else 0)
-  expect ended == (seen.get("ticket") else 0)
+  expect_no_ticket_lost(seed, conduct, [:changes_of_stops])
 }
 
 test "the rules hold while the front desk marks visitors, and each case comes up" {
   var seen = Set<Text>()
   for seed in 0..60 {
-    (_, counts) =
-      play(u64(seed), is_orderly: seed % 2 == 0, changes_stops: seed % 3 == 0, marks: true)
-    seen.extend(counts.keys())
+    extras: List<Extra> = if seed % 3 == 0 { [:changes_of_stops, :marks] } else { [:marks] }
+    played = Hall(u64(seed), booked_plan).play(alternating(seed), extras)
+    seen.extend(played.seen.keys())
   }
 
   for step in ["waiting", "called", "recalled", "served", "again", "after_closing"] {
@@ -138,55 +168,54 @@ test "the rules hold while the front desk marks visitors, and each case comes up
 
 test "marks keep the rules in other halls, and lose no ticket" (
   seed: u64,
-  is_orderly: Bool,
+  conduct: Conduct,
   changes_stops: Bool,
 ) {
-  (_, seen) = play(seed, is_orderly, is_odd_hall: true, changes_stops: changes_stops, marks: true)
-  ended = ["finished", "absent", "left"].sum(kind => seen.get(kind) else 0)
-  expect ended == (seen.get("ticket") else 0)
+  expect_no_ticket_lost(
+    seed,
+    conduct,
+    if changes_stops { [:changes_of_stops, :marks] } else { [:marks] },
+  )
 }
 
 // Sends a backlog, all at one instant. Its services take no time, so in the end a counter that's
 // busy is expected to be free at once.
-fn play_backlog(seed: u64, restarts: Bool = false) -> Map<Text, Int> {
-  var rng = random.new(seed)
-  plan = odd_plan(edit rng)
-  var hall = Hall { day: Day.new(plan), saved: Day.new(plan), auditor: Auditor.new(plan) }
-  now = 14h + 1m * rng.below(80)
-  for counter in 1..=3 { hall.send("open {counter}", now) }
+fn Hall.play_backlog(take self, restarts: Bool = false) -> Map<Text, Int> {
+  now = 14h + 1m * @rng.below(80)
+  @open_counters(now)
 
   for _ in 0..200 {
-    if restarts and rng.below(10) == 0 { hall.restart(now) }
-    for line in next_commands(edit rng, hall.auditor, now, is_orderly: false) {
-      hall.send(line, now)
-    }
-
-    if rng.below(8) == 0 { hall.send(change_of_stops(edit rng, hall.auditor), now) }
-    if rng.below(20) == 0 { hall.send(marking(edit rng, hall.auditor), now) }
-    ticket = rng.choice(hall.auditor.people.keys()) else continue
-    person = copy hall.auditor.people[ticket]
-    if person.step is :served { hall.send("done {person.counter} {ticket}", now) }
+    if restarts and @rng.below(10) == 0 { @restart(now) }
+    @hear_crowd(:disorderly, now)
+    @maybe_send(:changes_of_stops, one_in: 8, now)
+    @maybe_send(:marks, one_in: 20, now)
+    ticket = @rng.choice(@auditor.people.keys()) else continue
+    person = copy @auditor.people[ticket]
+    if person.step is :served { @send("done {person.counter} {ticket}", now) }
   }
 
-  hall.auditor.seen
+  @auditor.seen
 }
 
 test "whoever is called at once is told no wait, even when services take no time" {
   var seen = Set<Text>()
-  for seed in 0..60 { seen.extend(play_backlog(u64(seed)).keys()) }
+  for seed in 0..60 { seen.extend(Hall(u64(seed), odd_plan).play_backlog().keys()) }
   for answer in ["ticket", "next", "routed"] { expect seen.has("called_with_{answer}") }
 }
 
 test "just the services that span no restart are counted, though the clock stands still" {
   var seen = Set<Text>()
-  for seed in 0..40 { seen.extend(play_backlog(u64(seed), restarts: true).keys()) }
+  for seed in 0..40 {
+    seen.extend(Hall(u64(seed), odd_plan).play_backlog(restarts: true).keys())
+  }
+
   expect seen.has("timed_done") and seen.has("untimed_done")
 }
 
 test "waits and refusals are right after a late done" {
   var late = 0
   for seed in 0..100 {
-    (_, seen) = play(u64(seed), is_orderly: false, is_odd_hall: true)
+    seen = Hall(u64(seed), odd_plan).play(:disorderly).seen
     late += seen.get("late_done") else 0
   }
 
@@ -194,14 +223,14 @@ test "waits and refusals are right after a late done" {
 }
 
 test "a day ends even if everyone is absent or gives up" {
-  (_, seen) = play(14914305704671946755, is_orderly: false, is_odd_hall: true)
+  seen = Hall(14914305704671946755, odd_plan).play(:disorderly).seen
   expect seen["ticket"] == seen["absent"] + seen["left"]
 }
 
 test "a crowded day that goes as expected fills up, and still ends close to closing time" {
   var overtime = 0s
   for seed in 0..100 {
-    (end, seen) = play(u64(seed), is_orderly: true)
+    Played { end, seen } = Hall(u64(seed), booked_plan).play(:orderly)
     expect seen.has("refused") and seen["finished"] == seen["ticket"] and seen["ticket"] >= 15
 
     // Though all the work fits, one person's stops can't overlap. So the day may run over by the

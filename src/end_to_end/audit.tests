@@ -49,7 +49,7 @@ test "the rules hold in the real worker, through power cuts" with scenarios {
       now = second + 500ms
       auditor.hear_all("", hall.read_until(now), now)
       if second.seconds() % 30 == 0 {
-        to_send += next_commands(edit rng, auditor, second, is_orderly: false)
+        to_send += next_commands(edit rng, auditor, second, :disorderly)
         if changes_stops and rng.below(3) == 0 { to_send.push(change_of_stops(edit rng, auditor)) }
         if marks and rng.below(6) == 0 { to_send.push(marking(edit rng, auditor)) }
       }
