@@ -1,21 +1,42 @@
 # Service hall caller
-A worker that calls appointments and walk-ins to counters with different skills, carries people
-through several stops, and stops issuing tickets when the day is full. It reads commands from
-standard input, keeps a timer for each call, and prints a line for everything that happens.
+This program runs the queue of a service hall, such as a taxpayer service center. Some visitors have
+appointments, others walk in, and many need two or three counters in turn. It gives each of them a ticket,
+decides whom each free counter calls, estimates the waits, and stops issuing tickets when the day is full.
+
+It's a worker that runs all day. Kiosks and clerks send it commands on standard input, and it prints a
+line for everything that happens, for the hall's displays to show.
 
 ## Running it
-Build it with `stet release -o out/hall-caller`, and try half an hour before closing:
+These commands build it, and take one visitor through two counters of the hall in hall.example.json:
 
-    printf '%s\n' 'open 1' 'open 2' 'appointment eva' 'walk-in ana rfc efirma' 'walk-in beto rfc' |
-      out/hall-caller hall.example.json --time 15:30
+    stet release -o out/hall-caller
+    out/hall-caller hall.example.json --time 09:00 <<'END'
+    open 1
+    open 2
+    walk-in ana rfc efirma
+    here 1 1
+    done 1 1
+    here 2 1
+    done 2 1
+    END
 
-Among its lines are these. It then exits with 1, since the input ended with people inside.
+Two clerks open their counters, and Ana checks in for two services, `rfc` and then `efirma`. Each service
+in a visit is called a stop. `here 1 1` says that counter 1 has ticket 1 in front of it, and `done 1 1`
+says that it has finished with her. Then counter 2 does the same. The worker prints this, and exits with 0:
 
-    15:30:00 ticket ticket=1 visitor=eva kind=appointment arrived=15:30:00 stops=efirma wait=0m
-    15:30:00 call ticket=1 counter=2 service=efirma
-    15:30:00 refused visitor=ana reason=full service=efirma
-    15:30:00 call ticket=2 counter=1 service=rfc
-    15:30:00 board service=efirma waiting=0 wait=20m walk_ins=full
+    09:00:00 board service=rfc waiting=0 wait=unknown walk_ins=unstaffed
+    09:00:00 board service=efirma waiting=0 wait=unknown walk_ins=unstaffed
+    09:00:00 counter counter=1 duty=open
+    09:00:00 counter counter=2 duty=open
+    09:00:00 ticket ticket=1 visitor=ana kind=walk_in arrived=09:00:00 stops=rfc,efirma wait=0m
+    09:00:00 call ticket=1 counter=1 service=rfc
+    09:00:00 serving ticket=1 counter=1
+    09:00:00 next ticket=1 service=efirma wait=0m
+    09:00:00 call ticket=1 counter=2 service=efirma
+    09:00:00 serving ticket=1 counter=2
+    09:00:00 finished ticket=1
+    09:00:00 board service=rfc waiting=0 wait=0m walk_ins=open
+    09:00:00 board service=efirma waiting=0 wait=0m walk_ins=open
 
 For a real day, leave out `--time` to use local time, and let kiosks and clerks share a pipe:
 
@@ -43,7 +64,7 @@ A hall can't serve past midnight. At 24:00:00 on the hall's clock, the worker li
 and exits with 1. Start it again for the new day.
 
 ## The hall file
-See hall.example.json. Times are local, and each name is one word.
+The hall file describes the day in JSON, as hall.example.json does. Times are local, and each name is one word.
 
 | Field | Meaning |
 |-|-|
@@ -69,9 +90,9 @@ See hall.example.json. Times are local, and each name is one word.
 | `leave TICKET` | The person has given up | `left` |
 | `status` | Say how things stand | `counter`, `board` and `inside` lines |
 
-A line that doesn't fit gets `rejected`, and changes nothing. Unasked, the worker prints `call`,
-`recall`, `absent`, `doors_closed`, `day_over`, and a service's `board` whenever it changes. A
-refusal's reason is `full`, `unstaffed`, `closed`, `already_inside`, `no_appointment`,
+Counters begin the day closed. A line that doesn't fit gets `rejected`, and changes nothing. Unasked, the
+worker prints `call`, `recall`, `absent`, `doors_closed`, `day_over`, and a service's `board` whenever it
+changes. A refusal's reason is `full`, `unstaffed`, `closed`, `already_inside`, `no_appointment`,
 `appointment_used` or `too_early`.
 
 A walk-in is refused as `full` if their visit isn't expected to end by closing, or if it's expected to

@@ -2,12 +2,40 @@
 // line, its input and its output, and end_to_end/ has a file for each other subject.
 import server/scenarios { CommandResult, run_command, start_command, wait }
 import ./end_to_end/halls { Hall, rfc_and_pay, write_hall }
-import ./end_to_end/tool { printed, send }
+import ./end_to_end/tool { expect_run, printed, send }
 import ./samples { hall_file }
 
 // Plays a scene on a machine that has the tool, and the sample hall in hall.json.
 pub fn with_tool(scene: fn()) {
   scenarios.run(main, autostart: false, files: [("hall.json", hall_file)], scene)
+}
+
+const example_file: [u8] = embed "../hall.example.json"
+
+test "README.md's example takes a visitor through two counters" with scenarios {
+  with_tool(() => {
+    scenarios.write_file("hall.example.json", example_file)
+    expect_run(
+      "hall.example.json --time 09:00",
+      "open 1; open 2; walk-in ana rfc efirma; here 1 1; done 1 1; here 2 1; done 2 1",
+      0,
+      [
+        "09:00:00 board service=rfc waiting=0 wait=unknown walk_ins=unstaffed",
+        "09:00:00 board service=efirma waiting=0 wait=unknown walk_ins=unstaffed",
+        "09:00:00 counter counter=1 duty=open",
+        "09:00:00 counter counter=2 duty=open",
+        "09:00:00 ticket ticket=1 visitor=ana kind=walk_in arrived=09:00:00 stops=rfc,efirma wait=0m",
+        "09:00:00 call ticket=1 counter=1 service=rfc",
+        "09:00:00 serving ticket=1 counter=1",
+        "09:00:00 next ticket=1 service=efirma wait=0m",
+        "09:00:00 call ticket=1 counter=2 service=efirma",
+        "09:00:00 serving ticket=1 counter=2",
+        "09:00:00 finished ticket=1",
+        "09:00:00 board service=rfc waiting=0 wait=0m walk_ins=open",
+        "09:00:00 board service=efirma waiting=0 wait=0m walk_ins=open",
+      ],
+    )
+  })
 }
 
 test "a line may come in pieces, and the last needs no newline" with scenarios {
