@@ -50,7 +50,6 @@ These are the ones that neither SPEC.md nor README.md gives.
 - A visitor has at most one appointment a day, which gives one ticket. One who is too early is told
   when to come back, and one who is too late is treated as a walk-in, in the tests of room too.
 - Someone who has finished, left or been absent may come back as a walk-in, and starts unmarked.
-- A walk-in's own unused appointment counts against them as anyone else's would.
 
 **Room**
 - Rule 6 is three tests, in this order. The first that fails names the refused stop, so the forecast
@@ -64,12 +63,10 @@ These are the ones that neither SPEC.md nor README.md gives.
 - Someone with a stop that no open or paused counter handles isn't expected to finish at all. So the
   third test keeps no walk-in out for them, even if their earlier stops are held up.
 - Open and paused counters count toward room, and closed ones don't. So pause a counter whose clerk is
-  due later, to have it counted. A clerk on a break counts as back at once. So during a break, a ticket's
-  printed wait may run past closing.
+  due later, to have it counted. During a break, a ticket's printed wait may run past closing.
 - An appointment on time needs no room. Their time is held back from walk-ins, so they get a ticket until
   the doors close, however full the day is.
-- A mark needs no room either, and is taken after closing too. It may lengthen others' waits, even past
-  closing, and nothing takes it back.
+- A mark needs no room either, and is taken after closing too.
 - A full service issues tickets again if room appears before closing, as when another counter opens
   or people give up.
 - The day can still run past closing, since a forecast can be wrong and one person's stops can't overlap.

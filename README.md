@@ -96,9 +96,7 @@ changes. A refusal's reason is `full`, `unstaffed`, `closed`, `already_inside`, 
 `appointment_used` or `too_early`.
 
 A walk-in is refused as `full` if their visit isn't expected to end by closing, or if it's expected to
-make anyone else finish after closing, or later still. That's a forecast, so a fully booked counter that
-also serves walk-ins can still run late. When it's free it calls any walk-in who waits for it, and it has
-no spare time to catch up in.
+make anyone else finish after closing, or later still.
 
 A visitor whose stops change keeps their ticket and their place in line. `routed` gives every stop
 that's left, and a wait if they now wait. A list that adds no stop is always taken. One that adds a
@@ -110,6 +108,22 @@ until their ticket ends. Marked visitors go among themselves in the usual order.
 appointments running still holds, so a counter that has reached it calls a waiting walk-in before a
 marked appointment. `priority` gives a wait if the visitor is waiting, and a marked visitor's `inside`
 line ends with `priority=yes`. NOTES.md has the finer rules.
+
+## Limits that may surprise you
+- A forgotten `done` blocks its counter until that ticket gets a `done`, a `send` or a `leave`. Meanwhile
+  the waits count on the service needing just one more minute.
+- A pause of any length counts as back at once, so tickets are still issued for that counter. A clerk who
+  goes home should `close`.
+- Instant `done`s can take a service's expected time to zero, and then it seems to have endless room.
+  Clear a no-show with `leave`.
+- A mark can't be taken back, and it can make others late, even past closing.
+- A broken hall file stops a saved day from resuming, with exit code 2, though that day has its own copy.
+- A visitor's own unused booking counts against them if they check in as a walk-in.
+- A last line that's cut short is obeyed. If the input ends partway through `leave 12`, ticket 1 may leave.
+- Lateness is measured exactly, and not in whole minutes. With ten minutes allowed, someone booked for
+  10:00 is a walk-in a moment after 10:10:00.
+- Room is only a forecast, so a fully booked counter that also serves walk-ins can still run late. When
+  it's free it calls any walk-in who waits for it, and it has no spare time to catch up in.
 
 ## What's proved
 These hold for every command and every passing of time. src/rules.stet has the exact terms.
@@ -167,7 +181,7 @@ These hold for every command and every passing of time. src/rules.stet has the e
 **Where the proofs stop.** They begin once a line has been parsed, and end at the notices, before
 those become text. They show that the worker obeys its forecast, and not that the forecast is right. So
 no printed wait is proved, and nor is it proved that a visit really ends by closing. They don't rule out
-a crash. REVIEWS.md has what reviewers found in what's only tested, and its four bugs are fixed.
+a crash.
 
 **Only tested:**
 - the forecast's times, and so the estimated waits, the boards and whether a walk-in really fits,
