@@ -110,6 +110,8 @@ These are the ones that neither SPEC.md nor README.md gives.
 **Stopping and restarting**
 - The hall's clock is set at the start and then only counts, so restart the worker to correct it. In a
   day that's resumed, it never goes back past the last save.
+- Lines that have come together are one batch, which is judged by the clock's reading after they came. So
+  a batch that's begun before closing can issue tickets after it.
 - A day that begins afresh is saved at once. Whether the clock is a minute behind goes by its reading at
   the start, however slow the disk. A hall file hasn't changed if only its layout or the order of its
   keys has.

@@ -125,89 +125,35 @@ line ends with `priority=yes`. NOTES.md has the finer rules.
 - Room is only a forecast, so a fully booked counter that also serves walk-ins can still run late. When
   it's free it calls any walk-in who waits for it, and it has no spare time to catch up in.
 
-## What's proved
-These hold for every command and every passing of time. src/rules.stet has the exact terms.
+## What's proved and what's only tested
+`stet prove` shows that these hold for every command and every passing of time:
+- No ticket is issued once the worker has seen closing time. Before that, someone who isn't inside gets one
+  just when they're on time for an unused appointment, or are a walk-in for whom the forecast has room.
+- A ticket keeps its holder, its kind, its arrival time and any mark. It only ends at its last `done`, at
+  its own `leave` or at a missed recall, and a missed call brings one recall.
+- A visitor is only ever at a counter that handles their next stop, and at one at a time. No counter has
+  two visitors, and no free counter is left idle while someone waits for it.
+- A counter calls its visitors in the order that NOTES.md gives, and so never passes its limit on
+  appointments running while a walk-in waits for it. A mark takes no call or service from anyone.
+- Only a visitor's own `done`, `route` or `send` changes their stops. A stop is only added if the forecast
+  has the whole visit end by closing. A refused change or a rejected line changes nothing.
+- One late `done` can only raise an expected time by the amount that NOTES.md allows.
+- Each ticket, call, recall and absence has a notice, and no line is begun from 24:00:00 on.
+- The bytes of a saved day read back as that day. A start that loads a day with a ticket never replaces it.
 
-**Tickets**
-- No ticket is issued from closing time on. Before that, someone who isn't inside gets one just when
-  they're on time for an unused appointment, or when they come as a walk-in and the forecast has each
-  of their stops end by closing, and nobody else finish both after closing and later than without them.
-- The forecast is given every appointment that could still be let in on time, and no other.
-- No name has two tickets. A ticket's arrival time is the time of its check-in, through all its stops.
-  No stop is skipped except by `route` or `send`.
-- A ticket only ends at its last `done`, at its own `leave` or at a missed recall, so closing time ends
-  none. The day is over just when that time has come and the hall is empty.
+The claims' exact terms are in src/rules.stet, apart from the order of calling in src/floor.stet, room in
+src/room.stet and added stops in src/route.stet. The proofs run from a parsed command to its notices, and
+don't rule out a crash. They show that the worker obeys its forecast, and not that the forecast is right.
 
-**Calls**
-- The limit on appointments running, the wait for a call and each counter's services come from the
-  hall file that the day began with. A counter begins closed, and only opens, pauses or closes at its
-  own command.
-- A visitor is only ever at a counter that handles their next stop, and at one at a time. No counter
-  has two visitors, and no free counter is left idle while someone waits for it.
-- Of two visitors of the same kind who wait for a counter, it calls a marked one before an unmarked one,
-  and otherwise the one who came first.
-- Under its limit on appointments running, a counter calls an appointment before a walk-in, unless only
-  the walk-in is marked. At the limit it calls a waiting walk-in, even before a marked appointment. If
-  that call is withdrawn, the counter is still at its limit.
-- A missed call brings one recall.
+`stet test --scripts` covers the rest, which is only tested:
+- The forecast's times are only tested. So is every wait and board, whether a visit really ends by closing,
+  which stop a refusal names, and which service times are counted.
+- So are reading the hall file and the commands, the text of each line, the timers, which free counter
+  calls first, and the exit at midnight.
+- So are saving before printing, finding the saved day again, beginning afresh, keeping drills apart and
+  keeping a folder to one worker.
 
-**Marks and changes of stops**
-- `priority` marks anyone who is inside, even after closing, and nothing else marks anyone. It keeps their
-  ticket, kind, arrival time and stops, and takes no call or service from anyone. A mark lasts until the
-  ticket ends, and a new ticket starts unmarked.
-- A `route` or `send` that's taken leaves its visitor just the listed stops. After a `route`, a service
-  that has begun goes on first. The visitor keeps their ticket, kind and arrival time, and nobody else's
-  stops change. A call goes on with its deadline if the first stop stays the same, and otherwise is
-  withdrawn.
-- A change that adds no stop is always taken, unless it's a bad line. One that adds a stop is only
-  taken before closing time, and only if the forecast then has each listed stop end by closing. A change
-  that isn't taken changes nothing.
-
-**Notices, time and saving**
-- Each ticket, call, recall and absence has a notice, and a restart repeats each open call. A
-  rejected line changes nothing.
-- The worker takes the lines that have come as one batch. It reads the clock after they've come, and
-  judges the whole batch by that time. So a batch that's begun before closing can issue tickets after it.
-- No line is begun once the clock reads 24:00:00. After a batch that began then or later, the worker
-  waits for no more input.
-- A `done` adds at most three tenths of the greater of a service's usual and expected times to its
-  expected time, rounded up to a microsecond. Nothing limits how fast that time falls.
-- A restart clears the time of each counter's last call, and a `done` at a counter that has none changes
-  no expected time.
-- The bytes of a saved day read back as that day.
-- A start only begins afresh if the day that it loaded has issued no ticket. One that has goes on from its
-  last ticket, with everyone where they were.
-
-**Where the proofs stop.** They begin once a line has been parsed, and end at the notices, before
-those become text. They show that the worker obeys its forecast, and not that the forecast is right. So
-no printed wait is proved, and nor is it proved that a visit really ends by closing. They don't rule out
-a crash.
-
-**Only tested:**
-- the forecast's times, and so the estimated waits, the boards and whether a walk-in really fits,
-  and that these follow a mark
-- that someone who is called at once is told `wait=0m`, and which stop a walk-in's refusal names
-- that two appointments with the same time and stops each have room held
-- that an added stop also has to fit behind every other stop, that it's taken whenever it has room, and
-  the reason that a refused or rejected change is given
-- which times enter a service's last ten, and so that a service that has slowed down is followed, and
-  that one that ends in a `send` isn't counted
-- reading the hall file and the commands, and the text of each line
-- the clock and the timers, and which counter calls first
-- that the worker wakes at midnight, lists those inside and exits with 1
-- that a change is on disk before it's printed, and that a restart picks up that file
-- that a mistaken start does begin afresh, and the warnings at a start
-- that a drill and the real day are kept apart, that a folder takes one worker at a time, and that a
-  worker stops once its folder is removed or replaced
-- that a day that was saved before there were marks reads back, with nobody marked
-
-An auditor, who sees only the hall file, the commands and the printed lines, checks whole afternoons
-with absences, breaks, changes of stops, marks and restarts. It holds each wait, each walk-in's ticket or
-refusal and each answer to a change to a slow, plain forecast of its own. It also audits the real worker
-through power cuts, without the forecast. Another test plays punctual days of one-stop visits with and
-without each walk-in, and compares when everyone really finishes, unless that walk-in comes in a
-service's last minute, when the forecast errs long. Others fail or slow the disk, replace the state folder
-at each step of a save, and run a hall of 60 counters with 3,000 visitors and a backlog of commands.
-
-**Checked at run time:** a saved day's checksum, and that its counters, limit and visitors' places
-keep the rules above. The worker won't start on one that fails.
+In the main test, an auditor who sees only commands and printed lines checks whole afternoons against a
+slow, plain forecast of its own. The tests in src/end_to_end/ run the real worker, through power cuts and
+failing disks too, and a script runs a hall of 60 counters and 3,000 visitors. At each start the worker
+also checks a saved day's checksum, counters and visitors' places, and won't resume one that fails.
