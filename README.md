@@ -127,16 +127,18 @@ line ends with `priority=yes`. NOTES.md has the finer rules.
 
 ## What's proved and what's only tested
 `stet prove` shows that these hold for every command and every passing of time:
-- No ticket is issued once the worker has seen closing time. Before that, someone who isn't inside gets one
-  just when they're on time for an unused appointment, or are a walk-in for whom the forecast has room.
+- No ticket is issued from closing time on, going by the clock as each batch of lines is begun. Before that,
+  someone who isn't inside gets one just when they're on time for an unused appointment, or are a walk-in
+  for whom the forecast has room.
 - A ticket keeps its holder, its kind, its arrival time and any mark. It only ends at its last `done`, at
   its own `leave` or at a missed recall, and a missed call brings one recall.
 - A visitor is only ever at a counter that handles their next stop, and at one at a time. No counter has
   two visitors, and no free counter is left idle while someone waits for it.
 - A counter calls its visitors in the order that NOTES.md gives, and so never passes its limit on
   appointments running while a walk-in waits for it. A mark takes no call or service from anyone.
-- Only a visitor's own `done`, `route` or `send` changes their stops. A stop is only added if the forecast
-  has the whole visit end by closing. A refused change or a rejected line changes nothing.
+- Only a visitor's own `done`, `route` or `send` changes their stops. A valid change that adds no stop is
+  always taken, and one that adds a stop only if the forecast has the whole visit end by closing. A refused
+  change or a rejected line changes nothing.
 - One late `done` can only raise an expected time by the amount that NOTES.md allows.
 - Each ticket, call, recall and absence has a notice, and no line is begun from 24:00:00 on.
 - The bytes of a saved day read back as that day. A start that loads a day with a ticket never replaces it.

@@ -50,8 +50,8 @@ pub type Day {
   // Only the time closes the doors.
   claim every method except [advance] { @are_doors_closed == (old self).are_doors_closed }
 
-// Days that older builds saved have the time of their last restart, which a restart now does
-// without by clearing each counter's `last_call`. It's listed so that those days still read back.
+// Older builds saved `resumed_at`, to tell which services spanned a restart. A restart now clears
+// each counter's `last_call` instead. The field is listed so that their days still read back.
 pub Day is Bytes { removed = ["resumed_at"] }
 
 pub fn Day.new(plan: Plan) -> Day {
